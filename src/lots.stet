@@ -1,0 +1,98 @@
+// Units of one item, some of which may be copies, and the rule for dividing them.
+
+pub type Count = Int where it >= 1
+pub type Amount = Int where it >= 0
+
+// A lot is either plain units, or one piece of equipment that has copies crafted into it. Only the
+// second kind has `ingredients`, since honest equipment is never taken apart.
+pub type Lot {
+  pub readonly item: Text,
+  pub readonly count: Amount,
+  pub readonly copies: Amount = 0,
+  pub readonly ingredients: List<Lot> = [],
+}
+  claim if @ingredients.is_empty() {
+    @copies <= @count
+  } else {
+    @count == 1 and @copies > 0 and @copies == copies_in(@ingredients)
+  }
+
+pub spec fn copies_in(lots: [Lot]) -> Int { lots.sum(lot => lot.copies) }
+
+pub fn plain(item: Str, count: Amount, copies: Amount = 0) -> Lot {
+  require copies <= count
+
+  Lot { item, count, copies }
+}
+
+pub fn crafted(item: Str, take ingredients: List<Lot>) -> Lot {
+  claim result.count == 1 and result.copies == copies_in(old ingredients)
+
+  copies = ingredients.sum(lot => lot.copies)
+  if copies == 0 { plain(item, 1) } else { Lot { item, count: 1, copies, ingredients } }
+}
+
+pub fn Lot.is_equipment(self) -> Bool { not @ingredients.is_empty() }
+
+// The rule for mixed stacks: honest units leave first. Returns how many of the units that leave are
+// copies.
+fn copies_leaving(count: Amount, copies: Amount, leaving: Amount) -> Amount {
+  require copies <= count and leaving <= count
+
+  max(leaving - (count - copies), 0)
+}
+
+// A trace that knows of fewer copies never finds more of them on either side of a split. That's why
+// it's safe to take units of unknown origin for honest.
+pub proof fn knowing_less_blames_less(count: Amount, fewer: Amount, more: Amount, leaving: Amount) {
+  require fewer <= more <= count and leaving <= count
+  claim copies_leaving(count, fewer, leaving) <= copies_leaving(count, more, leaving)
+  claim fewer - copies_leaving(count, fewer, leaving) <= more - copies_leaving(count, more, leaving)
+}
+
+// Takes units out as a player does, by trading, using or crafting with them.
+pub fn Lot.split_off(edit self, count: Count) -> Lot {
+  require count <= @count
+  claim result.count == count and @count == old @count - count
+  claim result.copies + @copies == old @copies
+
+  // Nobody is handed a copy while an honest unit stays behind.
+  claim result.copies == 0 or @copies == @count
+
+  if count == @count { return replace(edit self, plain(@item, 0)) }
+  @divide(count, copies_leaving(@count, @copies, count))
+}
+
+// Takes units out as a recall does, which is the one case in which copies leave first.
+pub fn Lot.confiscate(edit self, count: Count) -> Lot {
+  require count <= @count
+  claim result.count == count and @count == old @count - count
+  claim result.copies + @copies == old @copies
+  claim result.copies >= min(count, old @copies)
+
+  if count == @count { return replace(edit self, plain(@item, 0)) }
+  @divide(count, min(count, @copies))
+}
+
+fn Lot.divide(edit self, count: Count, copies: Amount) -> Lot {
+  require count < @count and copies <= min(count, @copies) and @copies - copies <= @count - count
+
+  @count -= count
+  @copies -= copies
+  plain(@item, count, copies)
+}
+
+pub fn Lot.can_merge(self, other: Lot) -> Bool {
+  @item == other.item
+    and not @is_equipment()
+    and not other.is_equipment()
+    and @count <= Int.max_value() - other.count
+}
+
+pub fn Lot.merge(edit self, other: Lot) {
+  require @can_merge(other)
+  claim @count == old @count + other.count and @copies == old @copies + other.copies
+
+  @count += other.count
+  @copies += other.copies
+}
