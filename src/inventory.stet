@@ -1,0 +1,54 @@
+// One holder's stacks, as the trace sees them.
+import ./history { Contradiction }
+import ./lots { Amount, Count, Lot }
+
+pub type Inventory { pub readonly stacks: Map<Text, Lot> = Map(), pub readonly copies: Amount = 0 }
+  claim @copies == @stacks.values().sum(lot => lot.copies)
+
+pub fn Inventory.new() -> Inventory { Inventory {} }
+
+pub type Taker = player | recall
+
+pub fn Inventory.withdraw(edit self, stack: Str, count: Count, taker: Taker) -> Lot {
+  claim if succeeds {
+    result.count == count and @copies == old @copies - result.copies
+  }
+
+  edit held = @stacks.get(stack) else fail Contradiction.too_few_units
+  if count > held.count { fail Contradiction.too_few_units }
+  taken = match taker {
+    :player => held.split_off(count)
+    :recall => held.confiscate(count)
+  }
+
+  if held.count == 0 { @stacks.swap_remove(stack) }
+  @copies -= taken.copies
+  taken
+}
+
+pub fn Inventory.deposit(edit self, stack: Str, take lot: Lot) {
+  claim if succeeds { @copies == old @copies + (old lot).copies }
+
+  copies = lot.copies
+  if edit @stacks.get(stack) is some(held) {
+    if not held.can_merge(lot) { fail Contradiction.cannot_stack }
+    held.merge(lot)
+  } else {
+    @stacks[stack] = lot
+  }
+
+  @copies += copies
+}
+
+test "a stack begins with its first units and ends with its last" {
+  var bag = Inventory()
+  bag.deposit("a", lots.plain("ore", 2))
+  bag.deposit("a", lots.plain("ore", 3, copies: 3))
+  expect bag.deposit("a", lots.plain("gem", 1)) fails :cannot_stack
+  expect bag.withdraw("a", 6, :player) fails :too_few_units
+
+  expect bag.withdraw("a", 1, :recall).copies == 1
+  expect bag.withdraw("a", 1, :player).copies == 0
+  expect bag.withdraw("a", 3, :player).copies == 2
+  expect bag == Inventory()
+}
