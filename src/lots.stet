@@ -34,6 +34,8 @@ pub fn crafted(item: Str, take ingredients: List<Lot>) -> Lot {
 
 pub fn Lot.is_equipment(self) -> Bool { not @ingredients.is_empty() }
 
+pub fn Lot.into_ingredients(take self) -> List<Lot> { take @ingredients }
+
 // The rule for mixed stacks: honest units leave first. Returns how many of the units that leave are
 // copies.
 fn copies_leaving(count: Amount, copies: Amount, leaving: Amount) -> Amount {

@@ -1,0 +1,46 @@
+// Short ways to write events in tests. A slot is written "holder/stack".
+import ./history {
+  Action, Craft, Dismantle, EventId, Gain, Move, Receive, Refund, Send, Slot, Units,
+}
+import ./ledger { Duplication, KnownCopies }
+
+pub fn slot(path: Str) -> Slot {
+  (holder, some(stack)) = path.cut('/') else panic("a slot has a slash")
+  Slot { holder, stack }
+}
+
+pub fn gain(to: Str, count: Int, item: Str) -> Action { :gain(Gain { to: slot(to), item, count }) }
+
+pub fn move(from: Str, count: Int, to: Str) -> Action {
+  :move(Move { from: slot(from), to: slot(to), count })
+}
+
+pub fn use_up(from: Str, count: Int) -> Action { :use(Units { from: slot(from), count }) }
+
+pub fn craft(to: Str, item: Str, ingredients: [(Str, Int)]) -> Action {
+  units = ingredients.map(((from, count)) => Units { from: slot(from), count })
+  :craft(Craft { ingredients: units, to: slot(to), item })
+}
+
+pub fn send(from: Str, count: Int, server: Str) -> Action {
+  :send(Send { from: slot(from), count, server })
+}
+
+pub fn receive(to: Str, count: Int, item: Str, server: Str, event: Int) -> Action {
+  :receive(Receive { sent: EventId { server, event }, to: slot(to), item, count })
+}
+
+pub fn remove(from: Str, count: Int) -> Action { :remove(Units { from: slot(from), count }) }
+
+pub fn dismantle(from: Str, refunds: [Refund]) -> Action {
+  :dismantle(Dismantle { from: slot(from), refunds: copy refunds })
+}
+
+pub fn refund(ingredient: Int, to: Str, count: Int, item: Str) -> Refund {
+  Refund { ingredient, to: slot(to), item, count }
+}
+
+// Says that the first event on the server "eu" created this many copies of ore.
+pub fn copied_ore(copies: Int) -> KnownCopies {
+  Map.of_pairs([(EventId { server: "eu", event: 1 }, Duplication { item: "ore", copies })])
+}

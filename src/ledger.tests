@@ -1,0 +1,77 @@
+import ./events { copied_ore, craft, dismantle, gain, move, receive, refund, remove, send, use_up }
+
+// Ann gains ten ore, of which six are copies, and then the actions happen on her server.
+fn after(actions: [Action]) -> Ledger {
+  var ledger = Ledger(copied_ore(6))
+  ledger.apply("eu", gain("ann/a", 10, "ore"))
+  for action in actions { ledger.apply("eu", action) }
+  ledger
+}
+
+fn Ledger.held_by(self, name: Str, server: Str = "eu") -> Int {
+  @inventories.get(Holder { server, name })?.copies else 0
+}
+
+test "copies follow trades into mixed stacks, and are used last" {
+  ledger = after([gain("bob/b", 5, "ore"), move("ann/a", 7, "bob/b"), use_up("bob/b", 10)])
+  expect ledger.held_by("ann") == 3 and ledger.held_by("bob") == 2
+  expect ledger.consumed
+    == [Ending { server: "eu", event: 4, holder: "bob", item: "ore", copies: 1 }]
+}
+
+test "copies travel inside equipment, and are consumed with it" {
+  story = [craft("ann/b", "blade", [("ann/a", 6)]), move("ann/b", 1, "bob/b"), use_up("bob/b", 1)]
+  expect after(story[..2]).held_by("bob") == 2
+  expect after(story).consumed.map(each => (each.item, each.copies)) == [("blade", 2)]
+}
+
+test "a transfer arrives once, as it was sent" {
+  var ledger = after([send("ann/a", 5, "us")])
+  expect ledger.in_transit.values().map(parcel => parcel.lot.copies) == [1]
+
+  ledger.apply("us", receive("cy/c", 5, "ore", "eu", 2))
+  expect ledger.held_by("cy", "us") == 1 and ledger.in_transit.is_empty()
+  expect ledger.apply("us", receive("cy/c", 5, "ore", "eu", 2)) fails :not_sent
+  expect after([send("ann/a", 5, "us"), receive("cy/c", 6, "ore", "eu", 2)]) fails :not_sent
+}
+
+test "units of unknown origin count as honest" {
+  var ledger = after([])
+  ledger.apply("us", receive("cy/c", 10, "ore", "eu", 2))
+  expect ledger.held_by("cy", "us") == 0 and ledger.held_by("ann") == 6
+  expect ledger.has_assumed_honesty
+}
+
+test "a recall's own events count as removals" {
+  ledger = after([
+    craft("ann/b", "blade", [("ann/a", 6)]),
+    dismantle("ann/b", [refund(0, "ann/r", 4, "ore")]),
+    remove("ann/a", 4),
+  ])
+  expect ledger.removed.map(each => (each.item, each.copies)) == [("blade", 2), ("ore", 4)]
+  expect ledger.held_by("ann") == 0
+}
+
+test "copies that an earlier run refunded are still followed" {
+  ledger = after([
+    craft("ann/b", "blade", [("ann/a", 10)]),
+    dismantle("ann/b", [refund(0, "ann/r", 9, "ore")]),
+  ])
+  expect ledger.removed[0].copies == 1 and ledger.held_by("ann") == 5
+}
+
+test "events that can't have happened are refused" {
+  blade = craft("ann/b", "blade", [("ann/a", 6)])
+  expect after([move("bob/b", 1, "ann/a")]) fails :too_few_units
+  expect after([craft("ann/b", "blade", [("ann/a", 6), ("ann/a", 6)])]) fails :too_few_units
+  expect after([blade, gain("ann/b", 1, "blade")]) fails :cannot_stack
+  expect after([blade, dismantle("ann/b", [refund(0, "ann/r", 7, "ore")])]) fails :wrong_refund
+  expect after([blade, dismantle("ann/b", [refund(1, "ann/r", 1, "ore")])]) fails :wrong_refund
+}
+
+test "the list of copies has to match the history" {
+  var ledger = Ledger(copied_ore(6))
+  action =
+    each(gain("ann/a", 5, "ore"), gain("ann/a", 6, "gem"), receive("ann/a", 6, "ore", "us", 1))
+  expect ledger.apply("eu", action) fails :not_the_copies
+}
