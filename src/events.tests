@@ -1,6 +1,7 @@
 // Short ways to write events in tests. A slot is written "holder/stack".
+import format
 import ./history {
-  Action, Craft, Dismantle, EventId, Gain, Move, Receive, Refund, Send, Slot, Units,
+  Action, Craft, Dismantle, Event, EventId, Gain, Move, Page, Receive, Refund, Send, Slot, Units,
 }
 import ./ledger { Duplication, KnownCopies }
 
@@ -43,4 +44,14 @@ pub fn refund(ingredient: Int, to: Str, count: Int, item: Str) -> Refund {
 // Says that the first event on the server "eu" created this many copies of ore.
 pub fn copied_ore(copies: Int) -> KnownCopies {
   Map.of_pairs([(EventId { server: "eu", event: 1 }, Duplication { item: "ore", copies })])
+}
+
+// The page that has these events, the first of which comes just after `after`.
+pub fn page(server: Str, actions: [Action], after: Int = 0) -> Page {
+  events = List.filled_by(actions.size, i => Event {
+    number: after + i + 1,
+    action: format.Flat(actions[i]),
+  })
+
+  Page { server, head: after + actions.size, events }
 }

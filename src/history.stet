@@ -29,6 +29,9 @@ pub Action is Json { tag = :member("type") }
 
 pub data Event is Json { number: Count, action: format.Flat<Action> }
 
+// The next part of a history. `head` is the number of the server's latest event.
+pub data Page is Json { server: Text, head: Amount, events: List<Event> }
+
 // Why an event can't have happened.
 pub table Contradiction | message: Str {
   too_few_units         | "it takes more units than the stack holds"
@@ -36,6 +39,7 @@ pub table Contradiction | message: Str {
   not_the_copies        | "it doesn't create the copies that the list says it does"
   not_sent              | "it receives something that wasn't sent, or has already arrived"
   wrong_refund          | "it returns something that wasn't an ingredient"
+  not_yet_sent          | "it waits for a transfer that can't have come before it"
 }
 
 test "an event is one flat object" {

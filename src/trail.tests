@@ -1,0 +1,79 @@
+import ./events { copied_ore, craft, gain, move, page, receive, send }
+import ./ledger { Holder }
+
+fn new_trail() -> Trail { Trail(["us", "eu"], copied_ore(6)) }
+
+fn Trail.held_by(self, server: Str, name: Str) -> Int {
+  @ledger.inventories.get(Holder { server, name })?.copies else 0
+}
+
+// Ann sends all her ore to Cy, who sends half of it back to Bob.
+fn eu_page() -> Page {
+  page("eu", [
+    gain("ann/a", 10, "ore"),
+    send("ann/a", 10, "us"),
+    receive("bob/b", 5, "ore", "us", 2),
+  ])
+}
+
+fn us_page() -> Page {
+  page("us", [receive("cy/c", 10, "ore", "eu", 2), send("cy/c", 5, "eu")])
+}
+
+test "copies are followed there and back" {
+  var trail = new_trail()
+  trail.add("us", 0, us_page())
+  trail.add("eu", 0, eu_page())
+  trail.follow()
+  expect trail.held_by("us", "cy") == 5 and trail.held_by("eu", "bob") == 1
+}
+
+test "a history that's read late changes what was assumed" {
+  var trail = new_trail()
+  trail.add("eu", 0, eu_page())
+  trail.follow()
+  expect trail.ledger.last_event("eu") == 3 and trail.held_by("eu", "bob") == 0
+
+  trail.add("us", 0, us_page())
+  trail.retrace()
+  expect trail.held_by("eu", "bob") == 1 and trail.ledger.in_transit.is_empty()
+}
+
+test "pages may overlap" {
+  var trail = new_trail()
+  trail.add("eu", 0, page("eu", [gain("ann/a", 10, "ore")]))
+  trail.add("eu", 0, eu_page())
+  trail.add("eu", 0, page("eu", [gain("ann/a", 10, "ore")]))
+  expect trail.events_read("eu") == 3 and trail.flaws.is_empty()
+}
+
+test "a history is followed up to its first impossible event, and no further" {
+  var trail = new_trail()
+  bad_craft = craft("ann/b", "blade", [("ann/a", 8), ("ann/x", 1)])
+  trail.add("eu", 0, page("eu", [gain("ann/a", 10, "ore"), bad_craft, move("ann/a", 2, "bob/b")]))
+  trail.follow()
+  expect trail.flaws["eu"] == "event 2 is impossible, as it takes more units than the stack holds"
+
+  trail.add("eu", 3, page("eu", [], after: 3))  // This was asked for before the flaw was found.
+  trail.add("eu", 1, page("eu", [move("ann/a", 10, "bob/b")], after: 1))
+  trail.follow()
+  expect trail.held_by("eu", "ann") == 6
+}
+
+test "transfers that wait for each other don't hang the trace" {
+  var trail = new_trail()
+  trail.add("us", 0, page("us", [receive("cy/c", 1, "ore", "us", 2), send("cy/c", 1, "us")]))
+  trail.follow()
+  expect trail.flaws["us"].starts_with("event 1 is impossible")
+}
+
+test "a page that doesn't continue the history is refused" {
+  ore = gain("ann/a", 10, "ore")
+  known = copied_ore(6)
+  expect page_flaw(known, "eu", 0, page("us", [ore])) == "its address serves the history of us"
+  expect page_flaw(known, "eu", 2, page("eu", [ore])) == "it has gone back to event 1"
+  expect page_flaw(known, "eu", 0, page("eu", [ore], after: 1)) == "it skips event 1"
+  expect page_flaw(known, "eu", 0, page("eu", [], after: 1)) == "it skips event 1"
+  expect page_flaw(known, "eu", 0, page("eu", []))
+    == "it has no event 1, which is in the list of copies"
+}
