@@ -1,0 +1,128 @@
+// What the operators are told: what became of every copy, and who may still be frozen.
+import json { Json }
+import ./inventory { Inventory }
+import ./ledger { Ending, Holder, Ledger, duplicated }
+import ./trail { Trail }
+
+pub data Account is Json {
+  duplicated: Int,
+  removed: List<Ending>,
+  consumed: List<Ending>,
+  outstanding: List<Outstanding>,
+  still_frozen: List<Freeze>,
+  server_problems: Map<Text, Text>,
+}
+
+// Copies that are still in the game, and where they were last seen.
+pub data Outstanding { server: Text, holder: Text?, item: Text, copies: Int, reason: Text }
+
+pub data Freeze { server: Text, holder: Text, id: Text }
+
+// What got in a run's way.
+pub data Setbacks {
+  // The servers whose history couldn't be read at the last try, and why.
+  outages: Map<Text, Text> = Map(),
+  // What went wrong on the last visit to a holder.
+  visits: Map<Holder, Text> = Map(),
+  still_frozen: List<Freeze> = [],
+}
+
+pub fn Account.of(trail: Trail, setbacks: Setbacks) -> Account {
+  claim result.duplicated == duplicated(trail.known)
+  claim result.removed_copies() + result.consumed_copies() + result.outstanding_copies()
+    == result.duplicated
+  claim result.still_frozen == setbacks.still_frozen
+
+  var server_problems = setbacks.outages
+  for server, flaw in trail.flaws {
+    server_problems[server] = "its history can't be used: {flaw}"
+  }
+
+  Account {
+    duplicated: trail.known.values().sum(each => each.copies),
+    removed: trail.ledger.removed,
+    consumed: trail.ledger.consumed,
+    outstanding: held(trail.ledger, setbacks.visits, server_problems)
+      + in_transit(trail.ledger)
+      + unseen(trail.ledger),
+    still_frozen: setbacks.still_frozen,
+    server_problems,
+  }
+}
+
+pub fn Account.removed_copies(self) -> Int { @removed.sum(line => line.copies) }
+pub fn Account.consumed_copies(self) -> Int { @consumed.sum(line => line.copies) }
+pub fn Account.outstanding_copies(self) -> Int { @outstanding.sum(line => line.copies) }
+
+pub fn Account.is_settled(self) -> Bool { @outstanding.is_empty() and @still_frozen.is_empty() }
+
+spec fn copies_in(lines: [Outstanding]) -> Int { lines.sum(line => line.copies) }
+
+fn held(ledger: Ledger, visits: Map<Holder, Text>, problems: Map<Text, Text>) -> List<Outstanding> {
+  claim copies_in(result) == ledger.inventories.values().sum(bag => bag.copies)
+
+  var lines = List<Outstanding>()
+  for holder, bag in ledger.inventories {
+    reason: Str = if visits.get(holder) is some(setback) {
+      setback
+    } else if problems.has(holder.server) {
+      "last seen here, before the server's problem"
+    } else {
+      "not yet recalled"
+    }
+
+    lines.append(held_by(holder, bag, reason))
+  }
+
+  lines
+}
+
+fn held_by(holder: Holder, bag: Inventory, reason: Str) -> List<Outstanding> {
+  claim copies_in(result) == bag.copies
+
+  bag.stacks.values().filter(lot => lot.copies > 0).map(lot => Outstanding {
+    server: holder.server,
+    holder: holder.name,
+    item: lot.item,
+    copies: lot.copies,
+    reason,
+  })
+}
+
+fn in_transit(ledger: Ledger) -> List<Outstanding> {
+  claim copies_in(result) == ledger.in_transit.values().sum(parcel => parcel.lot.copies)
+
+  var lines = List<Outstanding>()
+  for id, parcel in ledger.in_transit {
+    if parcel.lot.copies > 0 {
+      reason = "sent to {parcel.to_server} in event {id.event}, and not seen to arrive"
+      lines.push(Outstanding {
+        server: id.server,
+        holder: parcel.sender,
+        item: parcel.lot.item,
+        copies: parcel.lot.copies,
+        reason,
+      })
+    }
+  }
+
+  lines
+}
+
+fn unseen(ledger: Ledger) -> List<Outstanding> {
+  claim copies_in(result) == duplicated(ledger.unseen)
+
+  var lines = List<Outstanding>()
+  for id, known in ledger.unseen {
+    reason = "the history couldn't be followed as far as event {id.event}"
+    lines.push(Outstanding {
+      server: id.server,
+      holder: none,
+      item: known.item,
+      copies: known.copies,
+      reason,
+    })
+  }
+
+  lines
+}

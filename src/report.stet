@@ -1,0 +1,64 @@
+// Lays an account out for people to read. Players choose their own names, so all outside text goes
+// through `format_table`, which makes control characters harmless.
+import unicode
+import ./account { Account }
+import ./ledger { Ending }
+
+pub fn text(account: Account) -> Text {
+  totals: List<List<Text>> = [
+    ["Duplicated", "{account.duplicated}"],
+    ["Removed", "{account.removed_copies()}"],
+    ["Consumed", "{account.consumed_copies()}"],
+    ["Outstanding", "{account.outstanding_copies()}"],
+  ]
+  outstanding = account.outstanding.map(line => row([
+    "{line.copies}",
+    line.item,
+    line.server,
+    line.holder else "?",
+    line.reason,
+  ]))
+  problems = account.server_problems.map((server, problem) => row([server, problem]))
+
+  unicode.format_table(totals, [:left, :right])
+    + section(
+      "Removed",
+      ["copies", "from", "server", "holder", "event", "returned"],
+      account.removed.map(ending_row),
+    )
+    + section(
+      "Consumed",
+      ["copies", "in", "server", "holder", "event"],
+      account.consumed.map(ending_row),
+    )
+    + section("Outstanding", ["copies", "in", "server", "holder", "why"], outstanding)
+    + section("Servers with problems", ["server", "problem"], problems)
+    + freezes(account)
+}
+
+pub fn freezes(account: Account) -> Text {
+  if account.still_frozen.is_empty() { return "\nNo inventory was left frozen.\n" }
+  rows = account.still_frozen.map(freeze => row([freeze.server, freeze.holder, freeze.id]))
+  section(
+    "May still be frozen, as the release wasn't confirmed",
+    ["server", "holder", "freeze"],
+    rows,
+  )
+}
+
+fn ending_row(ending: Ending) -> List<Text> {
+  var cells = row(["{ending.copies}", ending.item, ending.server, ending.holder, "{ending.event}"])
+  if not ending.returned.is_empty() {
+    cells.push(ending.returned.map(units => "{units.count} {units.item}").join(", "))
+  }
+
+  cells
+}
+
+fn row(cells: [Str]) -> List<Text> { cells.map(cell => "{cell}") }
+
+fn section(title: Str, headings: [Str], take rows: List<List<Text>>) -> Text {
+  if rows.is_empty() { return "" }
+  rows.insert(0, row(headings))
+  "\n{title}\n{unicode.format_table(rows, [])}"
+}

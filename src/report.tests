@@ -1,0 +1,66 @@
+import ./account { Freeze, Setbacks }
+import ./events { craft, dismantle, gain, move, page, refund, send, use_up }
+import ./history { EventId }
+import ./ledger { Duplication, Holder }
+import ./trail { Trail }
+
+fn traced(last_holder: Str) -> Trail {
+  known = Map.of_pairs([
+    (EventId { server: "eu", event: 1 }, Duplication { item: "ore", copies: 10 }),
+    (EventId { server: "us", event: 7 }, Duplication { item: "gem", copies: 5 }),
+  ])
+  var trail = Trail(["eu", "us"], known)
+  trail.add("eu", 0, page("eu", [
+    gain("ann/a", 12, "ore"),
+    craft("ann/b", "blade", [("ann/a", 6)]),
+    dismantle("ann/b", [refund(0, "ann/r", 2, "ore")]),
+    use_up("ann/a", 1),
+    send("ann/a", 2, "us"),
+    move("ann/a", 3, "{last_holder}/b"),
+  ]))
+  trail.follow()
+  trail
+}
+
+test "the report has a line for every copy, and names who may be frozen" {
+  setbacks = Setbacks {
+    outages: Map.of_pairs([("us", "it's down")]),
+    visits: Map.of_pairs([(Holder { server: "eu", name: "bob" }, "the freeze timed out")]),
+    still_frozen: [Freeze { server: "eu", holder: "bob", id: "f1" }],
+  }
+
+  expect text(Account.of(traced("bob"), setbacks)) == """
+    Duplicated   15
+    Removed       4
+    Consumed      1
+    Outstanding  10
+
+    Removed
+    copies  from   server  holder  event  returned
+    4       blade  eu      ann     3      2 ore
+
+    Consumed
+    copies  in   server  holder  event
+    1       ore  eu      ann     4
+
+    Outstanding
+    copies  in   server  holder  why
+    3       ore  eu      bob     the freeze timed out
+    2       ore  eu      ann     sent to us in event 5, and not seen to arrive
+    5       gem  us      ?       the history couldn't be followed as far as event 7
+
+    Servers with problems
+    server  problem
+    us      it's down
+
+    May still be frozen, as the release wasn't confirmed
+    server  holder  freeze
+    eu      bob     f1
+
+    """
+}
+
+test "a player's name can't forge a line" {
+  report = text(Account.of(traced("bob\nRemoved"), Setbacks {}))
+  expect report.lines().count(line => line.starts_with("Removed")) == 2
+}
