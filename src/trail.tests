@@ -1,5 +1,7 @@
 import ./events { copied_ore, craft, gain, move, page, receive, send }
-import ./ledger { Holder }
+import ./ledger { Duplication, Holder }
+import ./players { played_world, servers }
+import ./world { World, copies_among }
 
 fn new_trail() -> Trail { Trail(["us", "eu"], copied_ore(6)) }
 
@@ -76,4 +78,36 @@ test "a page that doesn't continue the history is refused" {
   expect page_flaw(known, "eu", 0, page("eu", [], after: 1)) == "it skips event 1"
   expect page_flaw(known, "eu", 0, page("eu", []))
     == "it has no event 1, which is in the list of copies"
+}
+
+fn trail_of(game: World) -> Trail {
+  known = Map.of(game.duplications, ((id, item, copies)) => (id, Duplication { item, copies }))
+  Trail(servers, known)
+}
+
+fn Trail.copies_at(self, server: Str, slot: history.Slot) -> Int {
+  bag = @ledger.inventories.get(Holder { server, name: slot.holder }) else return 0
+  bag.stacks.get(slot.stack)?.copies else 0
+}
+
+test "the trace matches a model of every unit, and with histories missing blames no more" (
+  seed: u64,
+  turns: u8,
+) {
+  game = played_world(seed, turns)
+  var trail = trail_of(game)
+  for server in servers {
+    trail.add(server, 0, page(server, game.history(server)))
+    trail.follow()
+    for (home, slot), units in game.stacks {
+      expect trail.copies_at(home, slot) <= copies_among(units)
+    }
+  }
+
+  trail.retrace()
+  expect trail.flaws.is_empty()
+  expect trail.ledger.consumed.sum(ending => ending.copies) == game.consumed
+  for (home, slot), units in game.stacks {
+    expect trail.copies_at(home, slot) == copies_among(units)
+  }
 }
