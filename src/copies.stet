@@ -1,0 +1,25 @@
+// The operators' list of known copies.
+import error
+import json { Json }
+import ./history { EventId }
+import ./ledger { Duplication, KnownCopies }
+import ./lots { Count }
+
+data Entry is Json { server: Text, event: Count, item: Text, copies: Count }
+
+pub fn parse(text: [u8], servers: [Text]) -> KnownCopies {
+  var known = KnownCopies(), total = 0
+  for entry in json.decode_strict<List<Entry>>(text) {
+    id = EventId { server: entry.server, event: entry.event }
+    if not servers.has(id.server) { fail error.other("there's no server named {id.server}") }
+    if known.has(id) {
+      fail error.other("event {id.event} of {id.server} is listed twice")
+    }
+
+    total =
+      total.checked_add(entry.copies) else fail error.other("there are too many copies to count")
+    known[id] = Duplication { item: entry.item, copies: entry.copies }
+  }
+
+  known
+}
