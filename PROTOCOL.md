@@ -1,5 +1,5 @@
 # What a game server has to offer
-Requests and responses are JSON over HTTP. Unknown fields are ignored.
+Requests and responses are JSON over HTTP, and each request has the operators' token in `Authorization: Bearer`. Unknown fields are ignored.
 
 ## The history
 A server's history lists every change to its inventories, from the time when they were empty. Events are numbered from 1 with no gaps, and never change once they can be read.
@@ -21,3 +21,19 @@ Each event has a `number`, a `type` and that type's fields:
 
 ### `GET /history?after=N`
 Responds with `{"server": "eu", "head": 120, "events": […]}`. `head` is the number of the latest event, or 0. `events` begins at N + 1, and may stop short of `head`, but has at least one event if there is one. A response may be up to 16 MiB.
+
+## Freezes
+The command makes up a new id for each freeze. Any of these requests may be sent twice, or arrive late, so a server has to remember the ids that it has seen.
+
+### `PUT /freezes/ID`
+With `{"holder": "ann", "seconds": 10}`, this stops anything from entering or leaving the holder's inventory. The freeze ends by itself after that many seconds.
+
+Responds with `{"last_event": 118, "stacks": [{"stack": "s1", "item": "ore", "count": 5}]}`, where `last_event` is the number of the latest event that changed this inventory, or any later one. A repeat gets the same answer, and doesn't extend the freeze. Responds with 409 if the holder is under another freeze, or if this id's has ended.
+
+### `PUT /freezes/ID/removal`
+With `{"steps": […]}`, where each step is a `remove` or `dismantle` event without its number, this carries out all of the steps in order, or none, and adds them to the history. A refund goes to a new stack, even if the inventory is full, and a later step may dismantle it.
+
+Responds with 204. Each freeze has at most one removal, so a repeat gets 204 and does nothing. Otherwise it responds with 409 if the freeze has ended, or a step isn't possible.
+
+### `DELETE /freezes/ID`
+Ends the freeze, and responds with 204. It does so even for an id that it hasn't seen, so that a freeze that arrives after its release is refused.

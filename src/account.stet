@@ -1,5 +1,6 @@
 // What the operators are told: what became of every copy, and who may still be frozen.
 import json { Json }
+import ./game { Freeze }
 import ./inventory { Inventory }
 import ./ledger { Ending, Holder, Ledger, duplicated }
 import ./trail { Trail }
@@ -16,14 +17,15 @@ pub data Account is Json {
 // Copies that are still in the game, and where they were last seen.
 pub data Outstanding { server: Text, holder: Text?, item: Text, copies: Int, reason: Text }
 
-pub data Freeze { server: Text, holder: Text, id: Text }
+// How the last visit to a holder ended. `removed` lasts only until the history shows the removal.
+pub type Visit = removed | failed(reason: Text)
 
 // What got in a run's way.
 pub data Setbacks {
   // The servers whose history couldn't be read at the last try, and why.
   outages: Map<Text, Text> = Map(),
-  // What went wrong on the last visit to a holder.
-  visits: Map<Holder, Text> = Map(),
+  visits: Map<Holder, Visit> = Map(),
+  // Each freeze is listed from before it's asked for until its release is confirmed.
   still_frozen: List<Freeze> = [],
 }
 
@@ -58,17 +60,20 @@ pub fn Account.is_settled(self) -> Bool { @outstanding.is_empty() and @still_fro
 
 spec fn copies_in(lines: [Outstanding]) -> Int { lines.sum(line => line.copies) }
 
-fn held(ledger: Ledger, visits: Map<Holder, Text>, problems: Map<Text, Text>) -> List<Outstanding> {
+fn held(
+  ledger: Ledger,
+  visits: Map<Holder, Visit>,
+  problems: Map<Text, Text>,
+) -> List<Outstanding> {
   claim copies_in(result) == ledger.inventories.values().sum(bag => bag.copies)
 
   var lines = List<Outstanding>()
   for holder, bag in ledger.inventories {
-    reason: Str = if visits.get(holder) is some(setback) {
-      setback
-    } else if problems.has(holder.server) {
-      "last seen here, before the server's problem"
-    } else {
-      "not yet recalled"
+    reason: Str = match visits.get(holder) {
+      some(:failed(setback)) => setback
+      some(:removed) => "the server accepted a removal, but its history doesn't show that yet"
+      none if problems.has(holder.server) => "last seen here, before the server's problem"
+      none => "not yet recalled"
     }
 
     lines.append(held_by(holder, bag, reason))

@@ -2,12 +2,21 @@
 import json
 import server/scenarios { FakeResponse, PeerRequest, Peers }
 import ./events
+import ./game { FreezeRequest, FrozenInventory, RemovalRequest }
 import ./history { Page }
+import ./removal { Stack }
 import ./world { World }
 
 const page_size = 4
 
-pub shared type FakeGame { pub world: World = World {} }
+pub data Lease { server: Text, holder: Text, ends: Moment, has_removed: Bool = false }
+
+pub shared type FakeGame {
+  pub world: World = World {},
+  pub leases: Map<Text, Lease> = Map(),
+  pub released: Set<Text> = Set(),
+  pub most_frozen: Int = 0,
+}
 
 pub FakeGame is Peers {
   fn respond(edit self, request: PeerRequest) -> FakeResponse {
@@ -18,6 +27,12 @@ pub FakeGame is Peers {
     match request.route {
       ["GET", "history"] =>
         @history(request.peer, request.query["after"].to_int() else panic("after"))
+      ["PUT", "freezes", id] => @freeze(id, request)
+      ["PUT", "freezes", id, "removal"] => @remove(id, request)
+      ["DELETE", "freezes", id] => {
+        @released.add(id)
+        FakeResponse { status: 204 }
+      }
       else => FakeResponse { status: 404 }
     }
   }
@@ -27,4 +42,67 @@ fn FakeGame.history(self, server: Str, after: Int) -> FakeResponse {
   actions = @world.history(server)
   page = events.page(server, actions[after..].first_items(page_size), after)
   FakeResponse { body: json.encode(Page { ..page, head: actions.size }) }
+}
+
+fn FakeGame.is_in_force(self, id: Str, now: Moment) -> Bool {
+  @leases.get(id) is some(lease) and now < lease.ends and not @released.has(id)
+}
+
+fn FakeGame.frozen_on(self, server: Str, now: Moment) -> List<Text> {
+  @leases.filter_map((id, lease) => if lease.server == server and @is_in_force(id, now) {
+    copy lease.holder
+  } else {
+    none
+  })
+}
+
+fn FakeGame.freeze(edit self, id: Str, request: PeerRequest) -> FakeResponse {
+  asked = json.try_decode<FreezeRequest>(request.body) else panic("a freeze is well formed")
+  server = request.peer
+  if not @leases.has(id) and not @frozen_on(server, request.at).has(asked.holder) {
+    @leases[id] = Lease { server, holder: asked.holder, ends: request.at + 1s * asked.seconds }
+    @most_frozen = max(@most_frozen, @frozen_on(server, request.at).size)
+  }
+
+  if not @is_in_force(id, request.at) { return FakeResponse { status: 409 } }
+
+  var stacks = List<Stack>()
+  for (home, slot), units in @world.stacks {
+    if home == server and slot.holder == asked.holder {
+      stacks.push(Stack { stack: slot.stack, item: units[0].item, count: units.size })
+    }
+  }
+
+  before =
+    @world.history(server).find_last_where(action => holders_in(action).has(asked.holder)) else -1
+  FakeResponse { body: json.encode(FrozenInventory { last_event: before + 1, stacks }) }
+}
+
+fn FakeGame.remove(edit self, id: Str, request: PeerRequest) -> FakeResponse {
+  lease = @leases.get(id) else panic("nothing is removed without a freeze")
+  if lease.has_removed { return FakeResponse { status: 204 } }
+  if not @is_in_force(id, request.at) { return FakeResponse { status: 409 } }
+
+  asked = json.try_decode<RemovalRequest>(request.body) else panic("a removal is well formed")
+  for step in asked.steps {
+    expect step is :remove(_) | :dismantle(_)
+    expect holders_in(step).all(holder => holder == lease.holder)
+    @world.play(request.peer, step)
+  }
+
+  @leases[id].has_removed = true
+  FakeResponse { status: 204 }
+}
+
+fn holders_in(action: history.Action) -> List<Text> {
+  match action {
+    :gain(gain) => [gain.to.holder]
+    :move(move) => [move.from.holder, move.to.holder]
+    :use(units) | :remove(units) => [units.from.holder]
+    :craft(craft) => craft.ingredients.map(units => units.from.holder) + [craft.to.holder]
+    :send(send) => [send.from.holder]
+    :receive(receive) => [receive.to.holder]
+    :dismantle(dismantle) =>
+      dismantle.refunds.map(refund => refund.to.holder) + [dismantle.from.holder]
+  }
 }

@@ -1,13 +1,54 @@
-// Calls to one game server, as PROTOCOL.md describes them.
+// Calls to one game server, as PROTOCOL.md describes them. Each is safe to repeat.
+import json { Json }
 import web
-import ./history { Page }
+import ./history { Action, Page }
+import ./lots { Amount }
+import ./removal { Stack }
+
+// A server ends a freeze by itself after this long, in case this program is killed.
+pub const freeze_limit = 10s
+
+// The time limit for one attempt at a call that a frozen player is waiting for.
+pub const hurried = 2s
 
 pub type Server { pub readonly name: Text, api: web.Client }
 
+pub data Freeze { server: Text, holder: Text, id: Text }
+pub data FreezeRequest is Json { holder: Text, seconds: Int }
+pub data FrozenInventory is Json { last_event: Amount, stacks: List<Stack> }
+pub data RemovalRequest is Json { steps: List<Action> }
+
 pub fn Server.new(name: Str, url: Url) -> Server {
   auth = web.bearer_from_env("RECALL_TOKEN", url)
-  retry = web.Retry { max_attempts: 3, statuses: [429, 500, 502, 503, 504] }
-  Server { name, api: web.Client { site: web.site(url), auth, retry } }
+  retry = web.Retry {
+    max_attempts: 3,
+    statuses: [429, 500, 502, 503, 504],
+    keep_last_response: true,
+  }
+
+  Server { name, api: web.Client { site: web.site(url), auth, retry, timeout: hurried } }
 }
 
-pub fn Server.history(self, after: Int) -> Page { @api.get_json<Page>("/history?after={after}") }
+pub fn Server.history(self, after: Int, timeout: Duration) -> Page {
+  @api.request("/history?after={after}", web.Request {
+    timeout,
+    decompress: true,
+  }).parse_json<Page>()
+}
+
+pub fn Server.freeze(self, freeze: Freeze) -> FrozenInventory {
+  body = json.encode(FreezeRequest { holder: freeze.holder, seconds: freeze_limit.seconds() })
+  @api.request("/freezes/{freeze.id}", web.Request {
+    method: "PUT",
+    body: :json(body),
+  }).parse_json<FrozenInventory>()
+}
+
+pub fn Server.remove(self, freeze: Freeze, steps: [Action]) {
+  body = json.encode(RemovalRequest { steps: copy steps })
+  _ = @api.request("/freezes/{freeze.id}/removal", web.Request { method: "PUT", body: :json(body) })
+}
+
+pub fn Server.release(self, freeze: Freeze) {
+  _ = @api.request("/freezes/{freeze.id}", web.Request { method: "DELETE" })
+}

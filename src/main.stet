@@ -1,6 +1,7 @@
 // recall SERVERS COPIES
 //
-// Traces duplicated items through the game servers' histories, and prints an account of them.
+// Traces duplicated items through the game servers' histories, removes them from whoever holds them
+// now, and prints an account of every copy.
 import cli
 import error
 import io
@@ -9,14 +10,17 @@ import settings
 import system
 import ./copies
 import ./game { Server }
+import ./lots { Count }
 import ./recall
 import ./report
 
-// Traces duplicated items. RECALL_TOKEN is the token for the game's servers.
+// Traces duplicated items and removes them. RECALL_TOKEN is the token for the game's servers.
 data Options {
-  servers: cli.File,  // JSON with each server's name and URL
-  copies: cli.File,   // JSON that lists the known copies
-  json: Bool,         // print the account as JSON
+  servers: cli.File,   // JSON with each server's name and URL
+  copies: cli.File,    // JSON that lists the known copies
+  dry_run: Bool,       // only trace, and freeze nobody
+  at_once: Count = 8,  // freeze at most N holders at a time on each server
+  json: Bool,          // print the account as JSON
 }
 
 Options is cli.Cli { servers as "SERVERS", copies as "COPIES" }
@@ -42,7 +46,8 @@ fn main() -> u8 {
     return io.report(2, "recall: the list of copies can't be used: {e}")
   }
 
-  account = recall.run(servers, known)
+  policy = recall.Policy { is_dry_run: options.dry_run, at_once: options.at_once }
+  account = recall.run(servers, known, policy)
   output = if options.json {
     json.pretty(json.encode(account)) + "\n"
   } else {

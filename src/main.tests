@@ -3,6 +3,7 @@ import server/scenarios { CommandResult, Peers, peer_address, run_command, set_p
 import ./account { Account }
 import ./events { craft, gain, move, receive, send, use_up }
 import ./fake_game { FakeGame }
+import ./history
 import ./players
 import ./world { World }
 
@@ -64,9 +65,9 @@ fn incident() -> World {
   game
 }
 
-test "the trace finds every holder" {
+test "a dry run finds every holder, and freezes nobody" {
   with_game(incident(), () => {
-    expect run_command("servers copies") == CommandResult {
+    expect run_command("servers copies --dry-run") == CommandResult {
       exit_code: 1,
       stdout: """
         Duplicated   12
@@ -88,6 +89,60 @@ test "the trace finds every holder" {
 
         """,
     }
+
+    expect Peers.leases.is_empty()
+  })
+}
+
+fn belongings(server: Str, holder: Str) -> List<Text> {
+  Peers.world.stacks
+    .filter_map(((home, slot), units) => {
+      if home == server and slot.holder == holder { "{units.size} {units[0].item}" } else { none }
+    })
+    .sorted()
+}
+
+fn is_everyone_released() -> Bool { Peers.leases.all((id, _) => Peers.released.has(id)) }
+
+test "the copies are removed, and honest units are kept or returned" {
+  with_game(incident(), () => {
+    expect run_recall().totals() == (11, 1, 0)
+    expect belongings("eu", "ann").is_empty()
+    expect belongings("eu", "bob") == ["3 ore"]
+    expect belongings("us", "cy") == ["1 hilt", "2 ore"]
+    expect Peers.leases.size == 3 and is_everyone_released()
+
+    // The histories now have the removals, so a second run has nothing to do.
+    expect run_recall().totals() == (11, 1, 0) and Peers.leases.size == 3
+  })
+}
+
+test "holders are visited together, up to the limit" {
+  var crowd = World {}
+  for i in 0..7 { crowd.play("eu", gain("player{i}/a", 1, "ore"), copies: 1) }
+  with_game(crowd, () => {
+    set_peer("eu", :slow(100ms))
+    expect run_recall("--at-once 3").totals() == (7, 0, 0) and Peers.most_frozen == 3
+  })
+}
+
+test "an inventory that doesn't match the history is left alone" {
+  var tampered = incident()
+  tampered.stacks[("eu", events.slot("bob/b"))].pop()
+  with_game(tampered, () => {
+    account = run_recall()
+    expect account.totals() == (7, 1, 4) and belongings("eu", "bob") == ["6 ore"]
+    expect account.outstanding[0].reason.contains("doesn't match") and is_everyone_released()
+  })
+}
+
+test "nobody is frozen on a server whose history contradicts the list" {
+  var mislisted = incident()
+  mislisted.duplications.push((history.EventId { server: "eu", event: 2 }, "gem", 1))
+  with_game(mislisted, () => {
+    account = run_recall()
+    expect account.totals() == (0, 0, 13) and Peers.leases.is_empty()
+    expect account.server_problems["eu"].contains("event 2 is impossible")
   })
 }
 
@@ -95,8 +150,8 @@ test "copies that went to a server that's down are out of reach" {
   with_game(incident(), () => {
     set_peer("us", :down)
     account = run_recall()
-    expect account.totals() == (0, 0, 12) and account.server_problems.keys() == ["us"]
-    expect account.outstanding[2].reason == "sent to us in event 4, and not seen to arrive"
+    expect account.totals() == (6, 0, 6) and account.server_problems.keys() == ["us"]
+    expect account.outstanding[0].reason == "sent to us in event 4, and not seen to arrive"
   })
 }
 

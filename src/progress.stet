@@ -1,8 +1,10 @@
 // All that a run's tasks share.
-import ./account { Account, Setbacks }
-import ./history { Page }
-import ./ledger { KnownCopies }
+import ./account { Account, Setbacks, Visit }
+import ./game { Freeze, FrozenInventory }
+import ./history { Action, Page }
+import ./ledger { Holder, KnownCopies }
 import ./lots { Amount }
+import ./removal
 import ./trail { Trail }
 
 pub shared port Desk = Progress {
@@ -12,6 +14,12 @@ pub shared port Desk = Progress {
   note_outage,
   note_caught_up,
   retrace,
+  holders_to_visit,
+  has_copies,
+  note_freeze,
+  judge,
+  note_visit,
+  note_release,
   account,
 }
 
@@ -32,6 +40,67 @@ fn Progress.note_outage(edit self, server: Str, reason: Str) {
   @setbacks.outages[server] = "its history couldn't be read: {reason}"
 }
 
-fn Progress.note_caught_up(edit self, server: Str) { @setbacks.outages.swap_remove(server) }
+fn Progress.note_caught_up(edit self, server: Str) {
+  @setbacks.outages.swap_remove(server)
+  @setbacks.visits.retain((holder, visit) => holder.server != server or visit is not :removed)
+}
+
 fn Progress.retrace(edit self) { @trail.retrace() }
+
+// Nobody is frozen on a server whose history can't be read, since nothing could be checked there.
+fn Progress.holders_to_visit(self, server: Str) -> List<Holder> {
+  if @is_flawed(server) or @setbacks.outages.has(server) { return [] }
+  @trail.ledger.inventories.filter_map(
+    (holder, bag) => if holder.server == server and bag.copies > 0 { copy holder } else { none }
+  )
+}
+
+fn Progress.has_copies(self, holder: Holder) -> Bool {
+  @trail.ledger.inventories.get(holder) is some(bag) and bag.copies > 0
+}
+
+fn Progress.note_freeze(edit self, freeze: Freeze) {
+  claim @setbacks.still_frozen == old @setbacks.still_frozen + [freeze]
+
+  @setbacks.still_frozen.push(freeze)
+}
+
+fn Progress.note_release(edit self, freeze: Freeze) {
+  claim @setbacks.still_frozen == (old @setbacks.still_frozen).filter(other => other != freeze)
+
+  @setbacks.still_frozen.retain(other => other != freeze)
+}
+
+pub type Verdict = remove(List<Action>) | slipped_away | history_is_behind | differs
+
+// Follows whatever has been read since the last trace, and decides what to do with a frozen holder.
+fn Progress.judge(edit self, freeze: Freeze, frozen: FrozenInventory) -> Verdict {
+  claim if result is :remove(_) {
+    @trail.ledger.last_event(freeze.server) >= frozen.last_event
+      and not @trail.flaws.has(freeze.server)
+      and @trail.ledger.inventories.get(Holder { server: freeze.server, name: freeze.holder })
+        is some(bag)
+      and removal.is_as_traced(bag, frozen.stacks)
+  }
+
+  @trail.follow()
+  if @is_flawed(freeze.server) or @trail.ledger.last_event(freeze.server) < frozen.last_event {
+    return :history_is_behind
+  }
+
+  holder = Holder { server: freeze.server, name: freeze.holder }
+  bag = @trail.ledger.inventories.get(holder) else return :slipped_away
+  if bag.copies == 0 { return :slipped_away }
+  if not removal.is_as_traced(bag, frozen.stacks) { return :differs }
+  :remove(removal.plan(holder.name, bag, freeze.id))
+}
+
+fn Progress.note_visit(edit self, holder: Holder, visit: Visit?) {
+  if visit is some(ended) {
+    @setbacks.visits[holder] = ended
+  } else {
+    @setbacks.visits.swap_remove(holder)
+  }
+}
+
 fn Progress.account(self) -> Account { Account.of(@trail, @setbacks) }

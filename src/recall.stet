@@ -1,43 +1,31 @@
 // Runs a recall on all the servers at once.
 import tasks
-import ./account { Account, Setbacks }
+import ./account { Account }
 import ./game { Server }
 import ./ledger { KnownCopies }
+import ./lots { Count }
 import ./progress { Desk, Progress }
+import ./reading { survey }
+import ./visit { visit }
 
-pub fn run(servers: [Server], known: KnownCopies) -> Account {
+pub data Policy { is_dry_run: Bool, at_once: Count }
+
+pub fn run(servers: [Server], known: KnownCopies, policy: Policy) -> Account {
   with Desk = Progress(servers.map(server => server.name), known) {
     survey(servers)
+    if not policy.is_dry_run {
+      tasks.each_index(servers.size, i => sweep(servers[i], policy.at_once))
+      survey(servers)
+    }
+
     Desk.account()
   }
 }
 
-// Reads every history to its end, and works out where the copies are.
-fn survey(servers: [Server]) {
-  tasks.each_index(servers.size, i => {
-    catch_up(servers[i]) catch e {
-      return Desk.note_outage(servers[i].name, e.operator_message())
-    }
-
-    Desk.note_caught_up(servers[i].name)
+// Visits everyone on the server who had copies at the last trace, and still seems to.
+fn sweep(server: Server, at_once: Count) {
+  holders = Desk.holders_to_visit(server.name)
+  tasks.each_index(holders.size, max_tasks: at_once, i => {
+    if Desk.has_copies(holders[i]) { _ = visit(server, holders[i]) }
   })
-
-  Desk.retrace()
-}
-
-// Reads as far as the history reached when this was called, since a busy server's never ends.
-fn catch_up(server: Server) {
-  head = read_page(server)
-  while Desk.events_read(server.name) < head and not Desk.is_flawed(server.name) {
-    _ = read_page(server)
-  }
-}
-
-// Returns the number of the server's latest event.
-fn read_page(server: Server) -> Int {
-  after = Desk.events_read(server.name)
-  page = server.history(after)
-  head = page.head
-  Desk.add_page(server.name, after, page)
-  head
 }

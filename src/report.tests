@@ -1,5 +1,6 @@
-import ./account { Freeze, Setbacks }
+import ./account { Setbacks, Visit }
 import ./events { craft, dismantle, gain, move, page, refund, send, use_up }
+import ./game { Freeze }
 import ./history { EventId }
 import ./ledger { Duplication, Holder }
 import ./trail { Trail }
@@ -25,7 +26,9 @@ fn traced(last_holder: Str) -> Trail {
 test "the report has a line for every copy, and names who may be frozen" {
   setbacks = Setbacks {
     outages: Map.of_pairs([("us", "it's down")]),
-    visits: Map.of_pairs([(Holder { server: "eu", name: "bob" }, "the freeze timed out")]),
+    visits: Map.of_pairs([
+      (Holder { server: "eu", name: "bob" }, Visit.failed("the freeze timed out")),
+    ]),
     still_frozen: [Freeze { server: "eu", holder: "bob", id: "f1" }],
   }
 

@@ -1,0 +1,42 @@
+// Reads the servers' histories.
+import tasks
+import ./game { Server }
+import ./progress { Desk }
+
+// The time limit for one attempt at a page, when no frozen player is waiting for it.
+const unhurried = 10s
+
+// Reads every history to its end, and works out where the copies are.
+pub fn survey(servers: [Server]) {
+  tasks.each_index(servers.size, i => {
+    read_to_end(servers[i]) catch e {
+      return Desk.note_outage(servers[i].name, e.operator_message())
+    }
+
+    Desk.note_caught_up(servers[i].name)
+  })
+
+  Desk.retrace()
+}
+
+// Reads as far as the history reached when this was called, since a busy server's never ends.
+fn read_to_end(server: Server) {
+  head = read_page(server, unhurried)
+  read_as_far_as(server, head, unhurried)
+}
+
+// Stops short if the history is flawed, or ends before that event.
+pub fn read_as_far_as(server: Server, event: Int, timeout: Duration) {
+  while Desk.events_read(server.name) < event and not Desk.is_flawed(server.name) {
+    if read_page(server, timeout) < event { return }
+  }
+}
+
+// Returns the number of the server's latest event.
+fn read_page(server: Server, timeout: Duration) -> Int {
+  after = Desk.events_read(server.name)
+  page = server.history(after, timeout)
+  head = page.head
+  Desk.add_page(server.name, after, page)
+  head
+}

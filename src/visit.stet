@@ -1,0 +1,55 @@
+// One holder's turn: freeze, check, remove and release.
+import tasks
+import uuid
+import ./account { Visit }
+import ./game { Freeze, Server }
+import ./ledger { Holder }
+import ./progress { Desk }
+import ./reading
+
+// Returns false if the holder may still be frozen.
+pub fn visit(server: Server, holder: Holder) -> Bool {
+  freeze = Freeze { server: server.name, holder: holder.name, id: "{uuid.v4(Random.bytes(16))}" }
+  Desk.note_freeze(freeze)
+  Desk.note_visit(
+    holder,
+    tasks.limit_waits(game.freeze_limit, () => freeze_and_remove(server, freeze)),
+  )
+
+  // Even a freeze that failed is released, since it may have taken effect, or may yet.
+  release(server, freeze)
+}
+
+// Returns none if the copies have left this holder.
+fn freeze_and_remove(server: Server, freeze: Freeze) -> Visit? {
+  frozen = server.freeze(freeze) catch e {
+    return :failed("couldn't be frozen: {e.operator_message()}")
+  }
+
+  // If the holder has done anything since the trace, follow that now. Trying again later would
+  // never catch someone who's always busy.
+  reading.read_as_far_as(server, frozen.last_event, game.hurried) catch e {
+    return :failed("the holder's latest moves couldn't be read: {e.operator_message()}")
+  }
+
+  match Desk.judge(freeze, frozen) {
+    :slipped_away => none
+    :history_is_behind =>
+      :failed("the history couldn't be followed as far as the holder's latest move")
+    :differs => :failed("the inventory doesn't match the history, so it was left alone")
+    :remove(steps) => {
+      server.remove(freeze, steps) catch e {
+        return :failed("the removal wasn't confirmed: {e.operator_message()}")
+      }
+
+      :removed
+    }
+  }
+}
+
+// Returns whether the server confirmed it.
+pub fn release(server: Server, freeze: Freeze) -> Bool {
+  server.release(freeze) catch _ { return false }
+  Desk.note_release(freeze)
+  true
+}
