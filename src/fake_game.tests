@@ -1,9 +1,11 @@
 // Game servers that keep to PROTOCOL.md, over the model of the game.
 import json
+import random
 import server/scenarios { FakeResponse, PeerRequest, Peers }
 import ./events
 import ./game { FreezeRequest, FrozenInventory, RemovalRequest }
 import ./history { Page }
+import ./players
 import ./removal { Stack }
 import ./world { World }
 
@@ -16,6 +18,11 @@ pub shared type FakeGame {
   pub leases: Map<Text, Lease> = Map(),
   pub released: Set<Text> = Set(),
   pub most_frozen: Int = 0,
+  // Just before each new freeze takes effect, the first of these happens on that server.
+  pub dodges: List<history.Action> = [],
+  // The players get a few turns before each request, until these run out.
+  pub turns_left: Int = 0,
+  pub rng: random.Rng = random.new(1),
 }
 
 pub FakeGame is Peers {
@@ -24,6 +31,7 @@ pub FakeGame is Peers {
       return FakeResponse { status: 401 }
     }
 
+    for _ in 0..min(@turns_left, 3) { @take_turn(request.at) }
     match request.route {
       ["GET", "history"] =>
         @history(request.peer, request.query["after"].to_int() else panic("after"))
@@ -36,6 +44,13 @@ pub FakeGame is Peers {
       else => FakeResponse { status: 404 }
     }
   }
+}
+
+fn FakeGame.take_turn(edit self, now: Moment) {
+  @turns_left -= 1
+  (server, action, _) = players.choose(@world, edit @rng, may_duplicate: false) else return
+  frozen = @frozen_on(server, now)
+  if not holders_in(action).any(holder => frozen.has(holder)) { @world.play(server, action) }
 }
 
 fn FakeGame.history(self, server: Str, after: Int) -> FakeResponse {
@@ -60,6 +75,7 @@ fn FakeGame.freeze(edit self, id: Str, request: PeerRequest) -> FakeResponse {
   asked = json.try_decode<FreezeRequest>(request.body) else panic("a freeze is well formed")
   server = request.peer
   if not @leases.has(id) and not @frozen_on(server, request.at).has(asked.holder) {
+    if not @dodges.is_empty() { @world.play(server, @dodges.remove(0)) }
     @leases[id] = Lease { server, holder: asked.holder, ends: request.at + 1s * asked.seconds }
     @most_frozen = max(@most_frozen, @frozen_on(server, request.at).size)
   }

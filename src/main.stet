@@ -16,11 +16,13 @@ import ./report
 
 // Traces duplicated items and removes them. RECALL_TOKEN is the token for the game's servers.
 data Options {
-  servers: cli.File,   // JSON with each server's name and URL
-  copies: cli.File,    // JSON that lists the known copies
-  dry_run: Bool,       // only trace, and freeze nobody
-  at_once: Count = 8,  // freeze at most N holders at a time on each server
-  json: Bool,          // print the account as JSON
+  servers: cli.File,     // JSON with each server's name and URL
+  copies: cli.File,      // JSON that lists the known copies
+  dry_run: Bool,         // only trace, and freeze nobody
+  at_once: Count = 8,    // freeze at most N holders at a time on each server
+  rounds: Count = 10,    // chase what's left at most N times
+  pause: Duration = 2s,  // wait this long after a round that gets nowhere
+  json: Bool,            // print the account as JSON
 }
 
 Options is cli.Cli { servers as "SERVERS", copies as "COPIES" }
@@ -46,7 +48,13 @@ fn main() -> u8 {
     return io.report(2, "recall: the list of copies can't be used: {e}")
   }
 
-  policy = recall.Policy { is_dry_run: options.dry_run, at_once: options.at_once }
+  policy = recall.Policy {
+    is_dry_run: options.dry_run,
+    at_once: options.at_once,
+    rounds: options.rounds,
+    pause: options.pause,
+  }
+
   account = recall.run(servers, known, policy)
   output = if options.json {
     json.pretty(json.encode(account)) + "\n"

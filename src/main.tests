@@ -1,4 +1,6 @@
 // These tests run the real main against fake game servers, on a simulated network and clock.
+import random
+import tasks
 import server/scenarios { CommandResult, Peers, peer_address, run_command, set_peer, write_file }
 import ./account { Account }
 import ./events { craft, gain, move, receive, send, use_up }
@@ -152,6 +154,84 @@ test "copies that went to a server that's down are out of reach" {
     account = run_recall()
     expect account.totals() == (6, 0, 6) and account.server_problems.keys() == ["us"]
     expect account.outstanding[0].reason == "sent to us in event 4, and not seen to arrive"
+  })
+}
+
+// Ann has ten ore, of which six are copies.
+fn one_holder() -> World {
+  var game = World {}
+  game.play("eu", gain("ann/a", 10, "ore"), copies: 6)
+  game
+}
+
+test "copies that are passed on just before each freeze are chased" {
+  Peers.dodges = [move("ann/a", 7, "bob/b"), move("bob/b", 7, "cy/c")]
+  with_game(one_holder(), () => {
+    expect run_recall().totals() == (6, 0, 0)
+    expect belongings("eu", "ann").is_empty() and belongings("eu", "cy") == ["4 ore"]
+    expect is_everyone_released()
+  })
+}
+
+test "a holder can't escape by staying busy" {
+  Peers.dodges = [craft("ann/b", "blade", [("ann/a", 10)])]
+  with_game(one_holder(), () => {
+    expect run_recall("--rounds 1").totals() == (6, 0, 0) and belongings("eu", "ann") == ["4 ore"]
+  })
+}
+
+test "copies that outrun the last round are reported where they are" {
+  Peers.dodges = [move("ann/a", 10, "bob/b"), move("bob/b", 10, "cy/c")]
+  with_game(one_holder(), () => {
+    account = run_recall("--rounds 2")
+    expect account.totals() == (0, 0, 6) and account.outstanding[0].holder == "cy"
+  })
+}
+
+test "the chase waits for a server to come back and a transfer to arrive" {
+  Peers.dodges = [send("ann/a", 10, "us")]
+  with_game(one_holder(), () => {
+    set_peer("us", :down)
+    (account, _) = tasks.all(
+      () => run_recall(),
+      () => {
+        _ = tasks.sleep(5s)
+        Peers.world.play("us", receive("cy/c", 10, "ore", "eu", 2))
+        set_peer("us", :ok)
+      },
+    )
+    expect account.totals() == (6, 0, 0) and account.server_problems.is_empty()
+  })
+}
+
+test "a later run with a longer list finds copies that were refunded as honest" {
+  var game = one_holder()
+  game.play("eu", gain("ann/g", 2, "gem"), copies: 2)
+  game.play("eu", craft("ann/r", "ring", [("ann/g", 2)]))
+  game.play("eu", craft("ann/s", "sword", [("ann/a", 10), ("ann/r", 1)]))
+  with_game(game, () => {
+    whole_list = scenarios.read_file("copies") else panic("the list is there")
+    write_file("copies", `[{"server":"eu","event":1,"item":"ore","copies":6}]`)
+    expect run_recall().totals() == (6, 0, 0) and belongings("eu", "ann") == ["1 ring", "4 ore"]
+
+    write_file("copies", whole_list)
+    expect run_recall().totals() == (8, 0, 0) and belongings("eu", "ann") == ["4 ore"]
+  })
+}
+
+// The model itself fails the test if a recall ever destroys an honest unit.
+test "while players keep playing, the account matches what really happened" (seed: u64) {
+  set_time_limit(120s)
+  with_game(players.played_world(seed, 60), () => {
+    (Peers.rng, Peers.turns_left) = (random.new(seed ^ 1), 60)
+    _ = tasks.map_index(1 + Int(seed % 2), _ => run_recall("--rounds 3"))
+
+    Peers.turns_left = 0
+    account = run_recall("--rounds 2")
+    game = Peers.world
+    expect account.totals() == (game.removed, game.consumed, game.copies_left())
+    expect account.duplicated == game.duplicated() and is_everyone_released()
+    expect game.stacks.all((_, units) => world.copies_among(units) == 0)
   })
 }
 

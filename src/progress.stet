@@ -20,6 +20,7 @@ pub shared port Desk = Progress {
   judge,
   note_visit,
   note_release,
+  outstanding,
   account,
 }
 
@@ -103,4 +104,5 @@ fn Progress.note_visit(edit self, holder: Holder, visit: Visit?) {
   }
 }
 
+fn Progress.outstanding(self) -> Int { @account().outstanding_copies() }
 fn Progress.account(self) -> Account { Account.of(@trail, @setbacks) }

@@ -19,4 +19,4 @@ expect() {
 
 expect 0 usage --help
 expect 2 'no such file or folder' servers.json missing.json
-expect 1 'Outstanding  5' servers.json copies.json
+expect 1 'Outstanding  5' servers.json copies.json --pause 10ms
