@@ -18,6 +18,8 @@ pub shared type FakeGame {
   pub leases: Map<Text, Lease> = Map(),
   pub released: Set<Text> = Set(),
   pub most_frozen: Int = 0,
+  // This many releases will fail.
+  pub failing_releases: Int = 0,
   // Just before each new freeze takes effect, the first of these happens on that server.
   pub dodges: List<history.Action> = [],
   // The players get a few turns before each request, until these run out.
@@ -37,6 +39,10 @@ pub FakeGame is Peers {
         @history(request.peer, request.query["after"].to_int() else panic("after"))
       ["PUT", "freezes", id] => @freeze(id, request)
       ["PUT", "freezes", id, "removal"] => @remove(id, request)
+      ["DELETE", "freezes", _] if @failing_releases > 0 => {
+        @failing_releases -= 1
+        FakeResponse { status: 500 }
+      }
       ["DELETE", "freezes", id] => {
         @released.add(id)
         FakeResponse { status: 204 }

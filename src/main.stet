@@ -7,12 +7,19 @@ import error
 import io
 import json { Json }
 import settings
+import sockets
 import system
+import tasks
+import ./account { Account }
 import ./copies
 import ./game { Server }
 import ./lots { Count }
 import ./recall
 import ./report
+
+// How long the command may take to stop after a signal. Its releases and last reads take up to 30
+// s.
+const grace = 60s
 
 // Traces duplicated items and removes them. RECALL_TOKEN is the token for the game's servers.
 data Options {
@@ -41,6 +48,18 @@ fn connect() -> List<Server> {
   servers
 }
 
+// Returns the exit code.
+fn publish(account: Account, as_json: Bool) -> u8 {
+  output = if as_json { json.pretty(json.encode(account)) + "\n" } else { report.text(account) }
+  io.write_stdout(output) catch e {
+    // A dry run can rebuild the rest of the account, but not this part.
+    io.print_error(report.freezes(account).trim())
+    return io.report(3, "recall: the report was lost: {e}")
+  }
+
+  if account.is_settled() { 0 } else { 1 }
+}
+
 fn main() -> u8 {
   options = cli.read<Options>("recall") catch e { return cli.report(e) }
   servers = connect() catch e { return io.report(2, "recall: {e}") }
@@ -55,13 +74,11 @@ fn main() -> u8 {
     pause: options.pause,
   }
 
-  account = recall.run(servers, known, policy)
-  output = if options.json {
-    json.pretty(json.encode(account)) + "\n"
-  } else {
-    report.text(account)
-  }
+  (exit_code, received) = sockets.until_signal([:int, :term, :hup], grace, () => {
+    account = recall.run(servers, known, policy)
+    tasks.uncanceled(forever, () => publish(account, options.json))
+  })
 
-  io.write_stdout(output) catch e { return io.report(3, "recall: the report was lost: {e}") }
-  if account.is_settled() { 0 } else { 1 }
+  if received is some(signal) { Signals.exit_with_signal(signal) }
+  exit_code
 }

@@ -1,10 +1,13 @@
 // These tests run the real main against fake game servers, on a simulated network and clock.
 import random
 import tasks
-import server/scenarios { CommandResult, Peers, peer_address, run_command, set_peer, write_file }
+import server/scenarios {
+  CommandResult, Peers, peer_address, run_command, set_peer, start_command, write_file,
+}
 import ./account { Account }
 import ./events { craft, gain, move, receive, send, use_up }
 import ./fake_game { FakeGame }
+import ./game { Freeze }
 import ./history
 import ./players
 import ./world { World }
@@ -119,10 +122,14 @@ test "the copies are removed, and honest units are kept or returned" {
   })
 }
 
+fn crowd() -> World {
+  var game = World {}
+  for i in 0..7 { game.play("eu", gain("player{i}/a", 1, "ore"), copies: 1) }
+  game
+}
+
 test "holders are visited together, up to the limit" {
-  var crowd = World {}
-  for i in 0..7 { crowd.play("eu", gain("player{i}/a", 1, "ore"), copies: 1) }
-  with_game(crowd, () => {
+  with_game(crowd(), () => {
     set_peer("eu", :slow(100ms))
     expect run_recall("--at-once 3").totals() == (7, 0, 0) and Peers.most_frozen == 3
   })
@@ -232,6 +239,92 @@ test "while players keep playing, the account matches what really happened" (see
     expect account.totals() == (game.removed, game.consumed, game.copies_left())
     expect account.duplicated == game.duplicated() and is_everyone_released()
     expect game.stacks.all((_, units) => world.copies_among(units) == 0)
+  })
+}
+
+fn is_everyone_released_or_named(account: Account) -> Bool {
+  Peers.leases.all(
+    (id, lease) => Peers.released.has(id)
+      or account.still_frozen.has(Freeze { server: lease.server, holder: lease.holder, id })
+  )
+}
+
+test "a release that fails is tried again before the command stops" {
+  Peers.failing_releases = 3
+  with_game(one_holder(), () => { expect run_recall().is_settled() and is_everyone_released() })
+}
+
+test "a server that won't release gets no more freezes that round, and the frozen are named" {
+  Peers.failing_releases = 1000
+  with_game(crowd(), () => {
+    account = run_recall("--rounds 1 --at-once 2")
+    expect account.still_frozen.map(freeze => freeze.holder) == ["player0", "player1"]
+    expect Peers.leases.size == 2 and is_everyone_released_or_named(account)
+  })
+}
+
+test "if the report is lost, the frozen are named on standard error" {
+  Peers.failing_releases = 1000
+  with_game(one_holder(), () => {
+    process = start_command("servers copies")
+    process.close_output()
+    expect process.wait_for_exit(5m) == 3 and process.stderr().contains("eu      ann")
+  })
+}
+
+test "a signal at any moment leaves nobody frozen, and a true account" {
+  with_game(incident(), () => {
+    for server in players.servers { set_peer(server, :slow(100ms)) }
+    process = start_command("servers copies --json --at-once 1")
+    _ = tasks.sleep(50ms + 100ms * each(0..8))
+    process.signal(each(:int, :term))
+    expect process.wait_for_exit(5s) is some(130 | 143)
+
+    _ = tasks.sleep(1s)
+    account = json.decode<Account>(process.stdout())
+    expect account.removed_copies() == Peers.world.removed and account.duplicated == 12
+    expect is_everyone_released() and account.still_frozen.is_empty()
+  })
+}
+
+test "whatever fails, only copies are removed, and a second run finishes the job" {
+  set_time_limit(120s)
+  with_game(incident(), () => {
+    run = simulate(() => run_command("servers copies --json --rounds 2"))
+    if json.try_decode<Account>(run.stdout) is some(account) {
+      expect is_everyone_released_or_named(account)
+      expect account.removed_copies() <= Peers.world.removed
+    } else {
+      match run.exit_code {
+        2 => expect Peers.leases.is_empty()  // It couldn't read its files.
+        3 => expect Peers.leases.all((id, _) => Peers.released.has(id) or run.stderr.contains(id))
+        else => expect run.exit_code == 137  // It was killed, so its freezes have to run out.
+      }
+    }
+
+    expect run_recall().totals() == (11, 1, 0) and Peers.world.copies_left() == 0
+  })
+}
+
+test "two runs at once on flaky servers remove each copy once" (seed: u64) {
+  set_time_limit(120s)
+  with_game(players.played_world(seed, 40), () => {
+    (Peers.rng, Peers.turns_left) = (random.new(seed ^ 1), 60)
+    for server in players.servers { set_peer(server, :flaky(40), optional: true) }
+    accounts = tasks.map_index(2, _ => run_recall("--rounds 3"))
+    named = Account {
+      ..accounts[0],
+      still_frozen: accounts.flat_map(account => account.still_frozen),
+    }
+
+    expect is_everyone_released_or_named(named)
+
+    for server in players.servers { set_peer(server, :ok) }
+    _ = tasks.sleep(1m)
+    Peers.turns_left = 0
+    account = run_recall("--rounds 2")
+    expect account.totals()
+      == (Peers.world.removed, Peers.world.consumed, Peers.world.copies_left())
   })
 }
 

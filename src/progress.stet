@@ -20,6 +20,7 @@ pub shared port Desk = Progress {
   judge,
   note_visit,
   note_release,
+  still_frozen,
   outstanding,
   account,
 }
@@ -49,10 +50,12 @@ fn Progress.note_caught_up(edit self, server: Str) {
 fn Progress.retrace(edit self) { @trail.retrace() }
 
 // Nobody is frozen on a server whose history can't be read, since nothing could be checked there.
+// Nor is anyone frozen again before their last release is confirmed.
 fn Progress.holders_to_visit(self, server: Str) -> List<Holder> {
   if @is_flawed(server) or @setbacks.outages.has(server) { return [] }
-  @trail.ledger.inventories.filter_map(
-    (holder, bag) => if holder.server == server and bag.copies > 0 { copy holder } else { none }
+  frozen = @still_frozen(server).map(freeze => freeze.holder)
+  @trail.ledger.inventories.keys().filter(
+    holder => holder.server == server and @has_copies(holder) and not frozen.has(holder.name)
   )
 }
 
@@ -70,6 +73,10 @@ fn Progress.note_release(edit self, freeze: Freeze) {
   claim @setbacks.still_frozen == (old @setbacks.still_frozen).filter(other => other != freeze)
 
   @setbacks.still_frozen.retain(other => other != freeze)
+}
+
+fn Progress.still_frozen(self, server: Str) -> List<Freeze> {
+  @setbacks.still_frozen.filter(freeze => freeze.server == server)
 }
 
 pub type Verdict = remove(List<Action>) | slipped_away | history_is_behind | differs

@@ -6,14 +6,22 @@ import ./ledger { KnownCopies }
 import ./lots { Count }
 import ./progress { Desk, Progress }
 import ./reading { survey }
-import ./visit { visit }
+import ./visit { release, visit }
+
+// How long an interrupted run goes on reading histories before it reports.
+const last_look = 10s
 
 pub data Policy { is_dry_run: Bool, at_once: Count, rounds: Count, pause: Duration }
 
+// If the task is canceled, this stops early, and still releases everyone and returns an account.
 pub fn run(servers: [Server], known: KnownCopies, policy: Policy) -> Account {
   with Desk = Progress(servers.map(server => server.name), known) {
     survey(servers)
-    if not policy.is_dry_run { chase(servers, policy) }
+    if not policy.is_dry_run and not tasks.is_canceled() {
+      chase(servers, policy)
+      wrap_up(servers)
+    }
+
     Desk.account()
   }
 }
@@ -22,7 +30,7 @@ pub fn run(servers: [Server], known: KnownCopies, policy: Policy) -> Account {
 fn chase(servers: [Server], policy: Policy) {
   for round in 1..=policy.rounds {
     outstanding = Desk.outstanding()
-    if outstanding == 0 { return }
+    if outstanding == 0 or tasks.is_canceled() { return }
     Log.line("round {round}: {outstanding} outstanding")
 
     tasks.each_index(servers.size, i => sweep(servers[i], policy.at_once))
@@ -36,10 +44,28 @@ fn chase(servers: [Server], policy: Policy) {
   }
 }
 
-// Visits everyone on the server who had copies at the last trace, and still seems to.
+type ReleaseUnconfirmed {}
+
+// Visits everyone on the server who had copies at the last trace, and still seems to. It gives up
+// for this round at the first release that fails, so that a failing server isn't left with
+// thousands of frozen players.
 fn sweep(server: Server, at_once: Count) {
+  release_again(server)
   holders = Desk.holders_to_visit(server.name)
   tasks.each_index(holders.size, max_tasks: at_once, i => {
-    if Desk.has_copies(holders[i]) { _ = visit(server, holders[i]) }
-  })
+    if tasks.is_canceled() or not Desk.has_copies(holders[i]) { return }
+    if not visit(server, holders[i]) { fail ReleaseUnconfirmed {} }
+  }) catch ReleaseUnconfirmed {} {}
+}
+
+fn release_again(server: Server) {
+  _ = tasks.map(Desk.still_frozen(server.name), freeze => release(server, freeze))
+}
+
+fn wrap_up(servers: [Server]) {
+  was_interrupted = tasks.is_canceled()
+  tasks.uncanceled(forever, () => tasks.each_index(servers.size, i => release_again(servers[i])))
+
+  // A round that was cut short hasn't read its own removals yet.
+  if was_interrupted { tasks.uncanceled(last_look, () => survey(servers)) }
 }

@@ -47,9 +47,9 @@ fn freeze_and_remove(server: Server, freeze: Freeze) -> Visit? {
   }
 }
 
-// Returns whether the server confirmed it.
+// Returns whether the server confirmed it. This goes ahead even after Ctrl-C.
 pub fn release(server: Server, freeze: Freeze) -> Bool {
-  server.release(freeze) catch _ { return false }
+  tasks.uncanceled(game.freeze_limit, () => server.release(freeze)) catch _ { return false }
   Desk.note_release(freeze)
   true
 }
