@@ -6,7 +6,7 @@ import ./ledger { KnownCopies }
 import ./lots { Count }
 import ./progress { Desk, Progress }
 import ./reading { survey }
-import ./visit { release, visit }
+import ./visit { freeze_and_remove, release, visit }
 
 // How long an interrupted run goes on reading histories before it reports.
 const last_look = 10s
@@ -15,6 +15,13 @@ pub data Policy { is_dry_run: Bool, at_once: Count, rounds: Count, pause: Durati
 
 // If the task is canceled, this stops early, and still releases everyone and returns an account.
 pub fn run(servers: [Server], known: KnownCopies, policy: Policy) -> Account {
+  claim if policy.is_dry_run { Server.freeze never called and Server.remove never called }
+
+  // These leave no way around the claims in visit.stet.
+  claim never uses Server.freeze except [visit]
+  claim never uses Server.remove except [freeze_and_remove]
+  claim never uses Desk.note_release except [release]
+
   with Desk = Progress(servers.map(server => server.name), known) {
     survey(servers)
     if not policy.is_dry_run and not tasks.is_canceled() {

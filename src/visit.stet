@@ -9,6 +9,11 @@ import ./reading
 
 // Returns false if the holder may still be frozen.
 pub fn visit(server: Server, holder: Holder) -> Bool {
+  // A freeze is put on the list for the report before it's asked for, and a release always follows.
+  claim before Server.freeze(_, asked) { Desk.note_freeze(asked) called }
+  claim after Server.freeze(_, asked) returned _ { Server.release(_, asked) called }
+  claim after Server.freeze(_, asked) failed _ { Server.release(_, asked) called }
+
   freeze = Freeze { server: server.name, holder: holder.name, id: "{uuid.v4(Random.bytes(16))}" }
   Desk.note_freeze(freeze)
   Desk.note_visit(
@@ -21,7 +26,14 @@ pub fn visit(server: Server, holder: Holder) -> Bool {
 }
 
 // Returns none if the copies have left this holder.
-fn freeze_and_remove(server: Server, freeze: Freeze) -> Visit? {
+pub fn freeze_and_remove(server: Server, freeze: Freeze) -> Visit? {
+  // A removal is sent only under a freeze, and only as judged from what that freeze showed.
+  claim before Server.remove(_, under, sent) {
+    last Server.freeze(_, under) returned shown
+      and last Desk.judge(under, shown) returned :remove(judged)
+      and judged == sent
+  }
+
   frozen = server.freeze(freeze) catch e {
     return :failed("couldn't be frozen: {e.operator_message()}")
   }
@@ -49,6 +61,8 @@ fn freeze_and_remove(server: Server, freeze: Freeze) -> Visit? {
 
 // Returns whether the server confirmed it. This goes ahead even after Ctrl-C.
 pub fn release(server: Server, freeze: Freeze) -> Bool {
+  claim before Desk.note_release(ended) { Server.release(_, ended) returned _ }
+
   tasks.uncanceled(game.freeze_limit, () => server.release(freeze)) catch _ { return false }
   Desk.note_release(freeze)
   true
