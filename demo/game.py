@@ -1,0 +1,207 @@
+"""A toy game on three servers, whose players keep playing, to try the recall on.
+
+    python3 demo/game.py FOLDER
+
+It writes FOLDER/servers.json and FOLDER/copies.json, and stops by itself after five minutes.
+"""
+import collections
+import http.server
+import json
+import pathlib
+import random
+import sys
+import threading
+import time
+
+SERVERS = ["eu", "us", "asia"]
+NAMES = ["ann", "bob", "cy", "dee", "eli", "fay"]
+MATERIALS = ["starmetal", "iron", "leather"]
+TOKEN = "demo"
+PAGE_SIZE = 5000
+
+# Every unit knows whether it's a copy, so a test can tell what a recall really took.
+Unit = collections.namedtuple("Unit", "item is_copy made_of", defaults=[False, ()])
+
+
+class Game:
+    def __init__(self, players=len(NAMES), seed=1):
+        self.random = random.Random(seed)
+        self.players = [NAMES[i] if i < len(NAMES) else f"player{i}" for i in range(players)]
+        self.lock = threading.Lock()
+        self.bags = collections.defaultdict(dict)  # (server, holder) -> stack -> units
+        self.histories = {server: [] for server in SERVERS}
+        self.last_events = collections.Counter()
+        self.in_transit = collections.deque()
+        self.known_copies = []
+        self.destroyed = []
+        self.freezes = {}  # id -> (server, holder)
+        self.frozen_until = {}  # (server, holder) -> (id, time)
+        self.released = set()
+        self.removals = set()
+
+    def put(self, server, slot, units):
+        self.bags[server, slot["holder"]].setdefault(slot["stack"], []).extend(units)
+        self.last_events[server, slot["holder"]] = len(self.histories[server]) + 1
+
+    def pull(self, server, slot, count, copies_first=False):
+        bag = self.bags[server, slot["holder"]]
+        units = sorted(bag.pop(slot["stack"]), key=lambda unit: unit.is_copy != copies_first)
+        if units[count:]:
+            bag[slot["stack"]] = units[count:]
+        self.last_events[server, slot["holder"]] = len(self.histories[server]) + 1
+        return units[:count]
+
+    def play(self, server, event, copies=0):
+        number = len(self.histories[server]) + 1
+        kind = event["type"]
+        if kind == "gain":
+            self.put(server, event["to"], [Unit(event["item"], i < copies) for i in range(event["count"])])
+            if copies:
+                self.known_copies.append({"server": server, "event": number, "item": event["item"], "copies": copies})
+        elif kind == "move":
+            self.put(server, event["to"], self.pull(server, event["from"], event["count"]))
+        elif kind == "use":
+            self.pull(server, event["from"], event["count"])
+        elif kind == "craft":
+            parts = [self.pull(server, each["from"], each["count"]) for each in event["ingredients"]]
+            self.put(server, event["to"], [Unit(event["item"], made_of=parts)])
+        elif kind == "send":
+            units = self.pull(server, event["from"], event["count"])
+            self.in_transit.append((event["server"], {"server": server, "event": number}, units))
+        elif kind == "receive":
+            self.put(server, event["to"], self.in_transit.popleft()[2])
+        elif kind == "remove":
+            self.destroyed += self.pull(server, event["from"], event["count"], copies_first=True)
+        elif kind == "dismantle":
+            piece = self.pull(server, event["from"], 1)[0]
+            parts = [sorted(part, key=lambda unit: unit.is_copy) for part in piece.made_of]
+            for refund in event["refunds"]:
+                part = parts[refund["ingredient"]]
+                self.put(server, refund["to"], part[:refund["count"]])
+                del part[:refund["count"]]
+            self.destroyed += [unit for part in parts for unit in part]
+        self.histories[server].append(json.dumps({"number": number, **event}))
+
+    def freeze_on(self, server, holder):
+        freeze, until = self.frozen_until.get((server, holder), (None, 0))
+        return freeze if time.monotonic() < until and freeze not in self.released else None
+
+    def slot(self, server, holder, item):
+        return {"holder": holder, "stack": item if item in MATERIALS else f"s{len(self.histories[server])}"}
+
+    def take_turn(self, duplication_chance=0.0):
+        pick = self.random.choice
+        server = self.in_transit[0][0] if self.in_transit else pick(SERVERS)
+        holder, other = pick(self.players), pick(self.players)
+        if self.freeze_on(server, holder) or self.freeze_on(server, other):
+            return
+        if self.in_transit:
+            _, sent, units = self.in_transit[0]
+            to = self.slot(server, holder, units[0].item)
+            return self.play(server, dict(type="receive", sent=sent, to=to, item=units[0].item, count=len(units)))
+
+        bag = self.bags[server, holder]
+        kind = pick(["gain", "gain", "move", "move", "move", "use", "craft", "send"]) if bag else "gain"
+        if kind == "gain":
+            is_bug = self.random.random() < duplication_chance
+            item, count = "starmetal" if is_bug else pick(MATERIALS), self.random.randint(1, 9)
+            gain = dict(type="gain", to=self.slot(server, holder, item), item=item, count=count)
+            return self.play(server, gain, copies=count if is_bug else 0)
+
+        stacks = self.random.sample(list(bag), min(len(bag), 2))
+        taken = [{"from": {"holder": holder, "stack": stack}, "count": self.random.randint(1, len(bag[stack]))}
+                 for stack in stacks]
+        if kind == "craft":
+            item = pick(["sword", "shield", "helm"])
+            self.play(server, dict(type=kind, ingredients=taken, to=self.slot(server, holder, item), item=item))
+        elif kind == "move":
+            self.play(server, dict(type=kind, **taken[0], to=self.slot(server, other, bag[stacks[0]][0].item)))
+        elif kind == "send":
+            self.play(server, dict(type=kind, **taken[0], server=pick([s for s in SERVERS if s != server])))
+        else:
+            self.play(server, dict(type=kind, **taken[0]))
+
+    def answer(self, server, method, path, body):
+        """Returns a status and a body."""
+        if method == "GET" and path.startswith("/history?after="):
+            after, history = int(path.partition("=")[2]), self.histories[server]
+            events = ",".join(history[after:after + PAGE_SIZE])
+            return 200, f'{{"server":"{server}","head":{len(history)},"events":[{events}]}}'
+        match [method, *path.split("/")[1:]]:
+            case ["PUT", "freezes", freeze]:
+                owner = (server, body["holder"])
+                if freeze not in self.freezes and not self.freeze_on(*owner):
+                    self.freezes[freeze] = owner
+                    self.frozen_until[owner] = (freeze, time.monotonic() + body["seconds"])
+                if self.freeze_on(*owner) != freeze:
+                    return 409, ""
+                stacks = [dict(stack=name, item=units[0].item, count=len(units))
+                          for name, units in self.bags[owner].items()]
+                return 200, json.dumps(dict(last_event=self.last_events[owner], stacks=stacks))
+            case ["PUT", "freezes", freeze, "removal"]:
+                if freeze not in self.removals:
+                    if freeze not in self.freezes or self.freeze_on(*self.freezes[freeze]) != freeze:
+                        return 409, ""
+                    self.removals.add(freeze)
+                    for step in body["steps"]:
+                        self.play(server, step)
+                return 204, ""
+            case ["DELETE", "freezes", freeze]:
+                self.released.add(freeze)
+                return 204, ""
+        return 404, ""
+
+    def open(self, folder):
+        """Starts the servers and the players in the background, and writes the recall's two files."""
+        addresses = {}
+        for server in SERVERS:
+            listener = Listener(("127.0.0.1", 0), Handler)
+            listener.game, listener.name = self, server
+            addresses[server] = f"http://127.0.0.1:{listener.server_port}"
+            threading.Thread(target=listener.serve_forever, daemon=True).start()
+        threading.Thread(target=self.keep_playing, daemon=True).start()
+
+        folder = pathlib.Path(folder)
+        folder.mkdir(parents=True, exist_ok=True)
+        (folder / "servers.json").write_text(json.dumps(addresses, indent=2))
+        (folder / "copies.json").write_text(json.dumps(self.known_copies, indent=2))
+
+    def keep_playing(self):
+        while True:
+            time.sleep(0.1 / min(len(self.players), 100))
+            with self.lock:
+                self.take_turn()
+
+
+class Listener(http.server.ThreadingHTTPServer):
+    request_queue_size = 128
+
+
+class Handler(http.server.BaseHTTPRequestHandler):
+    protocol_version = "HTTP/1.1"
+    disable_nagle_algorithm = True
+
+    def respond(self):
+        body = json.loads(self.rfile.read(int(self.headers.get("Content-Length", 0))) or "null")
+        status, text = 401, ""
+        if self.headers.get("Authorization") == f"Bearer {TOKEN}":
+            with self.server.game.lock:
+                status, text = self.server.game.answer(self.server.name, self.command, self.path, body)
+        self.send_response(status)
+        if status != 204:
+            self.send_header("Content-Length", str(len(text)))
+        self.end_headers()
+        self.wfile.write(text.encode())
+
+    do_GET = do_PUT = do_DELETE = respond
+
+    def log_message(self, *_):
+        pass
+
+
+if __name__ == "__main__":
+    game = Game()
+    for _ in range(150):
+        game.take_turn(duplication_chance=0.15)
+    game.open(sys.argv[1])
+    time.sleep(300)
