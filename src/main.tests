@@ -263,6 +263,32 @@ test "a server that won't release gets no more freezes that round, and the froze
   })
 }
 
+test "a removal that the history can't confirm stays outstanding, and the report says why" {
+  with_game(one_holder(), () => {
+    set_peer("eu", :slow(500ms))
+    (account, _) = tasks.all(
+      () => run_recall(),
+      () => {
+        while Peers.world.removed == 0 { _ = tasks.sleep(10ms) }
+        scenarios.set_peer_behavior("eu", scenarios.Behavior {
+          path: "/history",
+          response: :status(500),
+        })
+      },
+    )
+    expect account.totals() == (0, 0, 6)
+    expect account.outstanding[0].reason.starts_with("the server accepted a removal")
+  })
+}
+
+test "a holder who's under someone else's freeze is recalled once it ends" {
+  with_game(one_holder(), () => {
+    Peers.leases["theirs"] = fake_game.Lease { server: "eu", holder: "ann", ends: Clock.now() + 9s }
+    expect run_recall("--rounds 1").outstanding[0].reason.starts_with("couldn't be frozen")
+    expect run_recall().totals() == (6, 0, 0) and not Peers.released.has("theirs")
+  })
+}
+
 test "if the report is lost, the frozen are named on standard error" {
   Peers.failing_releases = 1000
   with_game(one_holder(), () => {

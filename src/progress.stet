@@ -26,6 +26,9 @@ pub shared port Desk = Progress {
 }
 
 pub type Progress { trail: Trail, setbacks: Setbacks = Setbacks {} }
+  claim every method except [note_freeze, note_release] {
+    @setbacks.still_frozen == old @setbacks.still_frozen
+  }
 
 pub fn Progress.new(servers: [Text], known: KnownCopies) -> Progress {
   Progress { trail: Trail(servers, known) }
@@ -83,12 +86,13 @@ pub type Verdict = remove(List<Action>) | slipped_away | history_is_behind | dif
 
 // Follows whatever has been read since the last trace, and decides what to do with a frozen holder.
 fn Progress.judge(edit self, freeze: Freeze, frozen: FrozenInventory) -> Verdict {
-  claim if result is :remove(_) {
+  claim if result is :remove(steps) {
     @trail.ledger.last_event(freeze.server) >= frozen.last_event
       and not @trail.flaws.has(freeze.server)
       and @trail.ledger.inventories.get(Holder { server: freeze.server, name: freeze.holder })
         is some(bag)
       and removal.is_as_traced(bag, frozen.stacks)
+      and steps == removal.plan(freeze.holder, bag, freeze.id)
   }
 
   @trail.follow()
@@ -112,4 +116,9 @@ fn Progress.note_visit(edit self, holder: Holder, visit: Visit?) {
 }
 
 fn Progress.outstanding(self) -> Int { @account().outstanding_copies() }
-fn Progress.account(self) -> Account { Account.of(@trail, @setbacks) }
+
+fn Progress.account(self) -> Account {
+  claim result.still_frozen == @setbacks.still_frozen
+
+  Account.of(@trail, @setbacks)
+}

@@ -13,6 +13,7 @@ pub type Trail {
 }
   // However much has been read, and whatever was in it, every copy is in exactly one place.
   claim @ledger.accounted_for() == duplicated(@known)
+  claim every method { identical(@known, old @known) }
 
 pub fn Trail.new(servers: [Text], known: KnownCopies) -> Trail {
   claim identical(result.known, known)
