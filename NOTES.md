@@ -15,3 +15,14 @@ SPEC.md is a brief, so these were decided here. The owner may want them otherwis
 4. **If my equipment is taken apart, I get every honest ingredient back.**
 5. **Nothing is taken from me unless my inventory is frozen and holds what the trace says.**
 6. **I'm not left frozen in silence.** When the command stops, every inventory that it froze is released or named in the report.
+
+## Other rules
+- A holder who moved just before the freeze is traced again while frozen, and loses only the copies that are still there.
+- If any stack with copies differs from the history, nothing is taken from that holder in that round.
+- Equipment is taken apart one craft at a time, all in one request. So the report has a line for each craft, and a line has 0 copies if they were all in an inner piece, which the next lines take apart. Honest equipment that was an ingredient comes back whole.
+- Copies in equipment that was used up count as consumed, and nothing is taken in their place.
+- Units that came from a server whose history can't be read, or that isn't listed, count as honest until it can be. Any copies among them are outstanding where they were last seen.
+- Nobody is frozen on a server whose history can't be read. One whose history is impossible, or contradicts the list of copies, is left alone for the rest of the run. The other servers carry on.
+- After a release fails, that server gets no more freezes in that round. The release is tried again in each later round, and before the command stops.
+- A freeze whose release wasn't confirmed is named even if it may never have begun, or has run out.
+- A copy counts as removed only once a history shows it. Until then it's outstanding, and the report says that a removal was sent.

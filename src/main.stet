@@ -17,8 +17,8 @@ import ./lots { Count }
 import ./recall
 import ./report
 
-// How long the command may take to stop after a signal. Its releases and last reads take up to 30
-// s.
+// How long the command may take to stop after a signal. Its releases and last reads need at most
+// half of this.
 const grace = 60s
 
 // Traces duplicated items and removes them. RECALL_TOKEN is the token for the game's servers.
