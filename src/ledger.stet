@@ -123,6 +123,7 @@ fn Ledger.craft(edit self, server: Str, craft: Craft) {
 
   var ingredients = List<Lot>()
   for units in craft.ingredients {
+    // The copies that have left the books so far are in `ingredients`.
     invariant @accounted_for() + lots.copies_in(ingredients) == (old self).accounted_for()
 
     ingredients.push(@withdraw(server, units.from, units.count, :player))
