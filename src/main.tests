@@ -269,7 +269,7 @@ test "a removal that the history can't confirm stays outstanding, and the report
     (account, _) = tasks.all(
       () => run_recall(),
       () => {
-        while Peers.world.removed == 0 { _ = tasks.sleep(10ms) }
+        expect scenarios.becomes_true(5s, () => Peers.world.removed > 0)
         scenarios.set_peer_behavior("eu", scenarios.Behavior {
           path: "/history",
           response: :status(500),
