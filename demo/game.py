@@ -176,6 +176,11 @@ class Game:
 class Listener(http.server.ThreadingHTTPServer):
     request_queue_size = 128
 
+    def handle_error(self, *request):
+        # An interrupted recall hangs up on the calls that it has under way.
+        if not isinstance(sys.exc_info()[1], ConnectionError):
+            super().handle_error(*request)
+
 
 class Handler(http.server.BaseHTTPRequestHandler):
     protocol_version = "HTTP/1.1"

@@ -1,6 +1,7 @@
 // These tests run the real main against fake game servers, on a simulated network and clock.
 import random
 import tasks
+import unix
 import server/scenarios {
   CommandResult, Peers, peer_address, run_command, set_peer, start_command, write_file,
 }
@@ -303,13 +304,29 @@ test "a signal at any moment leaves nobody frozen, and a true account" {
     for server in players.servers { set_peer(server, :slow(100ms)) }
     process = start_command("servers copies --json --at-once 1")
     _ = tasks.sleep(50ms + 100ms * each(0..8))
-    process.signal(each(:int, :term))
-    expect process.wait_for_exit(5s) is some(130 | 143)
+    (signal, exit_code) = each((unix.SignalKind.int, 130), (:term, 143), (:hup, 129))
+    process.signal(signal)
+    expect process.wait_for_exit(5s) == exit_code
 
     _ = tasks.sleep(1s)
     account = json.decode<Account>(process.stdout())
     expect account.removed_copies() == Peers.world.removed and account.duplicated == 12
     expect is_everyone_released() and account.still_frozen.is_empty()
+  })
+}
+
+// The command's grace period has to outlast all of its time limits.
+test "after a signal, the frozen are named even if every server hangs" {
+  with_game(crowd(), () => {
+    set_peer("eu", :slow(500ms))
+    process = start_command("servers copies --json")
+    expect scenarios.becomes_true(5s, () => Peers.leases.size == 7)
+    for server in players.servers { set_peer(server, :stall) }
+    process.signal(:term)
+    expect process.wait_for_exit(1m) == 143
+
+    account = json.decode<Account>(process.stdout())
+    expect account.still_frozen.size == 7 and is_everyone_released_or_named(account)
   })
 }
 
