@@ -264,6 +264,33 @@ test "a server that won't release gets no more freezes that round, and the froze
   })
 }
 
+test "a server gets no more freezes in later rounds while it still won't release" {
+  Peers.failing_releases = 1000
+  with_game(crowd(), () => {
+    account = run_recall("--at-once 2")
+    expect account.totals() == (2, 0, 5) and Peers.leases.size == 2
+    expect is_everyone_released_or_named(account)
+  })
+}
+
+test "a holder who still has copies isn't frozen again until their release is confirmed" {
+  var tampered = one_holder()
+  tampered.stacks[("eu", events.slot("ann/a"))].pop()
+  Peers.failing_releases = 1000
+  with_game(tampered, () => {
+    // By the second round, the first freeze has run out, and the server would accept another.
+    account = run_recall("--rounds 3 --pause 20s")
+    expect Peers.leases.size == 1 and account.still_frozen.size == 1
+  })
+}
+
+test "the recall carries on once a failed release goes through" {
+  Peers.failing_releases = 6  // Each try makes three requests, so this lasts for two rounds.
+  with_game(crowd(), () => {
+    expect run_recall("--rounds 3 --at-once 1").is_settled() and is_everyone_released()
+  })
+}
+
 test "a removal that the history can't confirm stays outstanding, and the report says why" {
   with_game(one_holder(), () => {
     set_peer("eu", :slow(500ms))

@@ -53,13 +53,27 @@ fn Progress.note_caught_up(edit self, server: Str) {
 fn Progress.retrace(edit self) { @trail.retrace() }
 
 // Nobody is frozen on a server whose history can't be read, since nothing could be checked there.
-// Nor is anyone frozen again before their last release is confirmed.
+// Nor is anyone frozen on one that has yet to confirm a release.
 fn Progress.holders_to_visit(self, server: Str) -> List<Holder> {
+  spec is_usable = not @trail.flaws.has(server)
+    and not @setbacks.outages.has(server)
+    and every freeze in @setbacks.still_frozen { freeze.server != server }
+  claim every holder: Holder {
+    result.has(holder)
+      == (is_usable
+        and holder.server == server
+        and @trail.ledger.inventories.get(holder) is some(bag)
+        and bag.copies > 0)
+  }
+
+  // Nobody is frozen again before their last release is confirmed.
+  claim every freeze in @setbacks.still_frozen {
+    not result.has(Holder { server: freeze.server, name: freeze.holder })
+  }
+
   if @is_flawed(server) or @setbacks.outages.has(server) { return [] }
-  frozen = @still_frozen(server).map(freeze => freeze.holder)
-  @trail.ledger.inventories.keys().filter(
-    holder => holder.server == server and @has_copies(holder) and not frozen.has(holder.name)
-  )
+  if not @still_frozen(server).is_empty() { return [] }
+  @trail.ledger.inventories.keys().filter(holder => holder.server == server and @has_copies(holder))
 }
 
 fn Progress.has_copies(self, holder: Holder) -> Bool {
