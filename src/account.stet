@@ -3,19 +3,27 @@ import json { Json }
 import ./game { Freeze }
 import ./inventory { Inventory }
 import ./ledger { Ending, Holder, Ledger, duplicated }
+import ./lots { Count }
 import ./trail { Trail }
 
-pub data Account is Json {
-  duplicated: Int,
-  removed: List<Ending>,
-  consumed: List<Ending>,
-  outstanding: List<Outstanding>,
-  still_frozen: List<Freeze>,
-  server_problems: Map<Text, Text>,
+// Only this module can make or change an account, so nothing is dropped on its way to the report.
+pub type Account {
+  pub readonly duplicated: Int,
+  pub readonly removed: List<Ending>,
+  pub readonly consumed: List<Ending>,
+  pub readonly outstanding: List<Outstanding>,
+  pub readonly still_frozen: List<Freeze>,
+  pub readonly server_problems: Map<Text, Text>,
 }
+  claim @removed.sum(line => line.copies)
+      + @consumed.sum(line => line.copies)
+      + @outstanding.sum(line => line.copies)
+    == @duplicated
+
+pub Account is Json
 
 // Copies that are still in the game, and where they were last seen.
-pub data Outstanding { server: Text, holder: Text?, item: Text, copies: Int, reason: Text }
+pub data Outstanding { server: Text, holder: Text?, item: Text, copies: Count, reason: Text }
 
 // How the last visit to a holder ended. `removed` lasts only until the history shows the removal.
 pub type Visit = removed | failed(reason: Text)
@@ -31,8 +39,7 @@ pub data Setbacks {
 
 pub fn Account.of(trail: Trail, setbacks: Setbacks) -> Account {
   claim result.duplicated == duplicated(trail.known)
-  claim result.removed_copies() + result.consumed_copies() + result.outstanding_copies()
-    == result.duplicated
+  claim result.removed == trail.ledger.removed and result.consumed == trail.ledger.consumed
   claim result.still_frozen == setbacks.still_frozen
 
   var server_problems = setbacks.outages
@@ -55,6 +62,12 @@ pub fn Account.of(trail: Trail, setbacks: Setbacks) -> Account {
 pub fn Account.removed_copies(self) -> Int { @removed.sum(line => line.copies) }
 pub fn Account.consumed_copies(self) -> Int { @consumed.sum(line => line.copies) }
 pub fn Account.outstanding_copies(self) -> Int { @outstanding.sum(line => line.copies) }
+
+// The totals that a report shows add up too.
+pub proof fn totals_add_up(account: Account) {
+  claim account.removed_copies() + account.consumed_copies() + account.outstanding_copies()
+    == account.duplicated
+}
 
 pub fn Account.is_settled(self) -> Bool { @outstanding.is_empty() and @still_frozen.is_empty() }
 

@@ -2,14 +2,28 @@
 import error
 import json { Json }
 import ./history { EventId }
-import ./ledger { Duplication, KnownCopies }
+import ./ledger { Duplication, KnownCopies, duplicated }
 import ./lots { Count }
 
 data Entry is Json { server: Text, event: Count, item: Text, copies: Count }
 
 pub fn parse(text: [u8], servers: [Text]) -> KnownCopies {
+  index(json.decode_strict<List<Entry>>(text), servers)
+}
+
+fn index(entries: [Entry], servers: [Text]) -> KnownCopies {
+  // Every entry is kept as it was listed, and no copy is added.
+  claim if succeeds {
+    every entry in entries {
+      result.get(EventId { server: entry.server, event: entry.event })
+        == Duplication { item: entry.item, copies: entry.copies }
+    }
+  }
+
+  claim if succeeds { duplicated(result) == entries.sum(entry => entry.copies) }
+
   var known = KnownCopies(), total = 0
-  for entry in json.decode_strict<List<Entry>>(text) {
+  for entry in entries {
     id = EventId { server: entry.server, event: entry.event }
     if not servers.has(id.server) { fail error.other("there's no server named {id.server}") }
     if known.has(id) {

@@ -48,10 +48,22 @@ fn connect() -> List<Server> {
   servers
 }
 
+fn layout(account: Account, as_json: Bool) -> Text {
+  if as_json { json.pretty(json.encode(account)) + "\n" } else { report.text(account) }
+}
+
 // Returns the exit code.
 fn publish(account: Account, as_json: Bool) -> u8 {
-  output = if as_json { json.pretty(json.encode(account)) + "\n" } else { report.text(account) }
-  io.write_stdout(output) catch e {
+  // Success means that the whole account was printed, no copy is left and nobody may be frozen.
+  claim if result == 0 {
+    account.outstanding.is_empty() and account.still_frozen.is_empty()
+  }
+
+  claim if result != 3 {
+    io.printed() is some(printed) and printed == layout(account, as_json).bytes
+  }
+
+  io.write_stdout(layout(account, as_json)) catch e {
     // A dry run can rebuild the rest of the account, but not this part.
     io.print_error(report.freezes(account).trim())
     return io.report(3, "recall: the report was lost: {e}")
@@ -61,6 +73,24 @@ fn publish(account: Account, as_json: Bool) -> u8 {
 }
 
 fn main() -> u8 {
+  // The recall gets the list that was read, and the account that it returns is the one published.
+  claim before recall.run(_, listed, _) {
+    last copies.parse returned parsed and identical(parsed, listed)
+  }
+
+  claim before publish(account, _) { last recall.run returned final and identical(final, account) }
+  claim after recall.run returned _ { publish called }
+  claim recall.run.calls.size <= 1
+
+  // Nothing is changed on a server except by the recall, and nothing at all in a dry run.
+  claim never uses Server.freeze except [recall.run]
+  claim never uses Server.remove except [recall.run]
+  claim before recall.run(_, _, policy) {
+    last cli.read<Options> returned given and policy.is_dry_run == given.dry_run
+  }
+
+  claim never uses network except [Server.history, Server.freeze, Server.remove, Server.release]
+
   options = cli.read<Options>("recall") catch e { return cli.report(e) }
   servers = connect() catch e { return io.report(2, "recall: {e}") }
   known = copies.parse(io.read(options.copies.path()), servers.map(server => server.name)) catch e {

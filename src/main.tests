@@ -244,9 +244,13 @@ test "while players keep playing, the account matches what really happened" (see
 }
 
 fn is_everyone_released_or_named(account: Account) -> Bool {
+  is_everyone_released_or_among(account.still_frozen)
+}
+
+fn is_everyone_released_or_among(named: [Freeze]) -> Bool {
   Peers.leases.all(
     (id, lease) => Peers.released.has(id)
-      or account.still_frozen.has(Freeze { server: lease.server, holder: lease.holder, id })
+      or named.has(Freeze { server: lease.server, holder: lease.holder, id })
   )
 }
 
@@ -382,12 +386,7 @@ test "two runs at once on flaky servers remove each copy once" (seed: u64) {
     (Peers.rng, Peers.turns_left) = (random.new(seed ^ 1), 60)
     for server in players.servers { set_peer(server, :flaky(40), optional: true) }
     accounts = tasks.map_index(2, _ => run_recall("--rounds 3"))
-    named = Account {
-      ..accounts[0],
-      still_frozen: accounts.flat_map(account => account.still_frozen),
-    }
-
-    expect is_everyone_released_or_named(named)
+    expect is_everyone_released_or_among(accounts.flat_map(account => account.still_frozen))
 
     for server in players.servers { set_peer(server, :ok) }
     _ = tasks.sleep(1m)

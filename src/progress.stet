@@ -2,7 +2,7 @@
 import ./account { Account, Setbacks, Visit }
 import ./game { Freeze, FrozenInventory }
 import ./history { Action, Page }
-import ./ledger { Holder, KnownCopies }
+import ./ledger { Holder, KnownCopies, duplicated }
 import ./lots { Amount }
 import ./removal
 import ./trail { Trail }
@@ -26,11 +26,14 @@ pub shared port Desk = Progress {
 }
 
 pub type Progress { trail: Trail, setbacks: Setbacks = Setbacks {} }
+  claim every method { identical(@trail.known, old @trail.known) }
   claim every method except [note_freeze, note_release] {
     @setbacks.still_frozen == old @setbacks.still_frozen
   }
 
 pub fn Progress.new(servers: [Text], known: KnownCopies) -> Progress {
+  claim identical(result.trail.known, known) and result.setbacks.still_frozen.is_empty()
+
   Progress { trail: Trail(servers, known) }
 }
 
@@ -129,9 +132,11 @@ fn Progress.note_visit(edit self, holder: Holder, visit: Visit?) {
   }
 }
 
-fn Progress.outstanding(self) -> Int { @account().outstanding_copies() }
+fn Progress.outstanding(self) -> Int { Account.of(@trail, @setbacks).outstanding_copies() }
 
 fn Progress.account(self) -> Account {
+  claim result.duplicated == duplicated(@trail.known)
+  claim result.removed == @trail.ledger.removed and result.consumed == @trail.ledger.consumed
   claim result.still_frozen == @setbacks.still_frozen
 
   Account.of(@trail, @setbacks)

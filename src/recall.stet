@@ -15,6 +15,12 @@ pub data Policy { is_dry_run: Bool, at_once: Count, rounds: Count, pause: Durati
 
 // If the task is canceled, this stops early, and still releases everyone and returns an account.
 pub fn run(servers: [Server], known: KnownCopies, policy: Policy) -> Account {
+  // The run keeps one set of books, for the whole list of copies, and returns their final account.
+  claim Progress.new.calls.size == 1
+  claim before Progress.new(_, listed) { identical(listed, known) }
+  claim last Progress.account returned drawn_up and identical(drawn_up, result)
+  claim before Progress.note_freeze(_, _) { not Progress.account called }
+
   claim if policy.is_dry_run { Server.freeze never called and Server.remove never called }
 
   // These leave no way around the claims in visit.stet.
