@@ -27,6 +27,8 @@ pub fn plain(item: Str, count: Amount, copies: Amount = 0) -> Lot {
 
 pub fn crafted(item: Str, take ingredients: List<Lot>) -> Lot {
   claim result.count == 1 and result.copies == copies_in(old ingredients)
+  claim result.item == item and result.is_equipment() == (result.copies > 0)
+  claim if result.is_equipment() { identical(result.ingredients, old ingredients) }
 
   copies = ingredients.sum(lot => lot.copies)
   if copies == 0 { plain(item, 1) } else { Lot { item, count: 1, copies, ingredients } }

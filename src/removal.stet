@@ -24,24 +24,40 @@ pub fn is_as_traced(traced: Inventory, found: [Stack]) -> Bool {
 // Returns the steps that remove all of a holder's copies. Refunds go to new stacks, whose names
 // begin with `prefix`.
 pub fn plan(holder: Str, traced: Inventory, prefix: Str) -> List<Action> {
+  claim every step in result { step is :remove(_) | :dismantle(_) }
+
   // A stack loses exactly the copies in it, and only once.
+  claim every name, lot in traced.stacks { taken_from(name, result) == loose_copies(lot) }
   claim every step in result {
     if step is :remove(units) {
       units.from.holder == holder and traced.stacks.get(units.from.stack)?.copies == units.count
     }
   }
 
-  claim result.sum(step => if step is :remove(units) { units.count } else { 0 })
-    == traced.stacks.values().sum(lot => if lot.is_equipment() { 0 } else { lot.copies })
+  claim taken(result) == traced.stacks.values().sum(lot => loose_copies(lot))
+
+  // Every piece with copies in it is taken apart all the way, with full refunds, and no other is.
+  spec pieces = equipment_in(holder, traced, traced.stacks.keys())
+  claim left_whole(pieces, result) is some([])
 
   var steps = List<Action>()
-  for name, lot in traced.stacks {
+  names = traced.stacks.keys()
+  for at, name in names {
+    invariant taken(steps) == traced.stacks.values()[..at].sum(lot => loose_copies(lot))
+    invariant every i, other in names {
+      taken_from(other, steps) == if i < at { loose_copies(traced.stacks[other]) } else { 0 }
+    }
+
+    invariant left_whole(pieces, steps) is some(left)
+      and identical(left, equipment_in(holder, traced, names[at..]))
+
+    lot = traced.stacks[name]
     if lot.copies == 0 { continue }
     from = Slot { holder, stack: name }
     if lot.is_equipment() {
-      steps.extend(
-        take_apart(from, lot, "{prefix}.{steps.size}").map(step => Action.dismantle(step))
-      )
+      more = take_apart(from, lot, "{prefix}.{steps.size}")
+      proof in_turn(pieces, steps, equipment_in(holder, traced, names[at + 1..]), (from, lot), more)
+      steps.append(more)
     } else {
       steps.push(:remove(Units { from, count: lot.copies }))
     }
@@ -50,35 +66,36 @@ pub fn plan(holder: Str, traced: Inventory, prefix: Str) -> List<Action> {
   steps
 }
 
+// Equipment with copies in it, and where it lies.
+type Piece = (Slot, read Lot)
+
 // Each step undoes one craft. An ingredient that's itself equipment with copies in it is given back
 // whole, and taken apart by a later step.
-fn take_apart(from: Slot, piece: Lot, prefix: Str) -> List<Dismantle> {
-  var steps = List<Dismantle>(), waiting: List<(Slot, read Lot)> = [(from, piece)]
+fn take_apart(from: Slot, piece: Lot, prefix: Str) -> List<Action> {
+  claim left_whole([(from, piece)], result) is some([])
+  claim every step in result { step is :dismantle(_) }
+
+  var steps = List<Action>(), waiting: List<Piece> = [(from, piece)]
   while waiting.pop() is some((slot, lot)) {
+    invariant left_whole([(from, piece)], steps) is some(left) and identical(left, waiting)
+
     refunds = refunds_for(lot, slot.holder, "{prefix}.{steps.size}")
-    for refund in refunds {
+    spec others = waiting
+    for at, refund in refunds {
+      invariant identical(waiting, others + inner_pieces(lot, refunds[..at]))
+
       ingredient = lot.ingredients[refund.ingredient]
       if ingredient.is_equipment() { waiting.push((refund.to, ingredient)) }
     }
 
-    steps.push(Dismantle { from: slot, refunds })
+    steps.push(:dismantle(Dismantle { from: slot, refunds }))
   }
 
   steps
 }
 
 fn refunds_for(piece: Lot, holder: Str, prefix: Str) -> List<Refund> {
-  // All that's kept from the holder is the copies that went into this craft as they were.
-  claim every at in 0..piece.ingredients.size {
-    part = piece.ingredients[at]
-    refunded(result, at) == if part.is_equipment() { 1 } else { part.count - part.copies }
-  }
-
-  claim every refund in result {
-    refund.to.holder == holder
-      and refund.ingredient < piece.ingredients.size
-      and refund.item == piece.ingredients[refund.ingredient].item
-  }
+  claim is_full_refund(result, piece, holder)
 
   var refunds = List<Refund>()
   for at, part in piece.ingredients {
@@ -96,6 +113,76 @@ fn refunds_for(piece: Lot, holder: Str, prefix: Str) -> List<Refund> {
   refunds
 }
 
+// The copies in a stack that haven't been crafted into anything.
+spec fn loose_copies(lot: Lot) -> Int {
+  if lot.is_equipment() { 0 } else { lot.copies }
+}
+
+spec fn taken(steps: [Action]) -> Int {
+  steps.sum(step => if step is :remove(units) { units.count } else { 0 })
+}
+
+spec fn taken_from(stack: Str, steps: [Action]) -> Int {
+  steps.sum(step => if step is :remove(units) and units.from.stack == stack {
+    units.count
+  } else {
+    0
+  })
+}
+
+// All that's kept from the holder is the copies that went into this craft as they were.
+spec fn is_full_refund(refunds: [Refund], piece: Lot, holder: Str) -> Bool {
+  (every at in 0..piece.ingredients.size {
+    part = piece.ingredients[at]
+    refunded(refunds, at) == if part.is_equipment() { 1 } else { part.count - part.copies }
+  })
+    and (every refund in refunds {
+      refund.to.holder == holder
+        and refund.ingredient < piece.ingredients.size
+        and refund.item == piece.ingredients[refund.ingredient].item
+    })
+}
+
 spec fn refunded(refunds: [Refund], ingredient: Int) -> Int {
   refunds.sum(refund => if refund.ingredient == ingredient { refund.count } else { 0 })
+}
+
+// Carries out the steps on paper, and returns the pieces that are still to be taken apart. It's
+// none if a step takes apart anything else, or doesn't give a full refund.
+spec fn left_whole(pieces: [Piece], steps: [Action]) -> [Piece]? {
+  step = steps.last() else return pieces
+  before = try left_whole(pieces, steps[..steps.size - 1])
+  :dismantle(undoing) = step else return before
+  at = try before.find_last_where(piece => piece.0 == undoing.from)
+  if not is_full_refund(undoing.refunds, before[at].1, undoing.from.holder) { return none }
+  before.without(at) + inner_pieces(before[at].1, undoing.refunds)
+}
+
+// The refunds that still have copies in them.
+spec fn inner_pieces(piece: Lot, refunds: [Refund]) -> [Piece] {
+  refund = refunds.last() else return []
+  earlier = inner_pieces(piece, refunds[..refunds.size - 1])
+  part = piece.ingredients.get(refund.ingredient) else return earlier
+  if part.is_equipment() { earlier + [(refund.to, part)] } else { earlier }
+}
+
+// The pieces in the stacks that have these names.
+spec fn equipment_in(holder: Str, traced: Inventory, names: [Text]) -> [Piece] {
+  name = names.first() else return []
+  others = equipment_in(holder, traced, names[1..])
+  lot = traced.stacks.get(name) else return others
+  if lot.is_equipment() { others + [(Slot { holder, stack: name }, lot)] } else { others }
+}
+
+// Taking one piece apart has the same effect whatever came before it, and whatever else is waiting.
+proof fn in_turn(pieces: [Piece], done: [Action], others: [Piece], piece: Piece, steps: [Action]) {
+  require left_whole(pieces, done) is some(before) and identical(before, others + [piece])
+  require left_whole([piece], steps) is not none
+  claim left_whole([piece], steps) is some(left)
+    and left_whole(pieces, done + steps) is some(all)
+    and identical(all, others + left)
+
+  if not steps.is_empty() {
+    in_turn(pieces, done, others, piece, steps[..steps.size - 1])
+  }
 }
