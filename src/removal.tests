@@ -1,5 +1,7 @@
-import ./events { dismantle, refund, remove }
+import ./events { craft, dismantle, gain, refund, remove }
+import ./ledger { Duplication, Holder, Ledger }
 import ./lots { crafted, plain }
+import ./world { World }
 
 fn holding(stacks: [(Str, Lot)]) -> Inventory {
   var bag = Inventory()
@@ -34,4 +36,58 @@ test "a stack with copies has to be just as it was traced" {
     Stack { ..stack, stack: "b" },
   )
   expect not is_as_traced(bag, [changed])
+}
+
+type Few = Int where 0 <= it <= 2
+type Part = material(honest: Few, copies: Few) | equipment(List<Part>)
+
+// Gives Ann the part in a new stack, and returns its slot and size, or none if there's nothing to
+// it.
+fn World.give(edit self, part: Part) -> (Text, Int)? {
+  match part {
+    :material(0, 0) => none
+    :material(honest, copies) => {
+      to = "ann/{@history("eu").size}"
+      @play("eu", gain(to, honest + copies, "ore"), copies)
+      (to, honest + copies)
+    }
+    :equipment(parts) => {
+      var ingredients = List<(Text, Int)>()
+      for inner in parts { ingredients.push(@give(inner) else continue) }
+      to = "ann/{@history("eu").size}"
+      @play("eu", craft(to, "sword", ingredients.map(((from, count)) => (from[..], count))))
+      (to, 1)
+    }
+  }
+}
+
+fn has_copies(part: Part) -> Bool {
+  match part {
+    :material(_, copies) => copies > 0
+    :equipment(parts) => parts.any(inner => has_copies(inner))
+  }
+}
+
+// The stacks that Ann should be left with.
+fn honest_remains(part: Part) -> List<Text> {
+  match part {
+    :material(0, _) => []
+    :material(honest, _) => ["{honest} ore"]
+    :equipment(parts) if has_copies(part) => parts.flat_map(inner => honest_remains(inner))
+    :equipment(_) => ["1 sword"]
+  }
+}
+
+test "whatever was crafted, a plan leaves no copy and every honest part" (parts: List<Part>) {
+  var game = World {}
+  for part in parts { _ = game.give(part) }
+  var ledger =
+    Ledger(Map.of(game.duplications, ((id, item, copies)) => (id, Duplication { item, copies })))
+  for action in game.history("eu") { ledger.apply("eu", action) }
+
+  bag = ledger.inventories.get(Holder { server: "eu", name: "ann" }) else Inventory()
+  for step in plan("ann", bag, "f") { game.play("eu", step) }
+  expect game.copies_left() == 0
+  expect game.stacks.map((_, units) => "{units.size} {units[0].item}").sorted()
+    == parts.flat_map(part => honest_remains(part)).sorted()
 }

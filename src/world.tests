@@ -62,6 +62,7 @@ pub fn World.play(edit self, server: Str, action: Action, copies: Int = 0) {
       for refund in dismantle.refunds {
         units = pull_from(edit parts[refund.ingredient], refund.count, copies_first: false)
         expect units.all(unit => unit.item == refund.item)
+        expect @units(server, refund.to).is_empty()  // A refund goes to a new stack.
         @put(server, refund.to, units)
       }
 
