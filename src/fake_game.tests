@@ -44,6 +44,7 @@ pub FakeGame is Peers {
         FakeResponse { status: 500 }
       }
       ["DELETE", "freezes", id] => {
+        expect not (@leases.get(id) is some(lease) and lease.server != request.peer)
         @released.add(id)
         FakeResponse { status: 204 }
       }
@@ -102,6 +103,7 @@ fn FakeGame.freeze(edit self, id: Str, request: PeerRequest) -> FakeResponse {
 
 fn FakeGame.remove(edit self, id: Str, request: PeerRequest) -> FakeResponse {
   lease = @leases.get(id) else panic("nothing is removed without a freeze")
+  expect lease.server == request.peer
   if lease.has_removed { return FakeResponse { status: 204 } }
   if not @is_in_force(id, request.at) { return FakeResponse { status: 409 } }
 

@@ -37,6 +37,8 @@ pub fn Server.history(self, after: Int, timeout: Duration) -> Page {
 }
 
 pub fn Server.freeze(self, freeze: Freeze) -> FrozenInventory {
+  proved require freeze.server == @name
+
   body = json.encode(FreezeRequest { holder: freeze.holder, seconds: freeze_limit.seconds() })
   @api.request("/freezes/{freeze.id}", web.Request {
     method: "PUT",
@@ -45,10 +47,24 @@ pub fn Server.freeze(self, freeze: Freeze) -> FrozenInventory {
 }
 
 pub fn Server.remove(self, freeze: Freeze, steps: [Action]) {
+  proved require freeze.server == @name
+  claim before web.Client.request(_, _, request) {
+    request.body is :json(sent)
+      and last json.encode<RemovalRequest>(asked) returned encoded
+      and asked.steps == steps
+      and sent == encoded
+  }
+
   body = json.encode(RemovalRequest { steps: copy steps })
   _ = @api.request("/freezes/{freeze.id}/removal", web.Request { method: "PUT", body: :json(body) })
 }
 
 pub fn Server.release(self, freeze: Freeze) {
+  // Any other server would confirm this too, as it would for every id that it hasn't seen.
+  proved require freeze.server == @name
+  claim if succeeds {
+    any web.Client.request(_, _, request) returned _ { request.method == "DELETE" }
+  }
+
   _ = @api.request("/freezes/{freeze.id}", web.Request { method: "DELETE" })
 }

@@ -96,6 +96,8 @@ fn Progress.note_release(edit self, freeze: Freeze) {
 }
 
 fn Progress.still_frozen(self, server: Str) -> List<Freeze> {
+  claim every freeze in result { freeze.server == server }
+
   @setbacks.still_frozen.filter(freeze => freeze.server == server)
 }
 
@@ -110,6 +112,16 @@ fn Progress.judge(edit self, freeze: Freeze, frozen: FrozenInventory) -> Verdict
         is some(bag)
       and removal.is_as_traced(bag, frozen.stacks)
       and steps == removal.plan(freeze.holder, bag, freeze.id)
+  }
+
+  // A holder who passes those checks, and has copies, is never let off.
+  claim if result is not :remove(_) {
+    @trail.ledger.last_event(freeze.server) < frozen.last_event
+      or @trail.flaws.has(freeze.server)
+      or not (@trail.ledger.inventories.get(Holder { server: freeze.server, name: freeze.holder })
+          is some(bag)
+        and bag.copies > 0
+        and removal.is_as_traced(bag, frozen.stacks))
   }
 
   @trail.follow()

@@ -26,6 +26,8 @@ pub fn run(servers: [Server], known: KnownCopies, policy: Policy) -> Account {
   // These leave no way around the claims in visit.stet.
   claim never uses Server.freeze except [visit]
   claim never uses Server.remove except [freeze_and_remove]
+  claim never uses freeze_and_remove except [visit]
+  claim never uses Server.release except [release]
   claim never uses Desk.note_release except [release]
 
   with Desk = Progress(servers.map(server => server.name), known) {

@@ -14,6 +14,10 @@ pub fn visit(server: Server, holder: Holder) -> Bool {
   claim after Server.freeze(_, asked) returned _ { Server.release(_, asked) called }
   claim after Server.freeze(_, asked) failed _ { Server.release(_, asked) called }
 
+  // It's this holder who is frozen, and the release doesn't come before the removal.
+  claim before Server.freeze(_, asked) { asked.holder == holder.name }
+  claim before Server.remove(_, _, _) { not Server.release called }
+
   freeze = Freeze { server: server.name, holder: holder.name, id: "{uuid.v4(Random.bytes(16))}" }
   Desk.note_freeze(freeze)
   Desk.note_visit(
@@ -27,12 +31,18 @@ pub fn visit(server: Server, holder: Holder) -> Bool {
 
 // Returns none if the copies have left this holder.
 pub fn freeze_and_remove(server: Server, freeze: Freeze) -> Visit? {
+  proved require freeze.server == server.name
+
   // A removal is sent only under a freeze, and only as judged from what that freeze showed.
   claim before Server.remove(_, under, sent) {
     last Server.freeze(_, under) returned shown
       and last Desk.judge(under, shown) returned :remove(judged)
       and judged == sent
   }
+
+  // What's judged is sent, and only once.
+  claim after Desk.judge returned :remove(_) { Server.remove called }
+  claim Server.remove.calls.size <= 1
 
   frozen = server.freeze(freeze) catch e {
     return :failed("couldn't be frozen: {e.operator_message()}")
@@ -61,7 +71,9 @@ pub fn freeze_and_remove(server: Server, freeze: Freeze) -> Visit? {
 
 // Returns whether the server confirmed it. This goes ahead even after Ctrl-C.
 pub fn release(server: Server, freeze: Freeze) -> Bool {
+  proved require freeze.server == server.name
   claim before Desk.note_release(ended) { Server.release(_, ended) returned _ }
+  claim result == Server.release(_, freeze) returned _
 
   tasks.uncanceled(game.freeze_limit, () => server.release(freeze)) catch _ { return false }
   Desk.note_release(freeze)
