@@ -7,11 +7,33 @@ pub type Inventory { pub readonly stacks: Map<Text, Lot> = Map(), pub readonly c
 
 pub fn Inventory.new() -> Inventory { Inventory {} }
 
+pub spec fn Inventory.units_in(self, stack: Str) -> Int { @stacks.get(stack)?.count else 0 }
+pub spec fn Inventory.copies_in(self, stack: Str) -> Int { @stacks.get(stack)?.copies else 0 }
+
 pub type Taker = player | recall
 
 pub fn Inventory.withdraw(edit self, stack: Str, count: Count, taker: Taker) -> Lot {
   claim if succeeds {
     result.count == count and @copies == old @copies - result.copies
+  }
+
+  claim succeeds == (count <= (old self).units_in(stack))
+  claim if succeeds {
+    @units_in(stack) == (old self).units_in(stack) - count
+      and @copies_in(stack) == (old self).copies_in(stack) - result.copies
+  }
+
+  // A player's copies stay in the stack for as long as it has room for them.
+  claim if succeeds and taker is :player {
+    @copies_in(stack) == min((old self).copies_in(stack), @units_in(stack))
+  }
+
+  claim if succeeds and taker is :recall {
+    result.copies >= min(count, (old self).copies_in(stack))
+  }
+
+  claim every other: Text {
+    other == stack or identical(@stacks.get(other), (old @stacks).get(other))
   }
 
   edit held = @stacks.get(stack) else fail Contradiction.too_few_units
@@ -28,6 +50,14 @@ pub fn Inventory.withdraw(edit self, stack: Str, count: Count, taker: Taker) -> 
 
 pub fn Inventory.deposit(edit self, stack: Str, take lot: Lot) {
   claim if succeeds { @copies == old @copies + (old lot).copies }
+  claim if succeeds {
+    @units_in(stack) == (old self).units_in(stack) + (old lot).count
+      and @copies_in(stack) == (old self).copies_in(stack) + (old lot).copies
+  }
+
+  claim every other: Text {
+    other == stack or identical(@stacks.get(other), (old @stacks).get(other))
+  }
 
   copies = lot.copies
   if edit @stacks.get(stack) is some(held) {

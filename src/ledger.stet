@@ -46,6 +46,52 @@ pub spec fn Ledger.accounted_for(self) -> Int {
     + @consumed.sum(ending => ending.copies)
 }
 
+pub spec fn Ledger.units_at(self, server: Str, slot: Slot) -> Int {
+  held = @inventories.get(Holder { server, name: slot.holder }) else return 0
+  held.units_in(slot.stack)
+}
+
+pub spec fn Ledger.copies_at(self, server: Str, slot: Slot) -> Int {
+  held = @inventories.get(Holder { server, name: slot.holder }) else return 0
+  held.copies_in(slot.stack)
+}
+
+// Whether every stack but this one holds what it did before.
+spec fn Ledger.changed_only(self, before: Ledger, server: Str, changed: Slot) -> Bool {
+  every home: Text, slot: Slot {
+    (home == server and slot == changed)
+      or (@units_at(home, slot) == before.units_at(home, slot)
+        and @copies_at(home, slot) == before.copies_at(home, slot))
+  }
+}
+
+// The rule for mixed stacks: any stack that has lost copies has no honest unit left.
+spec fn Ledger.honest_units_left_first(self, before: Ledger) -> Bool {
+  every home: Text, slot: Slot {
+    @copies_at(home, slot) >= before.copies_at(home, slot)
+      or @copies_at(home, slot) == @units_at(home, slot)
+  }
+}
+
+// Whether the only stacks with more copies than before are those that the event delivers to.
+spec fn Ledger.blames_only(self, before: Ledger, server: Str, action: Action) -> Bool {
+  every home: Text, slot: Slot {
+    @copies_at(home, slot) <= before.copies_at(home, slot)
+      or (home == server and delivers_to(action, slot))
+  }
+}
+
+spec fn delivers_to(action: Action, slot: Slot) -> Bool {
+  match action {
+    :gain(gain) => gain.to == slot
+    :move(move) => move.to == slot
+    :craft(craft) => craft.to == slot
+    :receive(receive) => receive.to == slot
+    :dismantle(dismantle) => any refund in dismantle.refunds { refund.to == slot }
+    :use(_) | :send(_) | :remove(_) => false
+  }
+}
+
 pub fn Ledger.new(known: KnownCopies) -> Ledger {
   claim result.accounted_for() == duplicated(known)
 
@@ -61,6 +107,29 @@ pub fn Ledger.has_followed(self, id: EventId) -> Bool { id.event <= @last_event(
 // be thrown away.
 pub fn Ledger.apply(edit self, server: Str, action: Action) fails Contradiction {
   claim if succeeds { @accounted_for() == (old self).accounted_for() }
+  claim if succeeds and action is not :remove(_) | :dismantle(_) {
+    @honest_units_left_first(old self)
+  }
+
+  // Nobody is blamed for copies by an event that gave them nothing, or by honest loot.
+  claim if succeeds { @blames_only(old self, server, action) }
+  claim if succeeds and action is :gain(gain) {
+    @copies_at(server, gain.to) - (old self).copies_at(server, gain.to)
+      == ((old @unseen).get(EventId { server, event: @last_event(server) })?.copies else 0)
+  }
+
+  // In a trade, the copies that arrive are those that left.
+  claim if succeeds and action is :move(move) and move.from != move.to {
+    @units_at(server, move.from) == (old self).units_at(server, move.from) - move.count
+      and @units_at(server, move.to) == (old self).units_at(server, move.to) + move.count
+      and @copies_at(server, move.to) - (old self).copies_at(server, move.to)
+        == (old self).copies_at(server, move.from) - @copies_at(server, move.from)
+  }
+
+  // What a recall took counts against the stack's copies, so no later run takes it again.
+  claim if succeeds and action is :remove(units) {
+    @copies_at(server, units.from) <= max((old self).copies_at(server, units.from) - units.count, 0)
+  }
 
   id = EventId { server, event: @last_event(server) + 1 }
   if @unseen.has(id) and action is not :gain(_) { fail Contradiction.not_the_copies }
@@ -87,6 +156,21 @@ fn Ledger.withdraw(edit self, server: Str, from: Slot, count: Count, taker: Take
     @accounted_for() == (old self).accounted_for() - result.copies
   }
 
+  claim if succeeds {
+    @changed_only(old self, server, from)
+      and result.count == count
+      and @units_at(server, from) == (old self).units_at(server, from) - count
+      and @copies_at(server, from) == (old self).copies_at(server, from) - result.copies
+  }
+
+  claim if succeeds and taker is :player {
+    @copies_at(server, from) == min((old self).copies_at(server, from), @units_at(server, from))
+  }
+
+  claim if succeeds and taker is :recall {
+    result.copies >= min(count, (old self).copies_at(server, from))
+  }
+
   edit held =
     @inventories.get(Holder { server, name: from.holder }) else fail Contradiction.too_few_units
   held.withdraw(from.stack, count, taker)
@@ -95,6 +179,12 @@ fn Ledger.withdraw(edit self, server: Str, from: Slot, count: Count, taker: Take
 fn Ledger.deposit(edit self, server: Str, to: Slot, take lot: Lot) {
   claim if succeeds {
     @accounted_for() == (old self).accounted_for() + (old lot).copies
+  }
+
+  claim if succeeds {
+    @changed_only(old self, server, to)
+      and @units_at(server, to) == (old self).units_at(server, to) + (old lot).count
+      and @copies_at(server, to) == (old self).copies_at(server, to) + (old lot).copies
   }
 
   edit held = @inventories.get_or_insert(Holder { server, name: to.holder }, Inventory())
@@ -120,11 +210,17 @@ fn Ledger.consume(edit self, id: EventId, units: Units) {
 
 fn Ledger.craft(edit self, server: Str, craft: Craft) {
   claim if succeeds { @accounted_for() == (old self).accounted_for() }
+  claim if succeeds { @honest_units_left_first(old self) }
+  claim if succeeds { @blames_only(old self, server, :craft(craft)) }
 
   var ingredients = List<Lot>()
   for units in craft.ingredients {
     // The copies that have left the books so far are in `ingredients`.
     invariant @accounted_for() + lots.copies_in(ingredients) == (old self).accounted_for()
+    invariant @honest_units_left_first(old self)
+    invariant every home: Text, slot: Slot {
+      0 <= (old self).copies_at(home, slot) - @copies_at(home, slot) <= lots.copies_in(ingredients)
+    }
 
     ingredients.push(@withdraw(server, units.from, units.count, :player))
   }
@@ -170,12 +266,14 @@ fn Ledger.remove(edit self, id: EventId, units: Units) {
 // carry copies back into play.
 fn Ledger.dismantle(edit self, id: EventId, dismantle: Dismantle) {
   claim if succeeds { @accounted_for() == (old self).accounted_for() }
+  claim if succeeds { @blames_only(old self, id.server, :dismantle(dismantle)) }
 
   piece = @withdraw(id.server, dismantle.from, 1, :recall)
   if not piece.is_equipment() {
     if piece.copies > 0 { fail Contradiction.wrong_refund }
     for refund in dismantle.refunds {
       invariant @accounted_for() == (old self).accounted_for()
+      invariant @blames_only(old self, id.server, :dismantle(dismantle))
 
       @deposit(id.server, refund.to, lots.plain(refund.item, refund.count))
     }
@@ -187,6 +285,7 @@ fn Ledger.dismantle(edit self, id: EventId, dismantle: Dismantle) {
   var ingredients = piece.into_ingredients()
   for refund in dismantle.refunds {
     invariant @accounted_for() + lots.copies_in(ingredients) == (old self).accounted_for()
+    invariant @blames_only(old self, id.server, :dismantle(dismantle))
 
     edit ingredient = ingredients.get(refund.ingredient) else fail Contradiction.wrong_refund
     if ingredient.item != refund.item or ingredient.count < refund.count {
