@@ -22,6 +22,10 @@ pub shared type FakeGame {
   pub failing_releases: Int = 0,
   // Just before each new freeze takes effect, the first of these happens on that server.
   pub dodges: List<history.Action> = [],
+  // The same, but these only go into the history, and never really happen.
+  pub false_entries: List<history.Action> = [],
+  // A history shows no more than this many events, as a replica that has fallen behind would.
+  pub events_shown: Int = Int.max_value(),
   // The players get a few turns before each request, until these run out.
   pub turns_left: Int = 0,
   pub rng: random.Rng = random.new(1),
@@ -61,7 +65,7 @@ fn FakeGame.take_turn(edit self, now: Moment) {
 }
 
 fn FakeGame.history(self, server: Str, after: Int) -> FakeResponse {
-  actions = @world.history(server)
+  actions = copy @world.history(server).first_items(@events_shown)
   page = events.page(server, actions[after..].first_items(page_size), after)
   FakeResponse { body: json.encode(Page { ..page, head: actions.size }) }
 }
@@ -83,6 +87,7 @@ fn FakeGame.freeze(edit self, id: Str, request: PeerRequest) -> FakeResponse {
   server = request.peer
   if not @leases.has(id) and not @frozen_on(server, request.at).has(asked.holder) {
     if not @dodges.is_empty() { @world.play(server, @dodges.remove(0)) }
+    if not @false_entries.is_empty() { @world.histories[server].push(@false_entries.remove(0)) }
     @leases[id] = Lease { server, holder: asked.holder, ends: request.at + 1s * asked.seconds }
     @most_frozen = max(@most_frozen, @frozen_on(server, request.at).size)
   }

@@ -188,6 +188,59 @@ test "a holder can't escape by staying busy" {
   })
 }
 
+// Ann gives her ore to Bob and gains as much again, so her stack looks just as it did.
+fn swapped() -> World {
+  var game = one_holder()
+  for action in [move("ann/a", 10, "bob/b"), gain("ann/a", 10, "ore")] { game.play("eu", action) }
+  game
+}
+
+test "nothing is taken while the history is behind the inventory, even if the stacks match" {
+  Peers.events_shown = 1
+  with_game(swapped(), () => {
+    account = run_recall()
+    expect account.totals() == (0, 0, 6) and belongings("eu", "ann") == ["10 ore"]
+    expect account.outstanding[0].reason.contains("as far as the holder's latest move")
+    expect is_everyone_released()
+  })
+}
+
+test "nothing is taken from a holder whose latest move is impossible" {
+  Peers.false_entries = [use_up("ann/a", 11)]
+  with_game(one_holder(), () => {
+    account = run_recall()
+    expect account.totals() == (0, 0, 6) and belongings("eu", "ann") == ["10 ore"]
+    expect account.server_problems["eu"].contains("event 2 is impossible")
+    expect Peers.leases.size == 1 and is_everyone_released()
+  })
+}
+
+test "a removal that comes after its freeze has ended takes nothing, and is tried again" {
+  with_game(one_holder(), () => {
+    set_peer("eu", :slow(500ms))
+    (account, _) = tasks.all(
+      () => run_recall("--rounds 1"),
+      () => {
+        expect scenarios.becomes_true(5s, () => Peers.leases.size == 1)
+        (id, now) = (Peers.leases.keys()[0], Clock.now())
+        Peers.leases[id].ends = now
+      },
+    )
+    expect account.totals() == (0, 0, 6) and belongings("eu", "ann") == ["10 ore"]
+    expect account.outstanding[0].reason.starts_with("the removal wasn't confirmed")
+    expect run_recall().totals() == (6, 0, 0) and is_everyone_released()
+  })
+}
+
+test "nobody is frozen at an address that serves another server's history" {
+  with_game(one_holder(), () => {
+    write_file("servers", json.encode(Map.of_pairs([("eu", peer_address("us"))])))
+    account = run_recall()
+    expect account.totals() == (0, 0, 6) and Peers.leases.is_empty()
+    expect account.server_problems["eu"].contains("serves the history of us")
+  })
+}
+
 test "copies that outrun the last round are reported where they are" {
   Peers.dodges = [move("ann/a", 10, "bob/b"), move("bob/b", 10, "cy/c")]
   with_game(one_holder(), () => {
@@ -310,6 +363,25 @@ test "a removal that the history can't confirm stays outstanding, and the report
     )
     expect account.totals() == (0, 0, 6)
     expect account.outstanding[0].reason.starts_with("the server accepted a removal")
+  })
+}
+
+test "the report says that a removal was sent, if an impossible event comes before it" {
+  Peers.false_entries = [use_up("bob/b", 1)]
+  with_game(one_holder(), () => {
+    account = run_recall()
+    expect account.totals() == (0, 0, 6) and belongings("eu", "ann") == ["4 ore"]
+    expect account.outstanding[0].reason.starts_with("the server accepted a removal")
+  })
+}
+
+test "copies that reach a holder after their removal aren't said to have been removed" {
+  var game = one_holder()
+  game.play("eu", gain("bob/b", 3, "ore"), copies: 3)
+  Peers.dodges = [gain("cy/c", 1, "gem"), move("bob/b", 3, "ann/a")]
+  with_game(game, () => {
+    account = run_recall("--rounds 1 --at-once 1")
+    expect account.totals() == (6, 0, 3) and account.outstanding[0].reason == "not yet recalled"
   })
 }
 

@@ -48,12 +48,15 @@ fn Progress.note_outage(edit self, server: Str, reason: Str) {
   @setbacks.outages[server] = "its history couldn't be read: {reason}"
 }
 
-fn Progress.note_caught_up(edit self, server: Str) {
-  @setbacks.outages.swap_remove(server)
-  @setbacks.visits.retain((holder, visit) => holder.server != server or visit is not :removed)
-}
+fn Progress.note_caught_up(edit self, server: Str) { @setbacks.outages.swap_remove(server) }
 
-fn Progress.retrace(edit self) { @trail.retrace() }
+// This ends a survey. A history that has been both read and followed to its end now shows every
+// removal that its server accepted, so the notes of those can go.
+fn Progress.retrace(edit self) {
+  @trail.retrace()
+  troubled = @setbacks.outages.keys() + @trail.flaws.keys()
+  @setbacks.visits.retain((holder, visit) => visit is not :removed or troubled.has(holder.server))
+}
 
 // Nobody is frozen on a server whose history can't be read, since nothing could be checked there.
 // Nor is anyone frozen on one that has yet to confirm a release.
