@@ -84,6 +84,7 @@ fn FakeGame.frozen_on(self, server: Str, now: Moment) -> List<Text> {
 
 fn FakeGame.freeze(edit self, id: Str, request: PeerRequest) -> FakeResponse {
   asked = json.try_decode<FreezeRequest>(request.body) else panic("a freeze is well formed")
+  expect asked.seconds <= 10  // README.md promises this, even if the command is killed.
   server = request.peer
   if not @leases.has(id) and not @frozen_on(server, request.at).has(asked.holder) {
     if not @dodges.is_empty() { @world.play(server, @dodges.remove(0)) }

@@ -39,7 +39,8 @@ fn with_game(take game: World, scene: fn()) {
 fn run_recall(options: Str = "") -> Account {
   run = run_command("servers copies --json {options}")
   account = json.decode<Account>(run.stdout)
-  expect run.exit_code == if account.is_settled() { 0 } else { 1 }
+  is_done = account.outstanding_copies() == 0 and account.still_frozen.is_empty()
+  expect run.exit_code == if is_done { 0 } else { 1 }
   account
 }
 
@@ -212,6 +213,28 @@ test "nothing is taken from a holder whose latest move is impossible" {
     expect account.totals() == (0, 0, 6) and belongings("eu", "ann") == ["10 ore"]
     expect account.server_problems["eu"].contains("event 2 is impossible")
     expect Peers.leases.size == 1 and is_everyone_released()
+  })
+}
+
+test "a visit ends with its freeze, however much history is left to read" {
+  with_game(one_holder(), () => {
+    set_peer("eu", :slow(1s))
+    process = start_command("servers copies --json --rounds 1")
+    _ = tasks.sleep(1500ms)  // The history has been read by now, and the freeze is on its way.
+    for _ in 0..100 { Peers.world.play("eu", gain("ann/g", 1, "gem")) }
+
+    expect scenarios.becomes_true(5s, () => Peers.leases.size == 1)
+    _ = tasks.sleep(12s)
+    expect is_everyone_released() and process.wait_for_exit(5m) == 1
+  })
+}
+
+test "someone who's been seen to pass their copies on isn't frozen" {
+  var game = one_holder()
+  game.play("eu", gain("bob/b", 3, "ore"), copies: 3)
+  Peers.dodges = [move("bob/b", 3, "ann/a")]
+  with_game(game, () => {
+    expect run_recall("--at-once 1").totals() == (9, 0, 0) and Peers.leases.size == 1
   })
 }
 
@@ -415,6 +438,32 @@ test "a signal at any moment leaves nobody frozen, and a true account" {
     account = json.decode<Account>(process.stdout())
     expect account.removed_copies() == Peers.world.removed and account.duplicated == 12
     expect is_everyone_released() and account.still_frozen.is_empty()
+  })
+}
+
+test "after a signal, nobody else is visited" {
+  with_game(crowd(), () => {
+    set_peer("eu", :slow(500ms))
+    process = start_command("servers copies --at-once 1")
+    expect scenarios.becomes_true(5s, () => Peers.leases.size == 1)
+    process.signal(:int)
+    expect process.wait_for_exit(1m) == 130
+    expect Peers.leases.size == 1 and Peers.released.size == 1
+  })
+}
+
+test "after a signal, a release that fails gets a second try, on any server" {
+  server = each(players.servers)
+  var game = World {}
+  game.play(server, gain("ann/a", 1, "ore"), copies: 1)
+  Peers.failing_releases = 3
+  with_game(game, () => {
+    set_peer(server, :slow(500ms))
+    process = start_command("servers copies")
+    expect scenarios.becomes_true(5s, () => Peers.leases.size == 1)
+    process.signal(:hup)
+    expect process.wait_for_exit(1m) == 129 and is_everyone_released()
+    expect process.stdout().contains("No inventory was left frozen.")
   })
 }
 
