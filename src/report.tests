@@ -1,5 +1,5 @@
 import ./account { Setbacks, Visit }
-import ./events { craft, dismantle, gain, move, page, refund, send, use_up }
+import ./events { craft, dismantle, gain, move, page, refund, remove, send, use_up }
 import ./game { Freeze }
 import ./history { EventId }
 import ./ledger { Duplication, Holder }
@@ -66,4 +66,33 @@ test "the report has a line for every copy, and names who may be frozen" {
 test "a player's name can't forge a line" {
   report = text(Account.of(traced("bob\nRemoved"), Setbacks {}))
   expect report.lines().count(line => line.starts_with("Removed")) == 2
+}
+
+// The lines under a section's title and headings, with one space between their cells.
+fn lines_under(title: Str, report: Str) -> List<Text> {
+  block = report.split_text("\n\n").first_where(block => block.starts_with("{title}\n"))
+  (block else panic("the report has that section")).lines()[2..]
+    .map(line => line.words().list().join(" "))
+}
+
+test "a long report leaves nobody out" {
+  names = List.filled_by(300, i => "player{i}")
+  var actions: List<history.Action> = [gain("ann/a", 1800, "ore")]
+  for name in names {
+    actions.extend([move("ann/a", 6, "{name}/a"), remove("{name}/a", 1), use_up("{name}/a", 2)])
+  }
+
+  var trail = Trail(["eu"], events.copied_ore(1800))
+  trail.add("eu", 0, page("eu", actions))
+  trail.follow()
+  still_frozen = names.map(name => Freeze { server: "eu", holder: name, id: "f" })
+  report = text(Account.of(trail, Setbacks { still_frozen }))
+
+  expect lines_under("Removed", report)
+    == List.filled_by(300, i => "1 ore eu player{i} {3 * i + 3}")
+  expect lines_under("Consumed", report)
+    == List.filled_by(300, i => "2 ore eu player{i} {3 * i + 4}")
+  expect lines_under("Outstanding", report) == names.map(name => "3 ore eu {name} not yet recalled")
+  expect lines_under("May still be frozen, as the release wasn't confirmed", report)
+    == names.map(name => "eu {name} f")
 }
