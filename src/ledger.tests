@@ -33,6 +33,7 @@ test "a transfer arrives once, as it was sent" {
   expect ledger.held_by("cy", "us") == 1 and ledger.in_transit.is_empty()
   expect ledger.apply("us", receive("cy/c", 5, "ore", "eu", 2)) fails :not_sent
   expect after([send("ann/a", 5, "us"), receive("cy/c", 6, "ore", "eu", 2)]) fails :not_sent
+  expect after([send("ann/a", 5, "us"), receive("cy/c", 5, "gem", "eu", 2)]) fails :not_sent
 }
 
 test "units of unknown origin count as honest" {
@@ -60,6 +61,16 @@ test "copies that an earlier run refunded are still followed" {
   expect ledger.removed[0].copies == 1 and ledger.held_by("ann") == 5
 }
 
+test "refunds from equipment that only an earlier run knew to have copies can be spent" {
+  ledger = after([
+    gain("bob/g", 3, "gem"),
+    craft("bob/r", "ring", [("bob/g", 3)]),
+    dismantle("bob/r", [refund(0, "bob/f", 2, "gem")]),
+    use_up("bob/f", 2),
+  ])
+  expect ledger.removed.is_empty() and ledger.consumed.is_empty() and ledger.held_by("ann") == 6
+}
+
 test "events that can't have happened are refused" {
   blade = craft("ann/b", "blade", [("ann/a", 6)])
   expect after([move("bob/b", 1, "ann/a")]) fails :too_few_units
@@ -67,6 +78,8 @@ test "events that can't have happened are refused" {
   expect after([blade, gain("ann/b", 1, "blade")]) fails :cannot_stack
   expect after([blade, dismantle("ann/b", [refund(0, "ann/r", 7, "ore")])]) fails :wrong_refund
   expect after([blade, dismantle("ann/b", [refund(1, "ann/r", 1, "ore")])]) fails :wrong_refund
+  expect after([blade, dismantle("ann/b", [refund(0, "ann/r", 1, "gem")])]) fails :wrong_refund
+  expect after([dismantle("ann/a", [])]) fails :wrong_refund
 }
 
 test "the list of copies has to match the history" {

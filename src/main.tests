@@ -16,8 +16,8 @@ import ./world { World }
 with scenarios
 with Peers = FakeGame {}
 
-fn with_game(take game: World, scene: fn()) {
-  entries = game.duplications.map(
+fn list_of(duplications: [(history.EventId, Text, Int)]) -> Text {
+  entries = duplications.map(
     ((id, item, copies)) => json.object()
       .put("server", id.server)
       .put("event", id.event)
@@ -25,13 +25,18 @@ fn with_game(take game: World, scene: fn()) {
       .put("copies", copies)
       .finish()
   )
+  "[{entries.join(",")}]"
+}
+
+fn with_game(take game: World, scene: fn()) {
+  listed = list_of(game.duplications)
   addresses = Map.of(players.servers, name => (name, peer_address(name)))
   Peers.world = game
   scenarios.run(
     main,
     autostart: false,
     settings: ["RECALL_TOKEN=placeholder-token"],
-    files: [("servers", json.encode(addresses)), ("copies", "[{entries.join(",")}]")],
+    files: [("servers", json.encode(addresses)), ("copies", listed)],
     scene,
   )
 }
@@ -515,6 +520,28 @@ test "two runs at once on flaky servers remove each copy once" (seed: u64) {
     account = run_recall("--rounds 2")
     expect account.totals()
       == (Peers.world.removed, Peers.world.consumed, Peers.world.copies_left())
+  })
+}
+
+// Each run follows removals that were planned from more, or less, than it knows itself.
+test "runs that each miss a server and part of the list take no honest unit" (seed: u64) {
+  set_time_limit(120s)
+  with_game(players.played_world(seed, 60), () => {
+    Peers.rng = random.new(seed ^ 1)
+    all = copy Peers.world.duplications
+    for at, missed in players.servers {
+      write_file("copies", list_of(all[..all.size * (at + 2) / 4]))
+      set_peer(missed, :down, optional: true)
+      Peers.turns_left = 15
+      expect run_recall("--rounds 1").server_problems.keys() == [missed]
+      set_peer(missed, :ok)
+    }
+
+    Peers.turns_left = 0
+    account = run_recall("--rounds 2")
+    game = Peers.world
+    expect account.totals() == (game.removed, game.consumed, game.copies_left())
+    expect game.stacks.all((_, units) => world.copies_among(units) == 0) and is_everyone_released()
   })
 }
 
