@@ -430,6 +430,17 @@ test "if the report is lost, the frozen are named on standard error" {
   })
 }
 
+test "if the report is lost after a signal, the frozen are still named" {
+  Peers.failing_releases = 1000
+  with_game(one_holder(), () => {
+    process = start_command("servers copies")
+    expect scenarios.becomes_true(5s, () => Peers.leases.size == 1)
+    process.close_output()
+    process.signal(:hup)
+    expect process.wait_for_exit(1m) == 129 and process.stderr().contains("eu      ann")
+  })
+}
+
 test "a signal at any moment leaves nobody frozen, and a true account" {
   with_game(incident(), () => {
     for server in players.servers { set_peer(server, :slow(100ms)) }
@@ -497,7 +508,10 @@ test "whatever fails, only copies are removed, and a second run finishes the job
     } else {
       match run.exit_code {
         2 => expect Peers.leases.is_empty()  // It couldn't read its files.
-        3 => expect Peers.leases.all((id, _) => Peers.released.has(id) or run.stderr.contains(id))
+        3 | 143 => {  // The report was lost. After SIGTERM, it still ends by that signal.
+          expect run.stderr.contains("the report was lost")
+          expect Peers.leases.all((id, _) => Peers.released.has(id) or run.stderr.contains(id))
+        }
         else => expect run.exit_code == 137  // It was killed, so its freezes have to run out.
       }
     }
