@@ -349,6 +349,15 @@ test "a server that won't release gets no more freezes that round, and the froze
   })
 }
 
+test "the command doesn't succeed while anyone may be frozen, even with every copy removed" {
+  Peers.failing_releases = 1000
+  with_game(one_holder(), () => {
+    run = run_command("servers copies")
+    expect run.exit_code == 1 and run.stdout.contains("Outstanding  0")
+    expect run.stdout.contains("May still be frozen")
+  })
+}
+
 test "a server gets no more freezes in later rounds while it still won't release" {
   Peers.failing_releases = 1000
   with_game(crowd(), () => {
