@@ -79,6 +79,7 @@ fn honest_remains(part: Part) -> List<Text> {
 }
 
 test "whatever was crafted, a plan leaves no copy and every honest part" (parts: List<Part>) {
+  set_time_limit(120s)
   var game = World {}
   for part in parts { _ = game.give(part) }
   var ledger =
