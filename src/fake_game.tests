@@ -20,6 +20,8 @@ pub shared type FakeGame {
   pub most_frozen: Int = 0,
   // This many releases will fail.
   pub failing_releases: Int = 0,
+  // Once anyone has been frozen, this many requests for a history will fail.
+  pub failing_reads: Int = 0,
   // Just before each new freeze takes effect, the first of these happens on that server.
   pub dodges: List<history.Action> = [],
   // The same, but these only go into the history, and never really happen.
@@ -39,6 +41,10 @@ pub FakeGame is Peers {
 
     for _ in 0..min(@turns_left, 3) { @take_turn(request.at) }
     match request.route {
+      ["GET", "history"] if @failing_reads > 0 and not @leases.is_empty() => {
+        @failing_reads -= 1
+        FakeResponse { status: 500 }
+      }
       ["GET", "history"] =>
         @history(request.peer, request.query["after"].to_int() else panic("after"))
       ["PUT", "freezes", id] => @freeze(id, request)

@@ -221,6 +221,26 @@ test "nothing is taken from a holder whose latest move is impossible" {
   })
 }
 
+test "nobody else is frozen once a visit finds the history impossible" {
+  Peers.false_entries = [use_up("player0/a", 2)]
+  with_game(crowd(), () => {
+    expect run_recall("--at-once 1").totals() == (0, 0, 7) and Peers.leases.size == 1
+  })
+}
+
+// Each of the crowd finds a gem just before their freeze, so every visit has to read the history.
+fn keep_crowd_busy() {
+  Peers.dodges = List.filled_by(7, i => gain("player{i}/g", 1, "gem"))
+}
+
+test "nobody else is frozen once a visit finds that the history can't be read" {
+  keep_crowd_busy()
+  Peers.failing_reads = 1000
+  with_game(crowd(), () => {
+    expect run_recall("--at-once 1").totals() == (0, 0, 7) and Peers.leases.size == 1
+  })
+}
+
 test "a visit ends with its freeze, however much history is left to read" {
   with_game(one_holder(), () => {
     set_peer("eu", :slow(1s))
