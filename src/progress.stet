@@ -31,6 +31,14 @@ pub type Progress { trail: Trail, setbacks: Setbacks = Setbacks {} }
     @setbacks.still_frozen == old @setbacks.still_frozen
   }
 
+  // Every freeze is listed first, so nobody is frozen where the history is known to be of no use.
+  claim every method {
+    every freeze in @setbacks.still_frozen {
+      (old @setbacks.still_frozen).has(freeze)
+        or not (@trail.flaws.has(freeze.server) or @setbacks.outages.has(freeze.server))
+    }
+  }
+
 pub fn Progress.new(servers: [Text], known: KnownCopies) -> Progress {
   claim identical(result.trail.known, known) and result.setbacks.still_frozen.is_empty()
 
@@ -45,6 +53,8 @@ fn Progress.add_page(edit self, server: Str, after: Amount, take page: Page) {
 }
 
 fn Progress.note_outage(edit self, server: Str, reason: Str) {
+  claim @setbacks.outages.has(server)
+
   @setbacks.outages[server] = "its history couldn't be read: {reason}"
 }
 

@@ -34,6 +34,9 @@ pub fn read_as_far_as(server: Server, event: Int, timeout: Duration) {
 
 // Returns the number of the server's latest event.
 fn read_page(server: Server, timeout: Duration) -> Int {
+  // Whoever wanted the page, the whole run learns that the history couldn't be read.
+  claim if fails { Desk.note_outage(server.name, _) called }
+
   after = Desk.events_read(server.name)
   page = server.history(after, timeout)
   head = page.head

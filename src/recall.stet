@@ -23,7 +23,8 @@ pub fn run(servers: [Server], known: KnownCopies, policy: Policy) -> Account {
 
   claim if policy.is_dry_run { Server.freeze never called and Server.remove never called }
 
-  // These leave no way around the claims in visit.stet.
+  // These leave no way around the claims in visit.stet and reading.stet.
+  claim never uses Server.history except [reading.read_page]
   claim never uses Server.freeze except [visit]
   claim never uses Server.remove except [freeze_and_remove]
   claim never uses freeze_and_remove except [visit]
