@@ -241,6 +241,14 @@ test "nobody else is frozen once a visit finds that the history can't be read" {
   })
 }
 
+test "the round carries on if the history can be read again" {
+  keep_crowd_busy()
+  Peers.failing_reads = 3  // These are all the tries of the first visit.
+  with_game(crowd(), () => {
+    expect run_recall("--rounds 1 --at-once 1").totals() == (6, 0, 1) and is_everyone_released()
+  })
+}
+
 test "a visit ends with its freeze, however much history is left to read" {
   with_game(one_holder(), () => {
     set_peer("eu", :slow(1s))

@@ -10,13 +10,14 @@ import ./trail { Trail }
 pub shared port Desk = Progress {
   events_read,
   is_flawed,
+  has_outage,
   add_page,
   note_outage,
   note_caught_up,
   retrace,
   holders_to_visit,
   has_copies,
-  note_freeze,
+  admit_freeze,
   judge,
   note_visit,
   note_release,
@@ -27,7 +28,7 @@ pub shared port Desk = Progress {
 
 pub type Progress { trail: Trail, setbacks: Setbacks = Setbacks {} }
   claim every method { identical(@trail.known, old @trail.known) }
-  claim every method except [note_freeze, note_release] {
+  claim every method except [admit_freeze, note_release] {
     @setbacks.still_frozen == old @setbacks.still_frozen
   }
 
@@ -47,6 +48,7 @@ pub fn Progress.new(servers: [Text], known: KnownCopies) -> Progress {
 
 fn Progress.events_read(self, server: Str) -> Amount { @trail.events_read(server) }
 fn Progress.is_flawed(self, server: Str) -> Bool { @trail.flaws.has(server) }
+fn Progress.has_outage(self, server: Str) -> Bool { @setbacks.outages.has(server) }
 
 fn Progress.add_page(edit self, server: Str, after: Amount, take page: Page) {
   @trail.add(server, after, page)
@@ -87,7 +89,7 @@ fn Progress.holders_to_visit(self, server: Str) -> List<Holder> {
     not result.has(Holder { server: freeze.server, name: freeze.holder })
   }
 
-  if @is_flawed(server) or @setbacks.outages.has(server) { return [] }
+  if @is_flawed(server) or @has_outage(server) { return [] }
   if not @still_frozen(server).is_empty() { return [] }
   @trail.ledger.inventories.keys().filter(holder => holder.server == server and @has_copies(holder))
 }
@@ -96,10 +98,19 @@ fn Progress.has_copies(self, holder: Holder) -> Bool {
   @trail.ledger.inventories.get(holder) is some(bag) and bag.copies > 0
 }
 
-fn Progress.note_freeze(edit self, freeze: Freeze) {
-  claim @setbacks.still_frozen == old @setbacks.still_frozen + [freeze]
+// Lists a freeze that's about to be asked for. Returns false, and doesn't, if its server's history
+// has gone bad since the round began.
+fn Progress.admit_freeze(edit self, freeze: Freeze) -> Bool {
+  claim result == not (@trail.flaws.has(freeze.server) or @setbacks.outages.has(freeze.server))
+  claim if result {
+    @setbacks.still_frozen == old @setbacks.still_frozen + [freeze]
+  }
 
+  claim if not result { identical(self, old self) }
+
+  if @is_flawed(freeze.server) or @has_outage(freeze.server) { return false }
   @setbacks.still_frozen.push(freeze)
+  true
 }
 
 fn Progress.note_release(edit self, freeze: Freeze) {

@@ -8,21 +8,16 @@ const unhurried = 10s
 
 // Reads every history to its end, and works out where the copies are.
 pub fn survey(servers: [Server]) {
-  tasks.each_index(servers.size, i => {
-    read_to_end(servers[i]) catch e {
-      return Desk.note_outage(servers[i].name, e.operator_message())
-    }
-
-    Desk.note_caught_up(servers[i].name)
-  })
-
+  _ = tasks.map(servers, server => catch_up(server))
   Desk.retrace()
 }
 
 // Reads as far as the history reached when this was called, since a busy server's never ends.
-fn read_to_end(server: Server) {
-  head = read_page(server, unhurried)
-  read_as_far_as(server, head, unhurried)
+// Returns false if it couldn't be read.
+pub fn catch_up(server: Server) -> Bool {
+  read_as_far_as(server, read_page(server, unhurried), unhurried) catch _ { return false }
+  Desk.note_caught_up(server.name)
+  true
 }
 
 // Stops short if the history is flawed, or ends before that event.
@@ -38,7 +33,11 @@ fn read_page(server: Server, timeout: Duration) -> Int {
   claim if fails { Desk.note_outage(server.name, _) called }
 
   after = Desk.events_read(server.name)
-  page = server.history(after, timeout)
+  page = server.history(after, timeout) catch e {
+    Desk.note_outage(server.name, e.operator_message())
+    fail e
+  }
+
   head = page.head
   Desk.add_page(server.name, after, page)
   head

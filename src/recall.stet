@@ -5,7 +5,7 @@ import ./game { Server }
 import ./ledger { KnownCopies }
 import ./lots { Count }
 import ./progress { Desk, Progress }
-import ./reading { survey }
+import ./reading { catch_up, survey }
 import ./visit { freeze_and_remove, release, visit }
 
 // How long an interrupted run goes on reading histories before it reports.
@@ -19,7 +19,7 @@ pub fn run(servers: [Server], known: KnownCopies, policy: Policy) -> Account {
   claim Progress.new.calls.size == 1
   claim before Progress.new(_, listed) { identical(listed, known) }
   claim last Progress.account returned drawn_up and identical(drawn_up, result)
-  claim before Progress.note_freeze(_, _) { not Progress.account called }
+  claim before Progress.admit_freeze(_, _) { not Progress.account called }
 
   claim if policy.is_dry_run { Server.freeze never called and Server.remove never called }
 
@@ -60,18 +60,21 @@ fn chase(servers: [Server], policy: Policy) {
   }
 }
 
-type ReleaseUnconfirmed {}
+type ServerFailing {}
 
 // Visits everyone on the server who had copies at the last trace, and still seems to. It gives up
-// for this round at the first release that fails, so that a failing server isn't left with
-// thousands of frozen players.
+// for this round if a release fails or the history can no longer be read, so that thousands of
+// players aren't frozen on a failing server.
 fn sweep(server: Server, at_once: Count) {
   release_again(server)
   holders = Desk.holders_to_visit(server.name)
   tasks.each_index(holders.size, max_tasks: at_once, i => {
     if tasks.is_canceled() or not Desk.has_copies(holders[i]) { return }
-    if not visit(server, holders[i]) { fail ReleaseUnconfirmed {} }
-  }) catch ReleaseUnconfirmed {} {}
+
+    // A visit reads in a hurry, so the history gets another chance before the next one.
+    if Desk.has_outage(server.name) and not catch_up(server) { fail ServerFailing {} }
+    if not visit(server, holders[i]) { fail ServerFailing {} }
+  }) catch ServerFailing {} {}
 }
 
 fn release_again(server: Server) {

@@ -10,7 +10,7 @@ import ./reading
 // Returns false if the holder may still be frozen.
 pub fn visit(server: Server, holder: Holder) -> Bool {
   // A freeze is put on the list for the report before it's asked for, and a release always follows.
-  claim before Server.freeze(_, asked) { Desk.note_freeze(asked) called }
+  claim before Server.freeze(_, asked) { Desk.admit_freeze(asked) returned true }
   claim after Server.freeze(_, asked) returned _ { Server.release(_, asked) called }
   claim after Server.freeze(_, asked) failed _ { Server.release(_, asked) called }
 
@@ -19,7 +19,7 @@ pub fn visit(server: Server, holder: Holder) -> Bool {
   claim before Server.remove(_, _, _) { not Server.release called }
 
   freeze = Freeze { server: server.name, holder: holder.name, id: "{uuid.v4(Random.bytes(16))}" }
-  Desk.note_freeze(freeze)
+  if not Desk.admit_freeze(freeze) { return true }
   Desk.note_visit(
     holder,
     tasks.limit_waits(game.freeze_limit, () => freeze_and_remove(server, freeze)),
