@@ -69,6 +69,18 @@ test "transfers that wait for each other don't hang the trace" {
   expect trail.flaws["us"].starts_with("event 1 is impossible")
 }
 
+test "a server that only waits for an impossible history carries on" {
+  var trail = new_trail()
+  trail.add("eu", 0, page("eu", [
+    gain("ann/a", 10, "ore"),
+    receive("bob/b", 1, "ore", "eu", 3),
+    send("bob/b", 1, "us"),
+  ]))
+  trail.add("us", 0, page("us", [receive("cy/c", 1, "ore", "eu", 3)]))
+  trail.follow()
+  expect trail.flaws.keys() == ["eu"] and trail.ledger.last_event("us") == 1
+}
+
 test "a page that doesn't continue the history is refused" {
   ore = gain("ann/a", 10, "ore")
   known = copied_ore(6)
