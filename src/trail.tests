@@ -1,3 +1,4 @@
+import random
 import ./events { copied_ore, craft, gain, move, page, receive, send }
 import ./ledger { Duplication, Holder }
 import ./players { played_world, servers }
@@ -121,5 +122,39 @@ test "the trace matches a model of every unit, and with histories missing blames
   expect trail.ledger.consumed.sum(ending => ending.copies) == game.consumed
   for (home, slot), units in game.stacks {
     expect trail.copies_at(home, slot) == copies_among(units)
+  }
+}
+
+// One event is replaced by one that can't have happened. An arrival may name any event of any
+// server, and no transfer is as large as it is.
+test "one server's impossible event stops that history there, and no other" (seed: u64) {
+  set_time_limit(120s)
+  game = played_world(seed, 150)
+  var rng = random.new(seed ^ 1)
+  (liar, origin) = (each(servers), each(servers))
+  (size, origin_size) = (game.history(liar).size, game.history(origin).size)
+  if size == 0 or origin_size == 0 { return }
+
+  at = rng.below(size)
+  var told = game.history(liar)
+  told[at] = each(
+    receive("ann/x", 9999, "ore", origin, 1 + rng.below(origin_size)),
+    move("ann/x", 1, "bob/x"),
+  )
+
+  var trail = trail_of(game)
+  for server in servers {
+    trail.add(server, 0, page(server, if server == liar { told } else { game.history(server) }))
+  }
+
+  trail.follow()
+  expect trail.flaws.keys() == [liar]
+  for server in servers {
+    expect trail.ledger.last_event(server)
+      == if server == liar { at } else { game.history(server).size }
+  }
+
+  for (home, slot), units in game.stacks {
+    if home != liar { expect trail.copies_at(home, slot) <= copies_among(units) }
   }
 }
