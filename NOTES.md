@@ -23,6 +23,7 @@ SPEC.md is a brief, so these were decided here. The owner may want them otherwis
 - Copies in equipment that was used up count as consumed, and nothing is taken in their place.
 - Units that came from a server whose history can't be read, or that isn't listed, count as honest until it can be. Any copies among them are outstanding where they were last seen.
 - Nobody is frozen on a server whose history can't be read. If a read fails in mid-round, it's tried again before the next freeze, and a second failure ends that server's round. One whose history is impossible, or contradicts the list of copies, is left alone for the rest of the run. The other servers carry on.
+- If two histories disagree about a transfer, it's the one with the arrival that counts as impossible. If real transfers wait for each other in a circle, one server in that circle is blamed, as there's no telling which is wrong.
 - After a release fails, that server gets no more freezes in that round. The release is tried again at the start of each later round, and before the command stops. So freezes there only resume once all of its releases are confirmed.
 - A freeze whose release wasn't confirmed is named even if it may never have begun, or has run out.
 - A copy counts as removed only once a history shows it. Until then it's outstanding, and the report says that a removal was sent.

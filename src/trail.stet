@@ -1,6 +1,6 @@
 // The histories that have been read so far, followed in an order in which every transfer is sent
 // before it arrives. The servers' clocks play no part.
-import ./history { Action, Contradiction, Page }
+import ./history { Action, Contradiction, Page, Receive }
 import ./ledger { KnownCopies, Ledger, duplicated }
 import ./lots { Amount }
 
@@ -65,7 +65,7 @@ pub fn Trail.follow(edit self) {
     if servers.first_where(server => @is_ready(server)) is some(server) {
       while @is_ready(server) { @step(server) }
     } else {
-      stuck = servers.first_where(server => @next_action(server) is not none) else return
+      stuck = @cause_of_deadlock() else return
       @cut_short(stuck, @ledger.last_event(stuck), :not_yet_sent)
     }
   }
@@ -88,6 +88,30 @@ fn Trail.is_ready(self, server: Str) -> Bool {
   action = @next_action(server) else return false
   :receive(receive) = action else return true
   @ledger.has_followed(receive.sent) or receive.sent.event > @events_read(receive.sent.server)
+}
+
+// When no server is ready, each one with events left is waiting for another, most of them through
+// no fault of their own. Returns one that's holding the rest up, or none if none is waiting.
+fn Trail.cause_of_deadlock(self) -> Text? {
+  waiting = @histories.keys().filter(server => @next_action(server) is not none)
+  if waiting.first_where(server => not @was_sent(@awaited(server))) is some(server) {
+    return copy server
+  }
+
+  // This many steps from any of them lead into a circle of servers that wait for each other.
+  var server = copy try waiting.first()
+  for _ in waiting { server = copy @awaited(server).sent.server }
+  server
+}
+
+fn Trail.awaited(self, server: Str) -> read Receive {
+  some(:receive(receive)) = @next_action(server) else panic("only an arrival waits")
+  receive
+}
+
+fn Trail.was_sent(self, receive: Receive) -> Bool {
+  @histories[receive.sent.server][receive.sent.event - 1] is :send(send)
+    and send.count == receive.count
 }
 
 fn Trail.step(edit self, server: Str) {

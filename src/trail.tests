@@ -82,6 +82,23 @@ test "a server that only waits for an impossible history carries on" {
   expect trail.flaws.keys() == ["eu"] and trail.ledger.last_event("us") == 1
 }
 
+test "of two servers that wait for each other, only one is stopped, and not a third" {
+  var trail = Trail(each(["asia", "eu", "us"], ["eu", "us", "asia"]), KnownCopies())
+  for (server, other) in [("eu", "us"), ("us", "eu")] {
+    trail.add(server, 0, page(server, [
+      receive("ann/a", 2, "ore", other, 2),
+      send("ann/a", 2, other),
+      gain("ann/a", 1, "ore"),
+      send("ann/a", 1, "asia"),
+    ]))
+  }
+
+  trail.add("asia", 0, page("asia", [receive("cy/c", 1, "ore", "eu", 4)]))
+  trail.follow()
+  expect trail.flaws.size == 1 and trail.ledger.last_event("asia") == 1
+  expect trail.ledger.last_event("eu") + trail.ledger.last_event("us") == 4
+}
+
 test "a page that doesn't continue the history is refused" {
   ore = gain("ann/a", 10, "ore")
   known = copied_ore(6)
