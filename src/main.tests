@@ -440,6 +440,15 @@ test "the report says that a removal was sent, if an impossible event comes befo
   })
 }
 
+test "the report says that a removal was sent, while the history lags behind it" {
+  Peers.events_shown = 1
+  with_game(one_holder(), () => {
+    account = run_recall("--rounds {each(1, 3)}")
+    expect account.totals() == (0, 0, 6) and belongings("eu", "ann") == ["4 ore"]
+    expect account.outstanding[0].reason.starts_with("the server accepted a removal")
+  })
+}
+
 test "copies that reach a holder after their removal aren't said to have been removed" {
   var game = one_holder()
   game.play("eu", gain("bob/b", 3, "ore"), copies: 3)
