@@ -583,6 +583,48 @@ test "two runs at once on flaky servers remove each copy once" (seed: u64) {
   })
 }
 
+// The holders from whom the game has taken something that the account doesn't list as removed.
+fn with_unlisted_removals(account: Account) -> Set<(Text, Text?)> {
+  var holders = Set<(Text, Text?)>()
+  for server, actions in Peers.world.histories {
+    for at, action in actions {
+      from = match action {
+        :remove(units) => units.from
+        :dismantle(dismantle) => dismantle.from
+        else => continue
+      }
+
+      if not account.removed.any(line => line.server == server and line.event == at + 1) {
+        holders.add((server, from.holder))
+      }
+    }
+  }
+
+  holders
+}
+
+test "whatever the histories fail to show, the report tells of every removal" (seed: u64) {
+  set_time_limit(120s)
+  with_game(players.played_world(seed, 40), () => {
+    Peers.rng = random.new(seed ^ 1)
+    longest = Peers.world.histories.values().map(actions => actions.size).max() else 0
+    (Peers.events_shown, Peers.turns_left) = (longest + Peers.rng.below(5), Peers.rng.below(40))
+    percent = 30 * Peers.rng.below(2)
+    for server in players.servers { set_peer(server, :flaky(percent), optional: true) }
+    account = run_recall("--rounds {1 + Peers.rng.below(3)}")
+
+    var accepted = Set<(Text, Text?)>(), unconfirmed = Set<(Text, Text?)>()
+    for line in account.outstanding {
+      holder = (line.server, line.holder)
+      if line.reason.starts_with("the server accepted a removal") { accepted.add(holder) }
+      if line.reason.starts_with("the removal wasn't confirmed") { unconfirmed.add(holder) }
+    }
+
+    unlisted = with_unlisted_removals(account)
+    expect accepted.union(unconfirmed).has_all(unlisted) and unlisted.has_all(accepted)
+  })
+}
+
 // Each run follows removals that were planned from more, or less, than it knows itself.
 test "runs that each miss a server and part of the list take no honest unit" (seed: u64) {
   set_time_limit(120s)
