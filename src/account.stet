@@ -3,7 +3,7 @@ import json { Json }
 import ./game { Freeze }
 import ./inventory { Inventory }
 import ./ledger { Ending, Holder, Ledger, duplicated }
-import ./lots { Count }
+import ./lots { Amount, Count }
 import ./trail { Trail }
 
 // Only this module can make or change an account, so nothing is dropped on its way to the report.
@@ -25,8 +25,13 @@ pub Account is Json
 // Copies that are still in the game, and where they were last seen.
 pub data Outstanding { server: Text, holder: Text?, item: Text, copies: Count, reason: Text }
 
-// How the last visit to a holder ended. `removed` lasts only until the history shows the removal.
-pub type Visit = removed | failed(reason: Text)
+// How a visit to a holder ended. It's `unchecked` if it didn't get as far as comparing the
+// inventory with the history.
+pub type Visit = sent(Removal) | differs | unchecked(reason: Text)
+
+// If it was carried out, its steps are the holder's first removals after the event `after`. There's
+// a `problem` if the server didn't confirm it.
+pub data Removal { after: Amount, steps: Amount, problem: Text? = none }
 
 // What got in a run's way.
 pub data Setbacks {
@@ -83,8 +88,10 @@ fn held(
   var lines = List<Outstanding>()
   for holder, bag in ledger.inventories {
     reason: Str = match visits.get(holder) {
-      some(:failed(setback)) => setback
-      some(:removed) => "the server accepted a removal, but its history doesn't show that yet"
+      some(:unchecked(setback)) => setback
+      some(:differs) => "the inventory doesn't match the history, so it was left alone"
+      some(:sent(removal)) =>
+        removal.problem else "the server accepted a removal, but its history doesn't show that yet"
       none if problems.has(holder.server) => "last seen here, before the server's problem"
       none => "not yet recalled"
     }

@@ -62,12 +62,21 @@ fn Progress.note_outage(edit self, server: Str, reason: Str) {
 
 fn Progress.note_caught_up(edit self, server: Str) { @setbacks.outages.swap_remove(server) }
 
-// This ends a survey. A history that has been both read and followed to its end now shows every
-// removal that its server accepted, so the notes of those can go.
+// This ends a survey. The note of a removal goes once the trace has followed all of its steps.
 fn Progress.retrace(edit self) {
   @trail.retrace()
-  troubled = @setbacks.outages.keys() + @trail.flaws.keys()
-  @setbacks.visits.retain((holder, visit) => visit is not :removed or troubled.has(holder.server))
+
+  var steps_seen = Map<Holder, Int>()
+  for ending in @trail.ledger.removed {
+    holder = Holder { server: ending.server, name: ending.holder }
+    if @setbacks.visits.get(holder) is some(:sent(sent)) and ending.event > sent.after {
+      steps_seen.increment(holder)
+    }
+  }
+
+  @setbacks.visits.retain(
+    (holder, visit) => not (visit is :sent(sent) and (steps_seen.get(holder) else 0) >= sent.steps)
+  )
 }
 
 // Nobody is frozen on a server whose history can't be read, since nothing could be checked there.
@@ -161,6 +170,9 @@ fn Progress.judge(edit self, freeze: Freeze, frozen: FrozenInventory) -> Verdict
 }
 
 fn Progress.note_visit(edit self, holder: Holder, visit: Visit?) {
+  // Such a visit has learned nothing of an earlier removal, which the report still has to tell of.
+  if visit is some(:unchecked(_)) and @setbacks.visits.get(holder) is some(:sent(_)) { return }
+
   if visit is some(ended) {
     @setbacks.visits[holder] = ended
   } else {

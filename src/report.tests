@@ -27,7 +27,7 @@ test "the report has a line for every copy, and names who may be frozen" {
   setbacks = Setbacks {
     outages: Map.of_pairs([("us", "it's down")]),
     visits: Map.of_pairs([
-      (Holder { server: "eu", name: "bob" }, Visit.failed("the freeze timed out")),
+      (Holder { server: "eu", name: "bob" }, Visit.unchecked("the freeze timed out")),
     ]),
     still_frozen: [Freeze { server: "eu", holder: "bob", id: "f1" }],
   }

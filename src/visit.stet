@@ -1,7 +1,7 @@
 // One holder's turn: freeze, check, remove and release.
 import tasks
 import uuid
-import ./account { Visit }
+import ./account { Removal, Visit }
 import ./game { Freeze, Server }
 import ./ledger { Holder }
 import ./progress { Desk }
@@ -45,26 +45,27 @@ pub fn freeze_and_remove(server: Server, freeze: Freeze) -> Visit? {
   claim Server.remove.calls.size <= 1
 
   frozen = server.freeze(freeze) catch e {
-    return :failed("couldn't be frozen: {e.operator_message()}")
+    return :unchecked("couldn't be frozen: {e.operator_message()}")
   }
 
   // If the holder has done anything since the trace, follow that now. Trying again later would
   // never catch someone who's always busy.
   reading.read_as_far_as(server, frozen.last_event, game.hurried) catch e {
-    return :failed("the holder's latest moves couldn't be read: {e.operator_message()}")
+    return :unchecked("the holder's latest moves couldn't be read: {e.operator_message()}")
   }
 
   match Desk.judge(freeze, frozen) {
     :slipped_away => none
     :history_is_behind =>
-      :failed("the history couldn't be followed as far as the holder's latest move")
-    :differs => :failed("the inventory doesn't match the history, so it was left alone")
+      :unchecked("the history couldn't be followed as far as the holder's latest move")
+    :differs => :differs
     :remove(steps) => {
+      var removal = Removal { after: frozen.last_event, steps: steps.size }
       server.remove(freeze, steps) catch e {
-        return :failed("the removal wasn't confirmed: {e.operator_message()}")
+        removal.problem = "the removal wasn't confirmed: {e.operator_message()}"
       }
 
-      :removed
+      :sent(removal)
     }
   }
 }
