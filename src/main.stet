@@ -63,6 +63,12 @@ fn publish(account: Account, as_json: Bool) -> u8 {
     io.printed() is some(printed) and printed == layout(account, as_json).bytes
   }
 
+  // Writing the report may never end, so anyone who may be frozen has been named by then.
+  claim before io.write_stdout(_) {
+    account.still_frozen.is_empty()
+      or any io.print_error(warning) returned _ { warning == report.freezes(account).trim() }
+  }
+
   io.write_stdout(layout(account, as_json)) catch e {
     // A dry run can rebuild the rest of the account, but not this part.
     io.print_error(report.freezes(account).trim())
