@@ -69,9 +69,12 @@ fn publish(account: Account, as_json: Bool) -> u8 {
       or any io.print_error(warning) returned _ { warning == report.freezes(account).trim() }
   }
 
+  // A dry run can rebuild the rest of the account, but not this part.
+  freezes = report.freezes(account)
+  if not account.still_frozen.is_empty() { io.print_error(freezes.trim()) }
+
   io.write_stdout(layout(account, as_json)) catch e {
-    // A dry run can rebuild the rest of the account, but not this part.
-    io.print_error(report.freezes(account).trim())
+    if account.still_frozen.is_empty() { io.print_error(freezes.trim()) }
     return io.report(3, "recall: the report was lost: {e}")
   }
 
