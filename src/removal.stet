@@ -15,9 +15,10 @@ pub fn is_as_traced(traced: Inventory, found: [Stack]) -> Bool {
     }
   }
 
+  stacks = Set.of(found)
   traced.stacks.all(
     (name, lot) => lot.copies == 0
-      or found.has(Stack { stack: name, item: lot.item, count: lot.count })
+      or stacks.has(Stack { stack: name, item: lot.item, count: lot.count })
   )
 }
 

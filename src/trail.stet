@@ -8,6 +8,8 @@ pub type Trail {
   pub readonly known: KnownCopies,
   pub readonly ledger: Ledger,
   histories: Map<Text, List<Action>>,
+  // For each server, the number of its last event in the list of copies.
+  last_listed: Map<Text, Amount>,
   // For each server whose history can't be trusted any further, the reason.
   pub readonly flaws: Map<Text, Text> = Map(),
 }
@@ -18,7 +20,13 @@ pub type Trail {
 pub fn Trail.new(servers: [Text], known: KnownCopies) -> Trail {
   claim identical(result.known, known)
 
-  Trail { known, ledger: Ledger(known), histories: Map.of(servers, name => (name, List<Action>())) }
+  var last_listed = Map<Text, Amount>()
+  for id, _ in known {
+    last_listed[id.server] = max(id.event, last_listed.get(id.server) else 0)
+  }
+
+  histories = Map.of(servers, name => (name, List<Action>()))
+  Trail { known, ledger: Ledger(known), histories, last_listed }
 }
 
 pub fn Trail.events_read(self, server: Str) -> Amount { @histories.get(server)?.size else 0 }
@@ -29,7 +37,7 @@ pub fn Trail.add(edit self, server: Str, after: Amount, take page: Page) {
   require after <= @events_read(server) or @flaws.has(server)
 
   if @flaws.has(server) { return }
-  if page_flaw(@known, server, after, page) is some(flaw) {
+  if @page_flaw(server, after, page) is some(flaw) {
     @flaws[server] = flaw
     return
   }
@@ -40,7 +48,7 @@ pub fn Trail.add(edit self, server: Str, after: Amount, take page: Page) {
   }
 }
 
-fn page_flaw(known: KnownCopies, server: Str, after: Amount, page: Page) -> Text? {
+fn Trail.page_flaw(self, server: Str, after: Amount, page: Page) -> Text? {
   if page.server != server { return "its address serves the history of {page.server}" }
   if page.head < after { return "it has gone back to event {page.head}" }
   if page.head > after and page.events.is_empty() { return "it skips event {after + 1}" }
@@ -49,10 +57,8 @@ fn page_flaw(known: KnownCopies, server: Str, after: Amount, page: Page) -> Text
   }
 
   // If this were let through, a player's honest loot could later be given that number.
-  for id, _ in known {
-    if id.server == server and id.event > page.head {
-      return "it has no event {id.event}, which is in the list of copies"
-    }
+  if @last_listed.get(server) is some(listed) and listed > page.head {
+    return "it has no event {listed}, which is in the list of copies"
   }
 
   none

@@ -101,13 +101,31 @@ test "of two servers that wait for each other, only one is stopped, and not a th
 
 test "a page that doesn't continue the history is refused" {
   ore = gain("ann/a", 10, "ore")
-  known = copied_ore(6)
-  expect page_flaw(known, "eu", 0, page("us", [ore])) == "its address serves the history of us"
-  expect page_flaw(known, "eu", 2, page("eu", [ore])) == "it has gone back to event 1"
-  expect page_flaw(known, "eu", 0, page("eu", [ore], after: 1)) == "it skips event 1"
-  expect page_flaw(known, "eu", 0, page("eu", [], after: 1)) == "it skips event 1"
-  expect page_flaw(known, "eu", 0, page("eu", []))
+  trail = new_trail()
+  expect trail.page_flaw("eu", 0, page("us", [ore])) == "its address serves the history of us"
+  expect trail.page_flaw("eu", 2, page("eu", [ore])) == "it has gone back to event 1"
+  expect trail.page_flaw("eu", 0, page("eu", [ore], after: 1)) == "it skips event 1"
+  expect trail.page_flaw("eu", 0, page("eu", [], after: 1)) == "it skips event 1"
+  expect trail.page_flaw("eu", 0, page("eu", []))
     == "it has no event 1, which is in the list of copies"
+}
+
+test "a history has to reach its own last listed event, in whatever order the list is" {
+  listed: List<(Text, Int)> = [("eu", 1), ("eu", 3), ("us", 9), ("eu", 2)]
+  trail = Trail(
+    ["eu", "us"],
+    Map.of(
+      listed,
+      ((server, event)) => (
+        history.EventId { server, event },
+        Duplication { item: "ore", copies: 1 },
+      ),
+    ),
+  )
+  ore = gain("ann/a", 1, "ore")
+  expect trail.page_flaw("eu", 0, page("eu", [ore, ore]))
+    == "it has no event 3, which is in the list of copies"
+  expect trail.page_flaw("eu", 0, page("eu", [ore, ore, ore])) is none
 }
 
 fn trail_of(game: World) -> Trail {
