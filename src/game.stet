@@ -48,6 +48,7 @@ pub fn Server.freeze(self, freeze: Freeze) -> FrozenInventory {
 
 pub fn Server.remove(self, freeze: Freeze, steps: [Action]) {
   proved require freeze.server == @name
+  claim web.Client.request called
   claim before web.Client.request(_, _, request) {
     request.body is :json(sent)
       and last json.encode<RemovalRequest>(asked) returned encoded
@@ -62,6 +63,7 @@ pub fn Server.remove(self, freeze: Freeze, steps: [Action]) {
 pub fn Server.release(self, freeze: Freeze) {
   // Any other server would confirm this too, as it would for every id that it hasn't seen.
   proved require freeze.server == @name
+  claim web.Client.request called
   claim if succeeds {
     any web.Client.request(_, _, request) returned _ { request.method == "DELETE" }
   }

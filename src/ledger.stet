@@ -111,6 +111,13 @@ pub fn Ledger.apply(edit self, server: Str, action: Action) fails Contradiction 
     @honest_units_left_first(old self)
   }
 
+  // No history counts as followed any further than it has been.
+  claim if succeeds {
+    every home: Text {
+      @last_event(home) == (old self).last_event(home) + if home == server { 1 } else { 0 }
+    }
+  }
+
   // Nobody is blamed for copies by an event that gave them nothing, or by honest loot.
   claim if succeeds { @blames_only(old self, server, action) }
   claim if succeeds and action is :gain(gain) {

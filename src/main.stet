@@ -90,6 +90,7 @@ fn main() -> u8 {
   claim before publish(account, _) { last recall.run returned final and identical(final, account) }
   claim after recall.run returned _ { publish called }
   claim recall.run.calls.size <= 1
+  claim if result == 0 { not recall.run called or last publish returned 0 }
 
   // Nothing is changed on a server except by the recall, and nothing at all in a dry run.
   claim never uses Server.freeze except [recall.run]

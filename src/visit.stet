@@ -14,6 +14,9 @@ pub fn visit(server: Server, holder: Holder) -> Bool {
   claim after Server.freeze(_, asked) returned _ { Server.release(_, asked) called }
   claim after Server.freeze(_, asked) failed _ { Server.release(_, asked) called }
 
+  // A holder is only passed over if their freeze isn't admitted.
+  claim freeze_and_remove called or Desk.admit_freeze returned false
+
   // It's this holder who is frozen, and the release doesn't come before the removal.
   claim before Server.freeze(_, asked) { asked.holder == holder.name }
   claim before Server.remove(_, _, _) { not Server.release called }
@@ -33,6 +36,8 @@ pub fn visit(server: Server, holder: Holder) -> Bool {
 pub fn freeze_and_remove(server: Server, freeze: Freeze) -> Visit? {
   proved require freeze.server == server.name
 
+  claim Server.freeze(_, freeze) called
+
   // A removal is sent only under a freeze, and only as judged from what that freeze showed.
   claim before Server.remove(_, under, sent) {
     last Server.freeze(_, under) returned shown
@@ -40,7 +45,9 @@ pub fn freeze_and_remove(server: Server, freeze: Freeze) -> Visit? {
       and judged == sent
   }
 
-  // What's judged is sent, and only once.
+  // A holder who's frozen is judged, unless the history can't be read. What's judged is sent, and
+  // only once.
+  claim after Server.freeze returned _ { Desk.judge called or reading.read_as_far_as failed _ }
   claim after Desk.judge returned :remove(_) { Server.remove called }
   claim Server.remove.calls.size <= 1
 
