@@ -459,6 +459,22 @@ test "copies that reach a holder after their removal aren't said to have been re
   })
 }
 
+test "copies that slip away and come back aren't reported with an earlier visit's reason" {
+  var game = one_holder()
+  game.play("eu", gain("bob/b", 3, "ore"), copies: 3)
+  Peers.dodges = [move("ann/a", 10, "bob/b"), move("bob/b", 13, "ann/a")]
+  with_game(game, () => {
+    // Neither can be frozen in the first round, and each dodges in the second.
+    for holder in ["ann", "bob"] {
+      Peers.leases[holder] = fake_game.Lease { server: "eu", holder, ends: Clock.now() + 1s }
+    }
+
+    account = run_recall("--rounds 2 --at-once 1")
+    expect account.totals() == (0, 0, 9) and Peers.dodges.is_empty()
+    expect account.outstanding.map(line => line.reason) == ["not yet recalled"]
+  })
+}
+
 test "a holder who's under someone else's freeze is recalled once it ends" {
   with_game(one_holder(), () => {
     Peers.leases["theirs"] = fake_game.Lease { server: "eu", holder: "ann", ends: Clock.now() + 9s }

@@ -170,7 +170,10 @@ fn Progress.judge(edit self, freeze: Freeze, frozen: FrozenInventory) -> Verdict
 }
 
 fn Progress.note_visit(edit self, holder: Holder, visit: Visit?) {
-  // Such a visit has learned nothing of an earlier removal, which the report still has to tell of.
+  // Once a visit has checked the inventory, no older note is left to mislead the report.
+  claim if visit is not some(:unchecked(_)) { @setbacks.visits.get(holder) == visit }
+
+  // An unchecked visit has learned nothing of an earlier removal, so that note stays.
   if visit is some(:unchecked(_)) and @setbacks.visits.get(holder) is some(:sent(_)) { return }
 
   if visit is some(ended) {
