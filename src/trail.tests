@@ -99,6 +99,14 @@ test "of two servers that wait for each other, only one is stopped, and not a th
   expect trail.ledger.last_event("eu") + trail.ledger.last_event("us") == 4
 }
 
+test "two histories that each contradict the other's arrival are both stopped" {
+  var trail = Trail(each(["eu", "us"], ["us", "eu"]), KnownCopies())
+  trail.add("eu", 0, page("eu", [receive("ann/a", 3, "gem", "us", 1), gain("ann/b", 1, "ore")]))
+  trail.add("us", 0, page("us", [receive("cy/c", 9999, "ore", "eu", 2)]))
+  trail.follow()
+  expect trail.flaws.keys().sorted() == ["eu", "us"]
+}
+
 test "a page that doesn't continue the history is refused" {
   ore = gain("ann/a", 10, "ore")
   trail = new_trail()
