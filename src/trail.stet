@@ -71,8 +71,9 @@ pub fn Trail.follow(edit self) {
     if servers.first_where(server => @is_ready(server)) is some(server) {
       while @is_ready(server) { @step(server) }
     } else {
-      stuck = @cause_of_deadlock() else return
-      @cut_short(stuck, @ledger.last_event(stuck), :not_yet_sent)
+      causes = @causes_of_deadlock()
+      if causes.is_empty() { return }
+      for stuck in causes { @cut_short(stuck, @ledger.last_event(stuck), :not_yet_sent) }
     }
   }
 }
@@ -97,17 +98,16 @@ fn Trail.is_ready(self, server: Str) -> Bool {
 }
 
 // When no server is ready, each one with events left is waiting for another, most of them through
-// no fault of their own. Returns one that's holding the rest up, or none if none is waiting.
-fn Trail.cause_of_deadlock(self) -> Text? {
+// no fault of their own. Returns those that are holding the rest up.
+fn Trail.causes_of_deadlock(self) -> List<Text> {
   waiting = @histories.keys().filter(server => @next_action(server) is not none)
-  if waiting.first_where(server => not @was_sent(@awaited(server))) is some(server) {
-    return copy server
-  }
+  mistaken = waiting.filter(server => not @was_sent(@awaited(server)))
+  if waiting.is_empty() or not mistaken.is_empty() { return mistaken }
 
   // This many steps from any of them lead into a circle of servers that wait for each other.
-  var server = copy try waiting.first()
+  var server = copy waiting[0]
   for _ in waiting { server = copy @awaited(server).sent.server }
-  server
+  [server]
 }
 
 fn Trail.awaited(self, server: Str) -> read Receive {

@@ -191,13 +191,19 @@ test "one server's impossible event stops that history there, and no other" (see
   }
 
   trail.follow()
-  expect trail.flaws.keys() == [liar]
-  for server in servers {
-    expect trail.ledger.last_event(server)
-      == if server == liar { at } else { game.history(server).size }
+  expect trail.flaws.has(liar) and trail.ledger.last_event(liar) == at
+  for server in servers.filter(server => server != liar) {
+    left = copy game.history(server)[trail.ledger.last_event(server)..]
+    expect trail.flaws.has(server) == not left.is_empty()
+
+    // If the false event took the place of a `send`, that transfer's arrival is impossible too.
+    if left.first() is some(next) {
+      expect next is :receive(arrival)
+        and arrival.sent == history.EventId { server: liar, event: at + 1 }
+    }
   }
 
   for (home, slot), units in game.stacks {
-    if home != liar { expect trail.copies_at(home, slot) <= copies_among(units) }
+    if not trail.flaws.has(home) { expect trail.copies_at(home, slot) <= copies_among(units) }
   }
 }
