@@ -7,6 +7,11 @@ SPEC.md is a brief, so these were decided here. The owner may want them otherwis
 - **Which rule do mixed stacks follow?** Honest units leave first. A buyer then gets a copy only if the seller had nothing else to give, and nobody gets rid of copies by spending a stack's honest part.
 - **Is a buyer paid back?** No. Copies are taken from whoever holds them, and trades aren't undone. The report says who lost what, so that the operators can make it up to them.
 - **Can crafted things stack?** No. A craft makes one piece of equipment, which may be an ingredient of another. Recipes that make a stack, such as ten arrows from one ingot, would need a rule of their own.
+- **Should a list that leaves out earlier copies be refused?** It isn't. A history doesn't say which copies a removal took, so a run with only new ones can count an old removal as theirs, and succeed while they're still in the game. README.md warns of it. Refusing it would need removals to name their copies in PROTOCOL.md.
+- **Should one release that's never confirmed stop a server's recall?** It does, for the rest of the run, though that freeze runs out in 10 seconds. The run could carry on after that, at the risk of more unconfirmed freezes.
+- **May a transfer arrive at a server that it wasn't sent to?** It's followed there, as if it had been rerouted. If the game never does that, such an arrival should count as impossible, since a false one would blame an honest holder.
+- **How large can one inventory be?** A freeze's answer may be 16 MiB, which is about 300,000 stacks. A larger holder is frozen and released in each round, and their copies stay outstanding. Reaching them would need that answer to come in pages.
+- **Should a server that fails every freeze be given up on?** It isn't, as long as it confirms the releases. If its freezes hang, each holder takes about 6 seconds, and the other servers' next round waits for them all.
 
 ## Rules that always hold
 1. **Every copy is accounted for.** Removed, consumed and outstanding copies add up exactly to the number duplicated.
@@ -26,4 +31,4 @@ SPEC.md is a brief, so these were decided here. The owner may want them otherwis
 - If two histories disagree about a transfer, it's the one with the arrival that counts as impossible. If real transfers wait for each other in a circle, one server in that circle is blamed, as there's no telling which is wrong.
 - After a release fails, that server gets no more freezes in that round. The release is tried again at the start of each later round, and before the command stops. So freezes there only resume once all of its releases are confirmed.
 - A freeze whose release wasn't confirmed is named even if it may never have begun, or has run out.
-- A copy counts as removed only once a history shows it. Until then it's outstanding, and the report says that a removal was sent.
+- A copy counts as removed only once a history shows it. Until then it's outstanding, and the report says that a removal was sent, even if the history lags or a later visit fails.
