@@ -3,14 +3,7 @@
 ## Open questions
 SPEC.md is a brief, so these were decided here. The owner may want them otherwise.
 
-- **What do the game's servers offer?** No API was given, so PROTOCOL.md defines one. A real game needs to offer it, or an adapter.
-- **Which rule do mixed stacks follow?** Honest units leave first. A buyer then gets a copy only if the seller had nothing else to give, and nobody gets rid of copies by spending a stack's honest part.
-- **Is a buyer paid back?** No. Copies are taken from whoever holds them, and trades aren't undone. The report says who lost what, so that the operators can make it up to them.
-- **Can crafted things stack?** No. A craft makes one piece of equipment, which may be an ingredient of another. Recipes that make a stack, such as ten arrows from one ingot, would need a rule of their own.
 - **Should a list that leaves out earlier copies be refused?** It isn't. A history doesn't say which copies a removal took, so a run with only new ones can count an old removal as theirs, and succeed while they're still in the game. README.md warns of it. Refusing it would need removals to name their copies in PROTOCOL.md.
-- **Should one release that's never confirmed stop a server's recall?** It does, for the rest of the run, though that freeze runs out in 10 seconds. The run could carry on after that, at the risk of more unconfirmed freezes.
-- **May a transfer arrive at a server that it wasn't sent to?** It's followed there, as if it had been rerouted. If the game never does that, such an arrival should count as impossible, since a false one would blame an honest holder.
-- **How large can one inventory be?** A freeze's answer may be 16 MiB, which is about 300,000 stacks. A larger holder is frozen and released in each round, and their copies stay outstanding. Reaching them would need that answer to come in pages.
 - **Should a server that fails every freeze be given up on?** It isn't, as long as it confirms the releases. If its freezes hang, each holder takes about 6 seconds, and the other servers' next round waits for them all.
 
 ## Rules that always hold
@@ -22,6 +15,8 @@ SPEC.md is a brief, so these were decided here. The owner may want them otherwis
 6. **I'm not left frozen in silence.** When the command stops, every inventory that it froze is released or named in the report.
 
 ## Other rules
+- A buyer isn't paid back. Copies are taken from whoever holds them, and trades aren't undone. The report says who lost what.
+- A craft makes one piece of equipment, which may be an ingredient of another.
 - A holder who moved just before the freeze is traced again while frozen, and loses only the copies that are still there.
 - If any stack with copies differs from the history, nothing is taken from that holder in that round.
 - Equipment is taken apart one craft at a time, all in one request. So the report has a line for each craft, and a line has 0 copies if they were all in an inner piece, which the next lines take apart. Honest equipment that was an ingredient comes back whole.

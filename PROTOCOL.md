@@ -19,6 +19,8 @@ Each event has a `number`, a `type` and that type's fields:
 | `remove` | `from`, `count` | A recall removed units. |
 | `dismantle` | `from`, `refunds` (a list of `ingredient`, `to`, `item`, `count`) | A recall destroyed a piece of equipment, and gave back these units. `ingredient` is a position in its craft's list, from 0. |
 
+A transfer is followed to wherever it arrives, even if that isn't the `server` that its `send` named.
+
 ### `GET /history?after=N`
 Responds with `{"server": "eu", "head": 120, "events": […]}`. `head` is the number of the latest event, or 0. `events` begins at N + 1, and may stop short of `head`, but has at least one event if there is one. A response may be up to 16 MiB.
 
