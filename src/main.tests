@@ -336,6 +336,34 @@ test "a later run with a longer list finds copies that were refunded as honest" 
   })
 }
 
+// Ann gains 3, 2 and 4 star into one stack, and only the last four are honest.
+fn two_duplications() -> World {
+  var game = World {}
+  game.play("eu", gain("ann/a", 3, "star"), copies: 3)
+  game.play("eu", gain("ann/a", 2, "star"), copies: 2)
+  game.play("eu", gain("ann/a", 4, "star"))
+  game
+}
+
+// Makes the list of copies from just these of the game's duplications.
+fn list_only(from: Int, to: Int) {
+  write_file("copies", list_of(copy Peers.world.duplications[from..to]))
+}
+
+test "a list that leaves out copies recalled before doesn't succeed" {
+  with_game(two_duplications(), () => {
+    list_only(0, 1)
+    expect run_command("servers copies").exit_code == 0
+
+    list_only(1, 2)
+    expect run_command("servers copies {each("", "--dry-run")}").exit_code == 1
+    expect Peers.leases.size == 1 and belongings("eu", "ann") == ["6 star"]
+
+    list_only(0, 2)
+    expect run_command("servers copies").exit_code == 0 and belongings("eu", "ann") == ["4 star"]
+  })
+}
+
 // The model itself fails the test if a recall ever destroys an honest unit.
 test "while players keep playing, the account matches what really happened" (seed: u64) {
   set_time_limit(120s)
