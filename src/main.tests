@@ -691,6 +691,30 @@ test "runs that each miss a server and part of the list take no honest unit" (se
   })
 }
 
+// Each run has its own part of the list, and the players keep playing, across servers too.
+test "a run succeeds just if nothing is left and its list explains every removal" (seed: u64) {
+  set_time_limit(120s)
+  with_game(players.played_world(seed, 50), () => {
+    var rng = random.new(seed ^ 1)
+    Peers.rng = random.new(seed ^ 2)
+    for options in ["--rounds 2", "--rounds 2", "--dry-run"] {
+      var listed = List<(history.EventId, Text, Int)>()
+      for (id, item, copies) in copy Peers.world.duplications {
+        known = [0, copies, 1 + rng.below(copies)][rng.below(3)]
+        if known > 0 { listed.push((id, item, known)) }
+      }
+
+      write_file("copies", list_of(listed))
+      Peers.turns_left = rng.below(40)
+      run = run_command("servers copies --json {options}")
+      account = json.decode<Account>(run.stdout)
+      unexplained = Peers.world.unexplained_by(listed)
+      is_done = account.outstanding_copies() == 0 and unexplained.is_empty()
+      expect run.exit_code == if is_done { 0 } else { 1 }
+    }
+  })
+}
+
 test "bad input is refused" {
   entry = `{"server":"eu","event":1,"item":"ore","copies":9223372036854775807}`
   (file, contents, message) = each(

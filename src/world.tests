@@ -14,6 +14,8 @@ pub data World {
   stacks: Map<(Text, Slot), List<Unit>> = Map(),
   in_transit: Map<EventId, List<Unit>> = Map(),
   histories: Map<Text, List<Action>> = Map(),
+  // Every server's events, in the order in which they happened.
+  log: List<(Text, Action)> = [],
   // The list of known copies: where they were made, the item and how many.
   duplications: List<(EventId, Text, Int)> = [],
   removed: Int = 0,
@@ -35,7 +37,37 @@ pub fn World.copies_left(self) -> Int {
 
 // Carries out an action and adds it to the history. In a gain, `copies` of the units are copies.
 pub fn World.play(edit self, server: Str, action: Action, copies: Int = 0) {
+  // A recall never costs anyone an honest unit, and honest equipment is left alone.
+  took_only_copies = @carry_out(server, action, copies)
+  expect took_only_copies
+}
+
+// The server, event, holder and item of each removal that would have taken something honest, had
+// only these duplications made copies.
+pub fn World.unexplained_by(self, listed: [(EventId, Text, Int)]) -> List<(Text, Int, Text, Text)> {
+  var replay = World {}, found = List<(Text, Int, Text, Text)>()
+  for (server, action) in @log {
+    id = EventId { server, event: replay.history(server).size + 1 }
+    from = match action {
+      :remove(units) => units.from
+      :dismantle(dismantle) => dismantle.from
+      else => {
+        _ = replay.carry_out(server, action, listed.first_where(each => each.0 == id)?.2 else 0)
+        continue
+      }
+    }
+
+    item = copy replay.units(server, from)[0].item
+    if not replay.carry_out(server, action, 0) { found.push((server, id.event, from.holder, item)) }
+  }
+
+  found.sorted()
+}
+
+// Returns false if it was a removal that took something honest.
+fn World.carry_out(edit self, server: Str, action: Action, copies: Int) -> Bool {
   id = EventId { server, event: @history(server).size + 1 }
+  var took_only_copies = true
   match action {
     :gain(gain) => {
       @put(server, gain.to, List.filled_by(gain.count, i => Unit {
@@ -55,10 +87,11 @@ pub fn World.play(edit self, server: Str, action: Action, copies: Int = 0) {
     :send(send) => @in_transit[id] = @pull(server, send.from, send.count)
     :receive(receive) =>
       @put(server, receive.to, @in_transit.swap_remove(receive.sent) else panic("not sent"))
-    :remove(units) => @destroy(@pull(server, units.from, units.count, copies_first: true))
+    :remove(units) =>
+      took_only_copies = @destroy(@pull(server, units.from, units.count, copies_first: true))
     :dismantle(dismantle) => {
       var parts = copy @pull(server, dismantle.from, 1)[0].made_of
-      expect copies_among(parts.flat_map(part => part)) > 0  // Honest equipment is left alone.
+      had_copies = copies_among(parts.flat_map(part => part)) > 0
       for refund in dismantle.refunds {
         units = pull_from(edit parts[refund.ingredient], refund.count, copies_first: false)
         expect units.all(unit => unit.item == refund.item)
@@ -66,16 +99,19 @@ pub fn World.play(edit self, server: Str, action: Action, copies: Int = 0) {
         @put(server, refund.to, units)
       }
 
-      for part in parts { @destroy(part) }
+      took_only_copies = @destroy(parts.flat_map(part => part)) and had_copies
     }
   }
 
   @histories.get_or_insert(server, []).push(action)
+  @log.push((server, action))
+  took_only_copies
 }
 
-fn World.destroy(edit self, units: [Unit]) {
-  expect units.all(unit => unit.is_copy)  // A recall never costs anyone an honest unit.
+// Returns whether they were all copies.
+fn World.destroy(edit self, units: [Unit]) -> Bool {
   @removed += units.size
+  units.all(unit => unit.is_copy)
 }
 
 fn World.put(edit self, server: Str, slot: Slot, units: [Unit]) {
