@@ -3,7 +3,6 @@
 ## Open questions
 SPEC.md is a brief, so these were decided here. The owner may want them otherwise.
 
-- **Should a list that leaves out earlier copies be refused?** It isn't. A history doesn't say which copies a removal took, so a run with only new ones can count an old removal as theirs, and succeed while they're still in the game. README.md warns of it. Refusing it would need removals to name their copies in PROTOCOL.md.
 - **Should a server that fails every freeze be given up on?** It isn't, as long as it confirms the releases. If its freezes hang, each holder takes about 6 seconds, and the other servers' next round waits for them all.
 
 ## Rules that always hold
@@ -13,6 +12,8 @@ SPEC.md is a brief, so these were decided here. The owner may want them otherwis
 4. **If my equipment is taken apart, I get every honest ingredient back.**
 5. **Nothing is taken from me unless my inventory is frozen and holds what the trace says.**
 6. **I'm not left frozen in silence.** When the command stops, every inventory that it froze is released or named in the report.
+7. **If complete histories show that my list omits copies recalled before, I'm not told that all is well.**
+8. **A list that has all the earlier lists' copies never gets a removal called unexplained.**
 
 ## Other rules
 - A buyer isn't paid back. Copies are taken from whoever holds them, and trades aren't undone. The report says who lost what.
@@ -27,3 +28,4 @@ SPEC.md is a brief, so these were decided here. The owner may want them otherwis
 - After a release fails, that server gets no more freezes in that round. The release is tried again at the start of each later round, and before the command stops. So freezes there only resume once all of its releases are confirmed.
 - A freeze whose release wasn't confirmed is named even if it may never have begun, or has run out.
 - A copy counts as removed only once a history shows it. Until then it's outstanding, and the report says that a removal was sent, even if the history lags or a later visit fails.
+- An inner piece that a dismantling kept back counts as an honest ingredient if anything honest went into it, however deep.

@@ -2,7 +2,7 @@
 import json { Json }
 import ./game { Freeze }
 import ./inventory { Inventory }
-import ./ledger { Ending, Holder, Ledger, duplicated }
+import ./ledger { Ending, Holder, Ledger, Unexplained, duplicated }
 import ./lots { Amount, Count }
 import ./trail { Trail }
 
@@ -14,6 +14,7 @@ pub type Account {
   pub readonly outstanding: List<Outstanding>,
   pub readonly still_frozen: List<Freeze>,
   pub readonly server_problems: Map<Text, Text>,
+  pub readonly unexplained: List<Unexplained>,
 }
   claim @removed.sum(line => line.copies)
       + @consumed.sum(line => line.copies)
@@ -61,7 +62,15 @@ pub fn Account.of(trail: Trail, setbacks: Setbacks) -> Account {
       + unseen(trail.ledger),
     still_frozen: setbacks.still_frozen,
     server_problems,
+    unexplained: unexplained(trail, setbacks),
   }
+}
+
+// A missing history can make a sound removal look unexplained, so then none is named.
+fn unexplained(trail: Trail, setbacks: Setbacks) -> List<Unexplained> {
+  if not setbacks.outages.is_empty() or not trail.flaws.is_empty() { return [] }
+  if trail.ledger.has_assumed_honesty { return [] }
+  trail.ledger.unexplained.sorted_by(line => (line.server[..], line.event))
 }
 
 pub fn Account.removed_copies(self) -> Int { @removed.sum(line => line.copies) }
@@ -74,7 +83,9 @@ pub proof fn totals_add_up(account: Account) {
     == account.duplicated
 }
 
-pub fn Account.is_settled(self) -> Bool { @outstanding.is_empty() and @still_frozen.is_empty() }
+pub fn Account.is_settled(self) -> Bool {
+  @outstanding.is_empty() and @still_frozen.is_empty() and @unexplained.is_empty()
+}
 
 spec fn copies_in(lines: [Outstanding]) -> Int { lines.sum(line => line.copies) }
 

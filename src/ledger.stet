@@ -24,6 +24,10 @@ pub data Ending is Json {
 
 pub data Returned { item: Text, count: Count }
 
+// A removal that took a unit which the list of copies counts as honest. It was probably made for
+// copies that aren't listed, so the totals may count it in place of copies that are still there.
+pub data Unexplained is Json { server: Text, event: Count, holder: Text, item: Text }
+
 pub type Ledger {
   // The known copies whose events haven't been followed yet.
   pub readonly unseen: KnownCopies,
@@ -31,6 +35,7 @@ pub type Ledger {
   pub readonly in_transit: Map<EventId, Parcel> = Map(),
   pub readonly removed: List<Ending> = [],
   pub readonly consumed: List<Ending> = [],
+  pub readonly unexplained: List<Unexplained> = [],
   // Whether units have arrived from a part of a history that hadn't been followed.
   pub readonly has_assumed_honesty: Bool = false,
   last_events: Map<Text, Amount> = Map(),
@@ -266,6 +271,7 @@ fn Ledger.remove(edit self, id: EventId, units: Units) {
   claim if succeeds { @accounted_for() == (old self).accounted_for() }
 
   lot = @withdraw(id.server, units.from, units.count, :recall)
+  if lot.copies < lot.count { @note_unexplained(id, units.from, lot.item) }
   if lot.copies > 0 { @removed.push(ending(id, units.from, lot.item, lot.copies)) }
 }
 
@@ -278,6 +284,7 @@ fn Ledger.dismantle(edit self, id: EventId, dismantle: Dismantle) {
   piece = @withdraw(id.server, dismantle.from, 1, :recall)
   if not piece.is_equipment() {
     if piece.copies > 0 { fail Contradiction.wrong_refund }
+    @note_unexplained(id, dismantle.from, piece.item)
     for refund in dismantle.refunds {
       invariant @accounted_for() == (old self).accounted_for()
       invariant @blames_only(old self, id.server, :dismantle(dismantle))
@@ -302,9 +309,17 @@ fn Ledger.dismantle(edit self, id: EventId, dismantle: Dismantle) {
     @deposit(id.server, refund.to, ingredient.split_off(refund.count))
   }
 
+  if ingredients.any(kept => kept.has_honest_units()) {
+    @note_unexplained(id, dismantle.from, item)
+  }
+
   copies = ingredients.sum(lot => lot.copies)
   returned = dismantle.refunds.map(refund => Returned { item: refund.item, count: refund.count })
   @removed.push(Ending { ..ending(id, dismantle.from, item, copies), returned })
+}
+
+fn Ledger.note_unexplained(edit self, id: EventId, from: Slot, item: Str) {
+  @unexplained.push(Unexplained { server: id.server, event: id.event, holder: from.holder, item })
 }
 
 fn ending(id: EventId, from: Slot, item: Str, copies: Amount) -> Ending {

@@ -71,6 +71,37 @@ test "refunds from equipment that only an earlier run knew to have copies can be
   expect ledger.removed.is_empty() and ledger.consumed.is_empty() and ledger.held_by("ann") == 6
 }
 
+fn unexplained_after(actions: [Action]) -> List<(Int, Text)> {
+  after(actions).unexplained.map(line => (Int(line.event), line.item))
+}
+
+test "a removal is unexplained if it takes more units than the stack's copies" {
+  expect unexplained_after([remove("ann/a", each(1, 6))]).is_empty()
+  expect unexplained_after([remove("ann/a", each(7, 10))]) == [(2, "ore")]
+  expect unexplained_after([remove("ann/a", 6), remove("ann/a", 1)]) == [(3, "ore")]
+}
+
+test "a dismantling is unexplained if the piece has no copies, or an honest unit is kept back" {
+  (units, returned, is_explained) =
+    each((4, 4, false), (4, 3, false), (6, 3, false), (6, 4, true), (6, 6, true))
+  found = unexplained_after([
+    craft("ann/b", "blade", [("ann/a", units)]),
+    dismantle("ann/b", [refund(0, "ann/r", returned, "ore")]),
+  ])
+  expect found == if is_explained { [] } else { [(3, "blade")] }
+}
+
+test "an inner piece that's kept back is unexplained just if something honest went into it" {
+  honest = each(0, 1)
+  found = unexplained_after([
+    use_up("ann/a", 4 - honest),
+    craft("ann/b", "blade", [("ann/a", 6 + honest)]),
+    craft("ann/s", "sword", [("ann/b", 1)]),
+    dismantle("ann/s", []),
+  ])
+  expect found == if honest == 0 { [] } else { [(5, "sword")] }
+}
+
 test "events that can't have happened are refused" {
   blade = craft("ann/b", "blade", [("ann/a", 6)])
   expect after([move("bob/b", 1, "ann/a")]) fails :too_few_units

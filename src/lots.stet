@@ -36,6 +36,17 @@ pub fn crafted(item: Str, take ingredients: List<Lot>) -> Lot {
 
 pub fn Lot.is_equipment(self) -> Bool { not @ingredients.is_empty() }
 
+// Whether any unit here is honest, or any that was crafted into it, however deep.
+pub fn Lot.has_honest_units(self) -> Bool {
+  var waiting: List<read Lot> = [self]
+  while waiting.pop() is some(lot) {
+    if not lot.is_equipment() and lot.copies < lot.count { return true }
+    for ingredient in lot.ingredients { waiting.push(ingredient) }
+  }
+
+  false
+}
+
 pub fn Lot.into_ingredients(take self) -> List<Lot> { take @ingredients }
 
 // The rule for mixed stacks: honest units leave first. Returns how many of the units that leave are

@@ -41,10 +41,20 @@ fn with_game(take game: World, scene: fn()) {
   )
 }
 
-fn run_recall(options: Str = "") -> Account {
+// The server, event, holder and item.
+type Named = (Text, Int, Text, Text)
+
+fn Account.named(self) -> List<Named> {
+  @unexplained.map(line => (line.server, Int(line.event), line.holder, line.item))
+}
+
+// The run has to name just these removals as unexplained.
+fn run_recall(options: Str = "", unexplained: [Named] = []) -> Account {
   run = run_command("servers copies --json {options}")
   account = json.decode<Account>(run.stdout)
-  is_done = account.outstanding_copies() == 0 and account.still_frozen.is_empty()
+  expect account.named() == unexplained
+  is_done =
+    account.outstanding_copies() == 0 and account.still_frozen.is_empty() and unexplained.is_empty()
   expect run.exit_code == if is_done { 0 } else { 1 }
   account
 }
@@ -353,14 +363,92 @@ fn list_only(from: Int, to: Int) {
 test "a list that leaves out copies recalled before doesn't succeed" {
   with_game(two_duplications(), () => {
     list_only(0, 1)
-    expect run_command("servers copies").exit_code == 0
+    expect run_recall().is_settled()
 
     list_only(1, 2)
-    expect run_command("servers copies {each("", "--dry-run")}").exit_code == 1
+    expect run_recall(each("", "--dry-run"), [("eu", 4, "ann", "star")]).totals() == (2, 0, 0)
     expect Peers.leases.size == 1 and belongings("eu", "ann") == ["6 star"]
 
     list_only(0, 2)
-    expect run_command("servers copies").exit_code == 0 and belongings("eu", "ann") == ["4 star"]
+    expect run_recall().totals() == (5, 0, 0) and belongings("eu", "ann") == ["4 star"]
+  })
+}
+
+test "a list that doesn't explain an earlier dismantling still gets its own copies recalled" {
+  var game = World {}
+  game.play("eu", gain("ann/a", 2, "star"), copies: 2)
+  game.play("eu", gain("ann/i", 3, "iron"))
+  game.play("eu", craft("ann/s", "sword", [("ann/a", 2), ("ann/i", 3)]))
+  with_game(game, () => {
+    expect run_recall().is_settled() and belongings("eu", "ann") == ["3 iron"]
+
+    Peers.world.play("eu", gain("bob/b", 1, "star"), copies: 1)
+    list_only(1, 2)
+    account = run_recall(unexplained: [("eu", 4, "ann", "sword")])
+    expect account.duplicated == 1 and account.totals() == (1, 0, 0)
+    expect belongings("eu", "bob").is_empty()
+  })
+}
+
+test "a removal isn't called unexplained while its copies' server is down" {
+  var game = World {}
+  game.play("us", gain("cy/c", 4, "star"), copies: 4)
+  game.play("us", send("cy/c", 4, "eu"))
+  game.play("eu", receive("ann/a", 4, "star", "us", 2))
+  with_game(game, () => {
+    expect run_recall().totals() == (4, 0, 0)
+    set_peer("us", :down)
+    expect run_recall().totals() == (0, 0, 4)
+  })
+}
+
+test "no removal is named while any history is unreadable, impossible or not listed" {
+  with_game(two_duplications(), () => {
+    Peers.world.play("eu", events.remove("ann/a", 3))
+    list_only(1, 2)
+    match each(0..3) {
+      0 => set_peer("us", :down)
+      1 => Peers.world.histories["us"] = [use_up("cy/c", 1)]
+      else => Peers.world.histories["us"] = [receive("cy/c", 1, "ore", "mars", 1)]
+    }
+
+    expect run_recall().is_settled()
+  })
+}
+
+test "an empty list is accounted for, and the JSON ends with the unexplained" {
+  with_game(World {}, () => {
+    write_file("servers", "\{\}")
+    expect run_command("servers copies {each("--json", "--dry-run --json")}") == CommandResult {
+      stdout: """
+        \{
+          "duplicated": 0,
+          "removed": [],
+          "consumed": [],
+          "outstanding": [],
+          "still_frozen": [],
+          "server_problems": \{\},
+          "unexplained": []
+        \}
+
+        """,
+    }
+
+    expect run_command("servers copies") == CommandResult {
+      stdout: """
+        Duplicated   0
+        Removed      0
+        Consumed     0
+        Outstanding  0
+
+        No inventory was left frozen.
+
+        """,
+    }
+
+    write_file("copies", `[{"server": "mars", "event": 1, "item": "star", "copies": 3}]`)
+    run = run_command("servers copies --json")
+    expect run.exit_code == 2 and run.stdout == "" and run.stderr.contains("mars")
   })
 }
 
@@ -709,6 +797,8 @@ test "a run succeeds just if nothing is left and its list explains every removal
       run = run_command("servers copies --json {options}")
       account = json.decode<Account>(run.stdout)
       unexplained = Peers.world.unexplained_by(listed)
+      expect account.named() == unexplained
+
       is_done = account.outstanding_copies() == 0 and unexplained.is_empty()
       expect run.exit_code == if is_done { 0 } else { 1 }
     }

@@ -18,6 +18,8 @@ pub fn text(account: Account) -> Text {
     line.holder else "?",
     line.reason,
   ]))
+  unexplained =
+    account.unexplained.map(line => row([line.server, "{line.event}", line.holder, line.item]))
   problems = account.server_problems.map((server, problem) => row([server, problem]))
 
   unicode.format_table(totals, [:left, :right])
@@ -32,6 +34,11 @@ pub fn text(account: Account) -> Text {
       account.consumed.map(ending_row),
     )
     + section("Outstanding", ["copies", "in", "server", "holder", "why"], outstanding)
+    + section(
+      "Removals that the list doesn't explain, so copies may remain",
+      ["server", "event", "holder", "item"],
+      unexplained,
+    )
     + section("Servers with problems", ["server", "problem"], problems)
     + freezes(account)
 }

@@ -1,3 +1,4 @@
+import json
 import ./account { Setbacks, Visit }
 import ./events { craft, dismantle, gain, move, page, refund, remove, send, use_up }
 import ./game { Freeze }
@@ -95,4 +96,27 @@ test "a long report leaves nobody out" {
   expect lines_under("Outstanding", report) == names.map(name => "3 ore eu {name} not yet recalled")
   expect lines_under("May still be frozen, as the release wasn't confirmed", report)
     == names.map(name => "eu {name} f")
+}
+
+test "unexplained removals are sorted by server and then event, in the text and the JSON" {
+  var trail = Trail(["us", "eu"], Map())
+  trail.add("us", 0, page("us", [gain("cy/c", 1, "gem"), remove("cy/c", 1)]))
+  gains = List.filled(8, gain("bob/b", 1, "ore"))
+  trail.add("eu", 0, page("eu", gains + [remove("bob/b", 1), remove("bob/b", 2)]))
+  trail.follow()
+  account = Account.of(trail, Setbacks {})
+
+  expect text(account).ends_with("""
+    Outstanding  0
+
+    Removals that the list doesn't explain, so copies may remain
+    server  event  holder  item
+    eu      9      bob     ore
+    eu      10     bob     ore
+    us      2      cy      gem
+
+    No inventory was left frozen.
+
+    """)
+  expect json.encode(account).ends_with(`{"server":"us","event":2,"holder":"cy","item":"gem"}]}`)
 }
