@@ -28,4 +28,5 @@ SPEC.md is a brief, so these were decided here. The owner may want them otherwis
 - After a release fails, that server gets no more freezes in that round. The release is tried again at the start of each later round, and before the command stops. So freezes there only resume once all of its releases are confirmed.
 - A freeze whose release wasn't confirmed is named even if it may never have begun, or has run out.
 - A copy counts as removed only once a history shows it. Until then it's outstanding, and the report says that a removal was sent, even if the history lags or a later visit fails.
+- If an arrival has been read but its `send` on a listed server hasn't, as when it was made during the run, those units are in doubt, and so is every stack that they're mixed into. A removal of such units isn't called unexplained. Every other removal is judged as usual.
 - An inner piece that a dismantling kept back counts as an honest ingredient if anything honest went into it, however deep.

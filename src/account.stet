@@ -69,7 +69,7 @@ pub fn Account.of(trail: Trail, setbacks: Setbacks) -> Account {
 // A missing history can make a sound removal look unexplained, so then none is named.
 fn unexplained(trail: Trail, setbacks: Setbacks) -> List<Unexplained> {
   if not setbacks.outages.is_empty() or not trail.flaws.is_empty() { return [] }
-  if trail.ledger.has_assumed_honesty { return [] }
+  if trail.has_unlisted_origin() { return [] }
   trail.ledger.unexplained.sorted_by(line => (line.server[..], line.event))
 }
 

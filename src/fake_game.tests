@@ -28,6 +28,8 @@ pub shared type FakeGame {
   pub false_entries: List<history.Action> = [],
   // A history shows no more than this many events, as a replica that has fallen behind would.
   pub events_shown: Int = Int.max_value(),
+  // The same, for just one server's history.
+  pub events_shown_by: Map<Text, Int> = Map(),
   // The players get a few turns before each request, until these run out.
   pub turns_left: Int = 0,
   pub rng: random.Rng = random.new(1),
@@ -71,7 +73,8 @@ fn FakeGame.take_turn(edit self, now: Moment) {
 }
 
 fn FakeGame.history(self, server: Str, after: Int) -> FakeResponse {
-  actions = copy @world.history(server).first_items(@events_shown)
+  shown = @events_shown_by.get(server) else @events_shown
+  actions = copy @world.history(server).first_items(shown)
   page = events.page(server, actions[after..].first_items(page_size), after)
   FakeResponse { body: json.encode(Page { ..page, head: actions.size }) }
 }

@@ -35,9 +35,10 @@ pub type Ledger {
   pub readonly in_transit: Map<EventId, Parcel> = Map(),
   pub readonly removed: List<Ending> = [],
   pub readonly consumed: List<Ending> = [],
+  // This leaves out removals from a lot that's in doubt, which an unread history may explain.
   pub readonly unexplained: List<Unexplained> = [],
-  // Whether units have arrived from a part of a history that hadn't been followed.
-  pub readonly has_assumed_honesty: Bool = false,
+  // The servers that units have arrived from, by a `send` that hadn't been followed.
+  pub readonly unread_origins: Set<Text> = Set(),
   last_events: Map<Text, Amount> = Map(),
 }
 
@@ -255,8 +256,8 @@ fn Ledger.collect(edit self, receive: Receive) -> Lot {
   }
 
   if not @has_followed(receive.sent) {
-    @has_assumed_honesty = true
-    return lots.plain(receive.item, receive.count)
+    @unread_origins.add(receive.sent.server)
+    return lots.plain(receive.item, receive.count, is_in_doubt: true)
   }
 
   parcel = @in_transit.swap_remove(receive.sent) else fail Contradiction.not_sent
@@ -271,7 +272,7 @@ fn Ledger.remove(edit self, id: EventId, units: Units) {
   claim if succeeds { @accounted_for() == (old self).accounted_for() }
 
   lot = @withdraw(id.server, units.from, units.count, :recall)
-  if lot.copies < lot.count { @note_unexplained(id, units.from, lot.item) }
+  if lot.copies < lot.count and not lot.is_in_doubt { @note_unexplained(id, units.from, lot.item) }
   if lot.copies > 0 { @removed.push(ending(id, units.from, lot.item, lot.copies)) }
 }
 
@@ -284,12 +285,13 @@ fn Ledger.dismantle(edit self, id: EventId, dismantle: Dismantle) {
   piece = @withdraw(id.server, dismantle.from, 1, :recall)
   if not piece.is_equipment() {
     if piece.copies > 0 { fail Contradiction.wrong_refund }
-    @note_unexplained(id, dismantle.from, piece.item)
+    if not piece.is_in_doubt { @note_unexplained(id, dismantle.from, piece.item) }
     for refund in dismantle.refunds {
       invariant @accounted_for() == (old self).accounted_for()
       invariant @blames_only(old self, id.server, :dismantle(dismantle))
 
-      @deposit(id.server, refund.to, lots.plain(refund.item, refund.count))
+      refunded = lots.plain(refund.item, refund.count, is_in_doubt: piece.is_in_doubt)
+      @deposit(id.server, refund.to, refunded)
     }
 
     return
@@ -309,7 +311,7 @@ fn Ledger.dismantle(edit self, id: EventId, dismantle: Dismantle) {
     @deposit(id.server, refund.to, ingredient.split_off(refund.count))
   }
 
-  if ingredients.any(kept => kept.has_honest_units()) {
+  if ingredients.any(kept => kept.has_honest_units() and not kept.is_in_doubt) {
     @note_unexplained(id, dismantle.from, item)
   }
 

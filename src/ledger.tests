@@ -40,7 +40,7 @@ test "units of unknown origin count as honest" {
   var ledger = after([])
   ledger.apply("us", receive("cy/c", 10, "ore", "eu", 2))
   expect ledger.held_by("cy", "us") == 0 and ledger.held_by("ann") == 6
-  expect ledger.has_assumed_honesty
+  expect ledger.unread_origins.keys() == ["eu"]
 }
 
 test "a recall's own events count as removals" {
@@ -100,6 +100,28 @@ test "an inner piece that's kept back is unexplained just if something honest we
     dismantle("ann/s", []),
   ])
   expect found == if honest == 0 { [] } else { [(5, "sword")] }
+}
+
+test "no removal is unexplained once its units have been mixed with some of unknown origin" {
+  arrival = receive("bob/b", 4, "ore", "us", 1)
+  removals: List<Action> = each(
+    [remove("bob/b", 4)],
+    [move("bob/b", 2, "ann/a"), remove("ann/a", 8)],
+    [move("ann/a", 2, "bob/b"), move("bob/b", 5, "cy/c"), remove("cy/c", 3)],
+    [
+      craft("bob/s", "blade", [("bob/b", 4), ("ann/a", 10)]),
+      dismantle("bob/s", [refund(1, "bob/r", 4, "ore")]),
+    ],
+    [
+      craft("bob/s", "blade", [("bob/b", 4)]),
+      dismantle("bob/s", [refund(0, "bob/r", 2, "ore")]),
+      remove("bob/r", 2),
+    ],
+  )
+  expect unexplained_after([arrival] + removals).is_empty()
+
+  // A stack that they never reached is still judged.
+  expect unexplained_after([arrival, remove("ann/a", 7)]) == [(3, "ore")]
 }
 
 test "events that can't have happened are refused" {

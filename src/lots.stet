@@ -10,6 +10,9 @@ pub type Lot {
   pub readonly count: Amount,
   pub readonly copies: Amount = 0,
   pub readonly ingredients: List<Lot> = [],
+  // Whether it's been mixed with units of unknown origin, so that it may have more copies than
+  // this.
+  pub readonly is_in_doubt: Bool = false,
 }
   claim if @ingredients.is_empty() {
     @copies <= @count
@@ -19,10 +22,10 @@ pub type Lot {
 
 pub spec fn copies_in(lots: [Lot]) -> Int { lots.sum(lot => lot.copies) }
 
-pub fn plain(item: Str, count: Amount, copies: Amount = 0) -> Lot {
+pub fn plain(item: Str, count: Amount, copies: Amount = 0, is_in_doubt: Bool = false) -> Lot {
   require copies <= count
 
-  Lot { item, count, copies }
+  Lot { item, count, copies, is_in_doubt }
 }
 
 pub fn crafted(item: Str, take ingredients: List<Lot>) -> Lot {
@@ -31,7 +34,9 @@ pub fn crafted(item: Str, take ingredients: List<Lot>) -> Lot {
   claim if result.is_equipment() { identical(result.ingredients, old ingredients) }
 
   copies = ingredients.sum(lot => lot.copies)
-  if copies == 0 { plain(item, 1) } else { Lot { item, count: 1, copies, ingredients } }
+  is_in_doubt = ingredients.any(lot => lot.is_in_doubt)
+  if copies == 0 { return plain(item, 1, is_in_doubt: is_in_doubt) }
+  Lot { item, count: 1, copies, ingredients, is_in_doubt }
 }
 
 pub fn Lot.is_equipment(self) -> Bool { not @ingredients.is_empty() }
@@ -94,7 +99,7 @@ fn Lot.divide(edit self, count: Count, copies: Amount) -> Lot {
 
   @count -= count
   @copies -= copies
-  plain(@item, count, copies)
+  plain(@item, count, copies, @is_in_doubt)
 }
 
 pub fn Lot.can_merge(self, other: Lot) -> Bool {
@@ -110,4 +115,5 @@ pub fn Lot.merge(edit self, other: Lot) {
 
   @count += other.count
   @copies += other.copies
+  @is_in_doubt = @is_in_doubt or other.is_in_doubt
 }

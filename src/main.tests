@@ -416,6 +416,24 @@ test "no removal is named while any history is unreadable, impossible or not lis
   })
 }
 
+test "a transfer that's only seen to arrive neither hides a removal nor raises a false one" {
+  var game = two_duplications()
+  game.play("eu", events.remove("ann/a", 3))
+  game.play("us", gain("cy/c", 4, "star"), copies: 4)
+
+  // These come after the last read of us, and the removal is another run's.
+  Peers.events_shown_by["us"] = 1
+  game.play("us", send("cy/c", 4, "eu"))
+  game.play("eu", receive("bob/b", 4, "star", "us", 2))
+  game.play("eu", events.remove("bob/b", 4))
+  with_game(game, () => {
+    list_only(1, 3)
+    expect run_recall("--dry-run", [("eu", 4, "ann", "star")]).totals() == (2, 0, 4)
+    list_only(0, 3)
+    expect run_recall("--dry-run").totals() == (3, 0, 6)
+  })
+}
+
 test "an empty list is accounted for, and the JSON ends with the unexplained" {
   with_game(World {}, () => {
     write_file("servers", "\{\}")

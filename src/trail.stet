@@ -31,6 +31,10 @@ pub fn Trail.new(servers: [Text], known: KnownCopies) -> Trail {
 
 pub fn Trail.events_read(self, server: Str) -> Amount { @histories.get(server)?.size else 0 }
 
+pub fn Trail.has_unlisted_origin(self) -> Bool {
+  @ledger.unread_origins.any(server => not @histories.has(server))
+}
+
 // Keeps the new events of a page that was asked for with `after`, but doesn't follow them yet.
 // Several tasks read at once, so pages may overlap.
 pub fn Trail.add(edit self, server: Str, after: Amount, take page: Page) {
@@ -81,7 +85,7 @@ pub fn Trail.follow(edit self) {
 // Like `follow`, but starts over if any units were taken for honest, as their origin may have been
 // read since.
 pub fn Trail.retrace(edit self) {
-  if @ledger.has_assumed_honesty { @ledger = Ledger(@known) }
+  if not @ledger.unread_origins.is_empty() { @ledger = Ledger(@known) }
   @follow()
 }
 

@@ -2,6 +2,7 @@ import random
 import ./events { copied_ore, craft, gain, move, page, receive, send }
 import ./ledger { Duplication, Holder }
 import ./players { played_world, servers }
+import ./removal
 import ./world { World, copies_among }
 
 fn new_trail() -> Trail { Trail(["us", "eu"], copied_ore(6)) }
@@ -136,9 +137,10 @@ test "a history has to reach its own last listed event, in whatever order the li
   expect trail.page_flaw("eu", 0, page("eu", [ore, ore, ore])) is none
 }
 
-fn trail_of(game: World) -> Trail {
-  known = Map.of(game.duplications, ((id, item, copies)) => (id, Duplication { item, copies }))
-  Trail(servers, known)
+fn trail_of(game: World) -> Trail { trail_for(game.duplications) }
+
+fn trail_for(listed: [(history.EventId, Text, Int)]) -> Trail {
+  Trail(servers, Map.of(listed, ((id, item, copies)) => (id, Duplication { item, copies })))
 }
 
 fn Trail.copies_at(self, server: Str, slot: history.Slot) -> Int {
@@ -205,5 +207,60 @@ test "one server's impossible event stops that history there, and no other" (see
 
   for (home, slot), units in game.stacks {
     if not trail.flaws.has(home) { expect trail.copies_at(home, slot) <= copies_among(units) }
+  }
+}
+
+// Follows each history as it stood when the game had had that many events in all.
+fn Trail.read_at(edit self, game: World, moments: [Int]) {
+  for at, server in servers {
+    size = game.log[..moments[at]].count(((home, _)) => home == server)
+    whole = game.history(server)
+    if size > 0 {
+      @add(server, 0, Page { ..page(server, whole[..size]), head: whole.size })
+    }
+  }
+
+  @follow()
+}
+
+// The players play, and now and then one of them has all their copies recalled.
+fn world_with_recalls(edit rng: random.Rng) -> World {
+  var game = World {}
+  for turn in 0..200 {
+    (server, action, copies) = players.choose(game, edit rng, may_duplicate: true) else continue
+    game.play(server, action, copies)
+    if action is :receive(_) | :craft(_) and rng.below(3) == 0 {
+      var trail = trail_of(game)
+      trail.read_at(game, servers.map(_ => game.log.size))
+      holder = rng.choice(trail.ledger.inventories.keys()) else continue
+      for step in removal.plan(holder.name, trail.ledger.inventories[holder], "f{turn}") {
+        game.play(holder.server, step)
+      }
+    }
+  }
+
+  game
+}
+
+// The run begins in mid-game, and reads each history at some later moment of its own.
+test "whenever each history is read, no earlier removal is hidden and no false one raised" (
+  seed: u64,
+) {
+  set_time_limit(120s)
+  var rng = random.new(seed)
+  game = world_with_recalls(edit rng)
+  began = 1 + rng.below(game.log.size)
+  moments = servers.map(_ => [began, game.log.size][rng.below(2)])
+  for listed in [game.duplications, game.duplications.filter(_ => rng.below(2) == 0)] {
+    var trail = trail_for(listed)
+    trail.read_at(game, moments)
+    expect trail.flaws.is_empty() and not trail.has_unlisted_origin()
+
+    named =
+      trail.ledger.unexplained.map(line => (line.server, Int(line.event), line.holder, line.item))
+    unexplained = game.unexplained_by(listed)
+    earlier =
+      unexplained.filter(line => line.1 <= game.log[..began].count(((home, _)) => home == line.0))
+    expect Set.of(named).has_all(Set.of(earlier)) and Set.of(unexplained).has_all(Set.of(named))
   }
 }
