@@ -13,10 +13,17 @@ const page_size = 4
 
 pub data Lease { server: Text, holder: Text, ends: Moment, has_removed: Bool = false }
 
+// What a server does in place of a freeze.
+pub type Fault = hang | status(Int)
+
 pub shared type FakeGame {
   pub world: World = World {},
   pub leases: Map<Text, Lease> = Map(),
   pub released: Set<Text> = Set(),
+  // The holder of every freeze that was asked for, by its id, whatever came of it.
+  pub asked: Map<Text, Text> = Map(),
+  // These holders' freezes never work.
+  pub faults: Map<Text, Fault> = Map(),
   pub most_frozen: Int = 0,
   // This many releases will fail.
   pub failing_releases: Int = 0,
@@ -94,6 +101,13 @@ fn FakeGame.frozen_on(self, server: Str, now: Moment) -> List<Text> {
 fn FakeGame.freeze(edit self, id: Str, request: PeerRequest) -> FakeResponse {
   asked = json.try_decode<FreezeRequest>(request.body) else panic("a freeze is well formed")
   expect asked.seconds <= 10  // README.md promises this, even if the command is killed.
+  @asked[id] = asked.holder
+  match @faults.get(asked.holder) {
+    some(:hang) => return FakeResponse { status: 0, delay_ms: 1h.ms() }
+    some(:status(status)) => return FakeResponse { status }
+    none => {}
+  }
+
   server = request.peer
   if not @leases.has(id) and not @frozen_on(server, request.at).has(asked.holder) {
     if not @dodges.is_empty() { @world.play(server, @dodges.remove(0)) }

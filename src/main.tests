@@ -7,7 +7,7 @@ import server/scenarios {
 }
 import ./account { Account }
 import ./events { craft, gain, move, receive, send, use_up }
-import ./fake_game { FakeGame }
+import ./fake_game { FakeGame, Fault }
 import ./game { Freeze }
 import ./history
 import ./players
@@ -614,6 +614,44 @@ test "a holder who's under someone else's freeze is recalled once it ends" {
     Peers.leases["theirs"] = fake_game.Lease { server: "eu", holder: "ann", ends: Clock.now() + 9s }
     expect run_recall("--rounds 1").outstanding[0].reason.starts_with("couldn't be frozen")
     expect run_recall().totals() == (6, 0, 0) and not Peers.released.has("theirs")
+  })
+}
+
+// Gives each of these many players on us a copy, and their freezes the fault, if there is one.
+fn add_players(edit game: World, faults: [Fault?]) {
+  for i, fault in faults {
+    game.play("us", gain("player{i}/a", 1, "ore"), copies: 1)
+    if fault is some(kind) { Peers.faults["player{i}"] = kind }
+  }
+}
+
+fn is_every_freeze_released() -> Bool { Peers.asked.all((id, _) => Peers.released.has(id)) }
+
+test "a server whose freezes hang doesn't hold up the chase on another" {
+  var game = World {}
+  game.play("eu", gain("ann/a", 4, "ore"), copies: 4)
+  add_players(edit game, List.filled(80, some(Fault.hang)))
+  Peers.dodges = [move("ann/a", 4, "bob/b")]
+  with_game(game, () => {
+    (account, _) = tasks.all(
+      () => run_recall("--rounds 2"),
+      () => {
+        expect scenarios.becomes_true(30s, () => Peers.world.removed == 4)
+      },
+    )
+    tried = Peers.asked.values().filter(holder => holder.starts_with("player"))
+    expect tried.size <= 20 and Set.of(tried).size == tried.size and is_every_freeze_released()
+    expect account.totals() == (4, 0, 80) and account.still_frozen.is_empty()
+    expect account.server_problems == Map.of_pairs([("us", "its freezes aren't being answered")])
+  })
+}
+
+test "a server that refuses every freeze has all its holders tried in each round" {
+  var game = World {}
+  add_players(edit game, List.filled(80, some(Fault.status(each(404, 408, 504, 0)))))
+  with_game(game, () => {
+    expect run_recall("--rounds 2").server_problems.is_empty()
+    expect Peers.asked.size == 160 and is_every_freeze_released()
   })
 }
 
