@@ -655,6 +655,63 @@ test "a server that refuses every freeze has all its holders tried in each round
   })
 }
 
+// Up to 30 players, of whom a few, most or all have freezes that hang, or else are refused.
+fn drawn_faults(edit rng: random.Rng) -> List<Fault?> {
+  percent = [20, 50, 80, 100][rng.below(4)]
+  var faults = List<Fault?>()
+  for _ in 0..=rng.below(30) {
+    others: List<Fault?> = [none, none, some(:status(404)), some(:status(504))]
+    faults.push(if rng.below(100) < percent { some(:hang) } else { others[rng.below(4)] })
+  }
+
+  faults
+}
+
+test "one at a time, each round tries the least timed out first, until three in a row" (seed: u64) {
+  set_time_limit(120s)
+  var rng = random.new(seed), game = World {}
+  (faults, rounds) = (drawn_faults(edit rng), 1 + rng.below(4))
+  add_players(edit game, faults)
+
+  var left = List.filled_by(faults.size, i => i), tried = List<Int>(), in_a_row = 0
+  for _ in 0..rounds {
+    in_a_row = 0
+    for i in left.sorted_by(i => if faults[i] is some(:hang) {
+      tried.count(j => j == i)
+    } else {
+      0
+    }) {
+      tried.push(i)
+      in_a_row = if faults[i] is some(:hang) { in_a_row + 1 } else { 0 }
+      if faults[i] is none { left.retain(j => j != i) }
+      if in_a_row == 3 { break }
+    }
+  }
+
+  with_game(game, () => {
+    account = run_recall("--at-once 1 --rounds {rounds}")
+    expect Peers.asked.values() == tried.map(i => "player{i}") and is_every_freeze_released()
+    expect account.outstanding_copies() == left.size
+    expect account.server_problems.has("us") == (in_a_row == 3)
+  })
+}
+
+test "whoever hangs, a round is short if all do, and they never shield the rest" (seed: u64) {
+  set_time_limit(120s)
+  var rng = random.new(seed), game = World {}
+  (faults, at_once) = (drawn_faults(edit rng), 1 + rng.below(9))
+  add_players(edit game, faults)
+  hanging = faults.count(fault => fault is some(:hang))
+  rounds = 1 + hanging / 3
+
+  with_game(game, () => {
+    account = run_recall("--at-once {at_once} --rounds {rounds}")
+    expect account.removed_copies() == faults.count(fault => fault is none)
+    expect account.still_frozen.is_empty() and is_every_freeze_released()
+    if hanging == faults.size { expect Peers.asked.size <= rounds * (at_once + 2) }
+  })
+}
+
 test "if the report is lost, the frozen are named on standard error" {
   Peers.failing_releases = 1000
   with_game(one_holder(), () => {
