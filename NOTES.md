@@ -3,7 +3,8 @@
 ## Open questions
 SPEC.md is a brief, so these were decided here. The owner may want them otherwise.
 
-- **Should a server that fails every freeze be given up on?** It isn't, as long as it confirms the releases. If its freezes hang, each holder takes about 6 seconds, and the other servers' next round waits for them all.
+- **May a transfer from a server that isn't listed hide an earlier unexplained removal, if it arrives during the run?** It does. No removal is named once such units have arrived by the end, though other transfers during the run hide none. Only the removals that those units reached need to be left out, so the rest could be named, here and when a history is unreadable or impossible.
+- **Should a server whose freezes hang be given up on if its connections sometimes break too?** Only three timeouts with nothing between them end its round. A connection that's refused or broken starts the count again, as an answer does.
 
 ## Rules that always hold
 1. **Every copy is accounted for.** Removed, consumed and outstanding copies add up exactly to the number duplicated.
@@ -26,6 +27,9 @@ SPEC.md is a brief, so these were decided here. The owner may want them otherwis
 - Nobody is frozen on a server whose history can't be read. If a read fails in mid-round, it's tried again before the next freeze, and a second failure ends that server's round. One whose history is impossible, or contradicts the list of copies, is left alone for the rest of the run. The other servers carry on.
 - If two histories disagree about a transfer, it's the one with the arrival that counts as impossible. If real transfers wait for each other in a circle, one server in that circle is blamed, as there's no telling which is wrong.
 - After a release fails, that server gets no more freezes in that round. The release is tried again at the start of each later round, and before the command stops. So freezes there only resume once all of its releases are confirmed.
+- A freeze has timed out if the last of its tries ran out of time, even partway through the answer. A status such as 504 is an answer.
+- A round that's been given up stays so, even if a freeze that was under way is then answered.
+- A round in which nobody on a server could be picked, as when a release is unconfirmed, doesn't count as that server's latest. So the report still says that its freezes aren't being answered.
 - A freeze whose release wasn't confirmed is named even if it may never have begun, or has run out.
 - A copy counts as removed only once a history shows it. Until then it's outstanding, and the report says that a removal was sent, even if the history lags or a later visit fails.
 - If an arrival has been read but its `send` on a listed server hasn't, as when it was made during the run, those units are in doubt, and so is every stack that they're mixed into. A removal of such units isn't called unexplained. Every other removal is judged as usual.

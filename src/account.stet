@@ -41,6 +41,16 @@ pub data Setbacks {
   visits: Map<Holder, Visit> = Map(),
   // Each freeze is listed from before it's asked for until its release is confirmed.
   still_frozen: List<Freeze> = [],
+  // For each server, how many freezes in a row have timed out in its latest round. Once that round
+  // has been given up, the count stays as it is.
+  timeouts_in_a_row: Map<Text, Amount> = Map(),
+  // How often each holder's freezes have timed out in this run.
+  timeouts: Map<Holder, Amount> = Map(),
+}
+
+// Whether the server gets no more freezes in its latest round, as they aren't being answered.
+pub fn Setbacks.has_given_up_on(self, server: Str) -> Bool {
+  (@timeouts_in_a_row.get(server) else 0) >= 3
 }
 
 pub fn Account.of(trail: Trail, setbacks: Setbacks) -> Account {
@@ -48,16 +58,25 @@ pub fn Account.of(trail: Trail, setbacks: Setbacks) -> Account {
   claim result.removed == trail.ledger.removed and result.consumed == trail.ledger.consumed
   claim result.still_frozen == setbacks.still_frozen
 
-  var server_problems = setbacks.outages
+  var history_problems = setbacks.outages
   for server, flaw in trail.flaws {
-    server_problems[server] = "its history can't be used: {flaw}"
+    history_problems[server] = "its history can't be used: {flaw}"
+  }
+
+  var server_problems = history_problems
+  for holder, bag in trail.ledger.inventories {
+    if bag.copies > 0
+        and setbacks.has_given_up_on(holder.server)
+        and not server_problems.has(holder.server) {
+      server_problems[holder.server] = "its freezes aren't being answered"
+    }
   }
 
   Account {
     duplicated: trail.known.values().sum(each => each.copies),
     removed: trail.ledger.removed,
     consumed: trail.ledger.consumed,
-    outstanding: held(trail.ledger, setbacks.visits, server_problems)
+    outstanding: held(trail.ledger, setbacks.visits, history_problems)
       + in_transit(trail.ledger)
       + unseen(trail.ledger),
     still_frozen: setbacks.still_frozen,

@@ -24,6 +24,8 @@ pub shared type FakeGame {
   pub asked: Map<Text, Text> = Map(),
   // These holders' freezes never work.
   pub faults: Map<Text, Fault> = Map(),
+  // These holders' freezes work, but each answer takes this long.
+  pub delays: Map<Text, Duration> = Map(),
   pub most_frozen: Int = 0,
   // This many releases will fail.
   pub failing_releases: Int = 0,
@@ -127,7 +129,10 @@ fn FakeGame.freeze(edit self, id: Str, request: PeerRequest) -> FakeResponse {
 
   before =
     @world.history(server).find_last_where(action => holders_in(action).has(asked.holder)) else -1
-  FakeResponse { body: json.encode(FrozenInventory { last_event: before + 1, stacks }) }
+  FakeResponse {
+    body: json.encode(FrozenInventory { last_event: before + 1, stacks }),
+    delay_ms: (@delays.get(asked.holder) else 0s).ms(),
+  }
 }
 
 fn FakeGame.remove(edit self, id: Str, request: PeerRequest) -> FakeResponse {

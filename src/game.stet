@@ -18,6 +18,9 @@ pub data FreezeRequest is Json { holder: Text, seconds: Int }
 pub data FrozenInventory is Json { last_event: Amount, stacks: List<Stack> }
 pub data RemovalRequest is Json { steps: List<Action> }
 
+// Why a freeze failed. It may have taken effect all the same.
+pub data FreezeFailure { reason: Text, has_timed_out: Bool }
+
 pub fn Server.new(name: Str, url: Url) -> Server {
   auth = web.bearer_from_env("RECALL_TOKEN", url)
   retry = web.Retry {
@@ -40,10 +43,19 @@ pub fn Server.freeze(self, freeze: Freeze) -> FrozenInventory {
   proved require freeze.server == @name
 
   body = json.encode(FreezeRequest { holder: freeze.holder, seconds: freeze_limit.seconds() })
-  @api.request("/freezes/{freeze.id}", web.Request {
-    method: "PUT",
-    body: :json(body),
-  }).parse_json<FrozenInventory>()
+  request = web.Request { method: "PUT", body: :json(body) }
+  outcome = @api.send("/freezes/{freeze.id}", request)
+  has_timed_out = is_timeout(outcome)
+  outcome.require_success(request).parse_json<FrozenInventory>() catch e {
+    fail FreezeFailure { reason: e.operator_message(), has_timed_out }
+  }
+}
+
+// A status such as 504 speaks of a timeout too, but it's an answer.
+fn is_timeout(outcome: web.SendResult) -> Bool {
+  outcome is :timed_out
+    | :not_sent(:timed_out)
+    | :truncated(_, :timed_out | :stalled | :out_of_time)
 }
 
 pub fn Server.remove(self, freeze: Freeze, steps: [Action]) {

@@ -655,6 +655,46 @@ test "a server that refuses every freeze has all its holders tried in each round
   })
 }
 
+test "a freeze that's under way when the round is given up finishes, and doesn't revive it" {
+  var game = World {}
+  add_players(edit game, List.filled(3, some(Fault.hang)) + List.filled(20, none))
+  for i in 3..23 { Peers.delays["player{i}"] = 1800ms }
+  with_game(game, () => {
+    // The three time out during the fourth of the slow visits, and the first two may each be
+    // followed by another.
+    account = run_recall("--rounds 1 --at-once 4")
+    expect 4 <= account.removed_copies() <= 6 and Peers.asked.size == 3 + account.removed_copies()
+    expect is_every_freeze_released() and account.server_problems.has("us")
+    expect account.outstanding.last()?.reason == "not yet recalled"
+  })
+}
+
+test "a server whose freezes come back has no problem in the report" {
+  var game = World {}
+  add_players(edit game, List.filled(3, some(Fault.hang)) + [some(Fault.status(404))])
+  with_game(game, () => {
+    (account, _) = tasks.all(
+      () => run_recall("--rounds 2 --at-once 1"),
+      () => {
+        expect scenarios.becomes_true(30s, () => Peers.released.size == 3)
+        Peers.faults.retain((_, fault) => fault is not :hang)
+      },
+    )
+    expect account.totals() == (3, 0, 1) and account.server_problems.is_empty()
+  })
+}
+
+test "unanswered freezes are still reported when the releases fail too" {
+  var game = World {}
+  add_players(edit game, List.filled(8, some(Fault.hang)))
+  Peers.failing_releases = 1000
+  with_game(game, () => {
+    account = run_recall("--rounds 2")
+    expect account.still_frozen.size == 8 and Peers.asked.size == 8
+    expect account.server_problems.has("us")
+  })
+}
+
 // Up to 30 players, of whom a few, most or all have freezes that hang, or else are refused.
 fn drawn_faults(edit rng: random.Rng) -> List<Fault?> {
   percent = [20, 50, 80, 100][rng.below(4)]

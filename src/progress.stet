@@ -17,7 +17,9 @@ pub shared port Desk = Progress {
   retrace,
   holders_to_visit,
   has_copies,
+  begin_round,
   admit_freeze,
+  note_freeze_result,
   judge,
   note_visit,
   note_release,
@@ -80,7 +82,8 @@ fn Progress.retrace(edit self) {
 }
 
 // Nobody is frozen on a server whose history can't be read, since nothing could be checked there.
-// Nor is anyone frozen on one that has yet to confirm a release.
+// Nor is anyone frozen on one that has yet to confirm a release. Those whose freezes have timed out
+// least often come first, so that a few who always hang don't shield the rest.
 fn Progress.holders_to_visit(self, server: Str) -> List<Holder> {
   spec is_usable = not @trail.flaws.has(server)
     and not @setbacks.outages.has(server)
@@ -100,17 +103,26 @@ fn Progress.holders_to_visit(self, server: Str) -> List<Holder> {
 
   if @is_flawed(server) or @has_outage(server) { return [] }
   if not @still_frozen(server).is_empty() { return [] }
-  @trail.ledger.inventories.keys().filter(holder => holder.server == server and @has_copies(holder))
+  @trail.ledger.inventories.keys()
+    .filter(holder => holder.server == server and @has_copies(holder))
+    .sorted_by(holder => @timeouts_of(holder))
 }
+
+fn Progress.timeouts_of(self, holder: Holder) -> Amount { @setbacks.timeouts.get(holder) else 0 }
 
 fn Progress.has_copies(self, holder: Holder) -> Bool {
   @trail.ledger.inventories.get(holder) is some(bag) and bag.copies > 0
 }
 
+fn Progress.begin_round(edit self, server: Str) { @setbacks.timeouts_in_a_row[server] = 0 }
+
 // Lists a freeze that's about to be asked for. Returns false, and doesn't, if its server's history
-// has gone bad since the round began.
+// has gone bad since the round began, or the round has been given up there.
 fn Progress.admit_freeze(edit self, freeze: Freeze) -> Bool {
-  claim result == not (@trail.flaws.has(freeze.server) or @setbacks.outages.has(freeze.server))
+  claim result
+    == not (@trail.flaws.has(freeze.server)
+      or @setbacks.outages.has(freeze.server)
+      or @setbacks.has_given_up_on(freeze.server))
   claim if result {
     @setbacks.still_frozen == old @setbacks.still_frozen + [freeze]
   }
@@ -118,8 +130,18 @@ fn Progress.admit_freeze(edit self, freeze: Freeze) -> Bool {
   claim if not result { identical(self, old self) }
 
   if @is_flawed(freeze.server) or @has_outage(freeze.server) { return false }
+  if @setbacks.has_given_up_on(freeze.server) { return false }
   @setbacks.still_frozen.push(freeze)
   true
+}
+
+fn Progress.note_freeze_result(edit self, freeze: Freeze, has_timed_out: Bool) {
+  holder = Holder { server: freeze.server, name: freeze.holder }
+  if has_timed_out { @setbacks.timeouts.get_or_insert(holder, 0) += 1 }
+
+  if @setbacks.has_given_up_on(freeze.server) { return }
+  edit in_a_row = @setbacks.timeouts_in_a_row.get_or_insert(freeze.server, 0)
+  in_a_row = if has_timed_out { in_a_row + 1 } else { 0 }
 }
 
 fn Progress.note_release(edit self, freeze: Freeze) {

@@ -64,10 +64,14 @@ type ServerFailing {}
 
 // Visits everyone on the server who had copies at the last trace, and still seems to. It gives up
 // for this round if a release fails or the history can no longer be read, so that thousands of
-// players aren't frozen on a failing server.
+// players aren't frozen on a failing server. If its freezes keep timing out, the rest aren't
+// admitted, so that the other servers' next round doesn't wait for them all.
 fn sweep(server: Server, at_once: Count) {
   release_again(server)
   holders = Desk.holders_to_visit(server.name)
+  if holders.is_empty() { return }
+
+  Desk.begin_round(server.name)
   tasks.each_index(holders.size, max_tasks: at_once, i => {
     if tasks.is_canceled() or not Desk.has_copies(holders[i]) { return }
 

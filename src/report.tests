@@ -4,6 +4,7 @@ import ./events { craft, dismantle, gain, move, page, refund, remove, send, use_
 import ./game { Freeze }
 import ./history { EventId }
 import ./ledger { Duplication, Holder }
+import ./lots
 import ./trail { Trail }
 
 fn traced(last_holder: Str) -> Trail {
@@ -119,4 +120,42 @@ test "unexplained removals are sorted by server and then event, in the text and 
 
     """)
   expect json.encode(account).ends_with(`{"server":"us","event":2,"holder":"cy","item":"gem"}]}`)
+}
+
+test "a round that was given up is a problem where copies are left and the history is sound" {
+  timeouts_in_a_row = Map<Text, lots.Amount>.of_pairs([("eu", 3), ("us", 3)])
+  expect lines_under("Servers with problems", text(Account.of(traced("bob"), Setbacks {
+    timeouts_in_a_row,
+  }))) == ["eu its freezes aren't being answered"]
+
+  outages: Map<Text, Text> = Map.of_pairs([("eu", "it's down")])
+  expect Account.of(traced("bob"), Setbacks { outages, timeouts_in_a_row }).server_problems
+    == outages
+}
+
+test "unanswered freezes don't hide an unexplained removal, which is listed just before them" {
+  var trail = Trail(["eu"], events.copied_ore(1))
+  trail.add("eu", 0, page("eu", [
+    gain("ann/a", 1, "ore"),
+    gain("bob/b", 1, "ore"),
+    remove("bob/b", 1),
+  ]))
+  trail.follow()
+  var setbacks = Setbacks {}
+  setbacks.timeouts_in_a_row["eu"] = 3
+
+  expect text(Account.of(trail, setbacks)).ends_with("""
+    1       ore  eu      ann     not yet recalled
+
+    Removals that the list doesn't explain, so copies may remain
+    server  event  holder  item
+    eu      3      bob     ore
+
+    Servers with problems
+    server  problem
+    eu      its freezes aren't being answered
+
+    No inventory was left frozen.
+
+    """)
 }

@@ -52,8 +52,11 @@ pub fn freeze_and_remove(server: Server, freeze: Freeze) -> Visit? {
   claim Server.remove.calls.size <= 1
 
   frozen = server.freeze(freeze) catch e {
-    return :unchecked("couldn't be frozen: {e.operator_message()}")
+    Desk.note_freeze_result(freeze, e.has_timed_out)
+    return :unchecked("couldn't be frozen: {e.reason}")
   }
+
+  Desk.note_freeze_result(freeze, has_timed_out: false)
 
   // If the holder has done anything since the trace, follow that now. Trying again later would
   // never catch someone who's always busy.
