@@ -53,10 +53,21 @@ pub fn Setbacks.has_given_up_on(self, server: Str) -> Bool {
   (@timeouts_in_a_row.get(server) else 0) >= 3
 }
 
+// With complete histories, it names exactly the removals that the trace couldn't explain. Otherwise
+// it names none.
+pub spec fn Account.names_the_unexplained(self, trail: Trail, setbacks: Setbacks) -> Bool {
+  if setbacks.outages.is_empty() and trail.flaws.is_empty() and not trail.has_unlisted_origin() {
+    is_permutation(@unexplained, trail.ledger.unexplained)
+  } else {
+    @unexplained.is_empty()
+  }
+}
+
 pub fn Account.of(trail: Trail, setbacks: Setbacks) -> Account {
   claim result.duplicated == duplicated(trail.known)
   claim result.removed == trail.ledger.removed and result.consumed == trail.ledger.consumed
   claim result.still_frozen == setbacks.still_frozen
+  claim result.names_the_unexplained(trail, setbacks)
 
   var history_problems = setbacks.outages
   for server, flaw in trail.flaws {

@@ -62,6 +62,20 @@ pub spec fn Ledger.copies_at(self, server: Str, slot: Slot) -> Int {
   held.copies_in(slot.stack)
 }
 
+spec fn Ledger.is_in_doubt_at(self, server: Str, slot: Slot) -> Bool {
+  held = @inventories.get(Holder { server, name: slot.holder }) else return false
+  held.stacks.get(slot.stack)?.is_in_doubt else false
+}
+
+// Whether the server's latest event has been added to the unexplained removals, and no other.
+spec fn Ledger.named_latest(self, before: Ledger, server: Str, from: Slot) -> Bool {
+  @unexplained.last() is some(line)
+    and @unexplained == before.unexplained + [line]
+    and line.server == server
+    and line.event == @last_event(server)
+    and line.holder == from.holder
+}
+
 // Whether every stack but this one holds what it did before.
 spec fn Ledger.changed_only(self, before: Ledger, server: Str, changed: Slot) -> Bool {
   every home: Text, slot: Slot {
@@ -143,6 +157,27 @@ pub fn Ledger.apply(edit self, server: Str, action: Action) fails Contradiction 
   claim if succeeds and action is :remove(units) {
     @copies_at(server, units.from) <= max((old self).copies_at(server, units.from) - units.count, 0)
   }
+
+  // A `remove` is unexplained just if it took more than the stack's copies, and that's beyond
+  // doubt.
+  claim if succeeds and action is :remove(units) {
+    if units.count > (old self).copies_at(server, units.from)
+        and not (old self).is_in_doubt_at(server, units.from) {
+      @named_latest(old self, server, units.from)
+    } else {
+      @unexplained == old @unexplained
+    }
+  }
+
+  // Taking apart a piece with no copies is unexplained too, and no event clears an earlier one.
+  claim if succeeds and action is :dismantle(undoing) {
+    @named_latest(old self, server, undoing.from)
+      or (@unexplained == old @unexplained
+        and ((old self).copies_at(server, undoing.from) > 0
+          or (old self).is_in_doubt_at(server, undoing.from)))
+  }
+
+  claim if action is not :remove(_) | :dismantle(_) { @unexplained == old @unexplained }
 
   id = EventId { server, event: @last_event(server) + 1 }
   if @unseen.has(id) and action is not :gain(_) { fail Contradiction.not_the_copies }

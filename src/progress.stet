@@ -211,6 +211,7 @@ fn Progress.account(self) -> Account {
   claim result.duplicated == duplicated(@trail.known)
   claim result.removed == @trail.ledger.removed and result.consumed == @trail.ledger.consumed
   claim result.still_frozen == @setbacks.still_frozen
+  claim result.names_the_unexplained(@trail, @setbacks)
 
   Account.of(@trail, @setbacks)
 }
