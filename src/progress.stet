@@ -42,6 +42,19 @@ pub type Progress { trail: Trail, setbacks: Setbacks = Setbacks {} }
     }
   }
 
+  // Only a new round undoes giving up on a server, and until then no freeze is begun there.
+  claim every method except [begin_round] {
+    every server: Text {
+      if (old @setbacks).has_given_up_on(server) { @setbacks.has_given_up_on(server) }
+    }
+  }
+
+  claim every method {
+    every freeze in @setbacks.still_frozen {
+      (old @setbacks.still_frozen).has(freeze) or not @setbacks.has_given_up_on(freeze.server)
+    }
+  }
+
 pub fn Progress.new(servers: [Text], known: KnownCopies) -> Progress {
   claim identical(result.trail.known, known) and result.setbacks.still_frozen.is_empty()
 
@@ -101,6 +114,8 @@ fn Progress.holders_to_visit(self, server: Str) -> List<Holder> {
     not result.has(Holder { server: freeze.server, name: freeze.holder })
   }
 
+  claim every i in 1..result.size { @timeouts_of(result[i - 1]) <= @timeouts_of(result[i]) }
+
   if @is_flawed(server) or @has_outage(server) { return [] }
   if not @still_frozen(server).is_empty() { return [] }
   @trail.ledger.inventories.keys()
@@ -114,7 +129,11 @@ fn Progress.has_copies(self, holder: Holder) -> Bool {
   @trail.ledger.inventories.get(holder) is some(bag) and bag.copies > 0
 }
 
-fn Progress.begin_round(edit self, server: Str) { @setbacks.timeouts_in_a_row[server] = 0 }
+fn Progress.begin_round(edit self, server: Str) {
+  claim not @setbacks.has_given_up_on(server)
+
+  @setbacks.timeouts_in_a_row[server] = 0
+}
 
 // Lists a freeze that's about to be asked for. Returns false, and doesn't, if its server's history
 // has gone bad since the round began, or the round has been given up there.
@@ -136,6 +155,15 @@ fn Progress.admit_freeze(edit self, freeze: Freeze) -> Bool {
 }
 
 fn Progress.note_freeze_result(edit self, freeze: Freeze, has_timed_out: Bool) {
+  // Nothing but its own third timeout in a row ends a server's round.
+  claim every server: Text {
+    @setbacks.has_given_up_on(server)
+      == ((old @setbacks).has_given_up_on(server)
+        or (server == freeze.server
+          and has_timed_out
+          and (old @setbacks.timeouts_in_a_row).get(server) == 2))
+  }
+
   holder = Holder { server: freeze.server, name: freeze.holder }
   if has_timed_out { @setbacks.timeouts.get_or_insert(holder, 0) += 1 }
 

@@ -38,6 +38,12 @@ pub fn freeze_and_remove(server: Server, freeze: Freeze) -> Visit? {
 
   claim Server.freeze(_, freeze) called
 
+  // However the freeze ends, that's counted.
+  claim after Server.freeze returned _ { Desk.note_freeze_result(freeze, false) called }
+  claim after Server.freeze failed failure {
+    Desk.note_freeze_result(freeze, failure.has_timed_out) called
+  }
+
   // A removal is sent only under a freeze, and only as judged from what that freeze showed.
   claim before Server.remove(_, under, sent) {
     last Server.freeze(_, under) returned shown
