@@ -1,36 +1,38 @@
 # Notes
 
 ## Open questions
-SPEC.md is a brief, so these were decided here. The owner may want them otherwise.
-
-- **May a transfer from a server that isn't listed hide an earlier unexplained removal, if it arrives during the run?** It does. No removal is named once such units have arrived by the end, though other transfers during the run hide none. Only the removals that those units reached need to be left out, so the rest could be named, here and when a history is unreadable or impossible.
-- **Should a server whose freezes hang be given up on if its connections sometimes break too?** Only three timeouts with nothing between them end its round. A connection that's refused or broken starts the count again, as an answer does.
+None.
 
 ## Rules that always hold
 1. **Every copy is accounted for.** Removed, consumed and outstanding copies add up exactly to the number duplicated.
-2. **Honest units leave a mixed stack first.** Copies leave only when no honest unit is left.
+2. **Honest units leave a mixed stack first.** Traced units, which are copies or were refined from traced units, leave only when no honest unit is left. That holds in refining too.
 3. **I never lose more units than were traced to me,** even if a request is repeated, a server is down, or the command runs twice or twice at once.
 4. **If my equipment is taken apart, I get every honest ingredient back.**
 5. **Nothing is taken from me unless my inventory is frozen and holds what the trace says.**
 6. **I'm not left frozen in silence.** When the command stops, every inventory that it froze is released or named in the report.
 7. **If complete histories show that my list omits copies recalled before, I'm not told that all is well.**
 8. **A list that has all the earlier lists' copies never gets a removal called unexplained.**
+9. **I never lose a refined unit unless it was refined wholly from traced units.**
+10. **I'm not told that all is well while a traced unit remains,** even one that stands for 0 copies.
 
 ## Other rules
-- A buyer isn't paid back. Copies are taken from whoever holds them, and trades aren't undone. The report says who lost what.
+- A buyer isn't paid back. Traced units are taken from whoever holds them, and neither trades nor refining are undone. The report says who lost what.
 - A craft makes one piece of equipment, which may be an ingredient of another.
-- A holder who moved just before the freeze is traced again while frozen, and loses only the copies that are still there.
-- If any stack with copies differs from the history, nothing is taken from that holder in that round.
+- A holder who moved just before the freeze is traced again while frozen, and loses only the traced units that are still there.
+- If any stack with traced units differs from the history, nothing is taken from that holder in that round.
 - Equipment is taken apart one craft at a time, all in one request. So the report has a line for each craft, and a line has 0 copies if they were all in an inner piece, which the next lines take apart. Honest equipment that was an ingredient comes back whole.
-- Copies in equipment that was used up count as consumed, and nothing is taken in their place.
-- Units that came from a server whose history can't be read, or that isn't listed, count as honest until it can be. Any copies among them are outstanding where they were last seen.
+- Copies in equipment that was used up or refined count as consumed, and nothing is taken in their place.
+- A refining's Consumed line names the item that went in, and the holder that it came from.
+- A round gets somewhere, and so isn't followed by a pause, if it leaves fewer copies outstanding, or as many copies and fewer lines of 0 copies. The count that's logged for each round is of copies, so it may be 0.
+- Units that came from a server whose history can't be read, or that isn't listed, count as honest until it can be. Any traced units among them are outstanding where they were last seen.
 - Nobody is frozen on a server whose history can't be read. If a read fails in mid-round, it's tried again before the next freeze, and a second failure ends that server's round. One whose history is impossible, or contradicts the list of copies, is left alone for the rest of the run. The other servers carry on.
 - If two histories disagree about a transfer, it's the one with the arrival that counts as impossible. If real transfers wait for each other in a circle, one server in that circle is blamed, as there's no telling which is wrong.
 - After a release fails, that server gets no more freezes in that round. The release is tried again at the start of each later round, and before the command stops. So freezes there only resume once all of its releases are confirmed.
-- A freeze has timed out if the last of its tries ran out of time, even partway through the answer. A status such as 504 is an answer.
+- A freeze has timed out if the last of its tries ran out of time, even partway through the answer. A status such as 504 is an answer. A connection that's refused or broken isn't a timeout, and starts the count again, as an answer does.
 - A round that's been given up stays so, even if a freeze that was under way is then answered.
 - A round in which nobody on a server could be picked, as when a release is unconfirmed, doesn't count as that server's latest. So the report still says that its freezes aren't being answered.
 - A freeze whose release wasn't confirmed is named even if it may never have begun, or has run out.
 - A copy counts as removed only once a history shows it. Until then it's outstanding, and the report says that a removal was sent, even if the history lags or a later visit fails.
-- If an arrival has been read but its `send` on a listed server hasn't, as when it was made during the run, those units are in doubt, and so is every stack that they're mixed into. A removal of such units isn't called unexplained. Every other removal is judged as usual.
+- If an arrival has been read but its `send` on a listed server hasn't, as when it was made during the run, those units are in doubt, and so is every stack that they're mixed or refined into. A removal of such units isn't called unexplained. Every other removal is judged as usual.
+- Once units have arrived from a server that isn't listed, even during the run, no removal is named as unexplained.
 - An inner piece that a dismantling kept back counts as an honest ingredient if anything honest went into it, however deep.
