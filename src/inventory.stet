@@ -8,6 +8,7 @@ pub type Inventory { pub readonly stacks: Map<Text, Lot> = Map(), pub readonly c
 pub fn Inventory.new() -> Inventory { Inventory {} }
 
 pub spec fn Inventory.units_in(self, stack: Str) -> Int { @stacks.get(stack)?.count else 0 }
+pub spec fn Inventory.traced_in(self, stack: Str) -> Int { @stacks.get(stack)?.traced else 0 }
 pub spec fn Inventory.copies_in(self, stack: Str) -> Int { @stacks.get(stack)?.copies else 0 }
 
 pub type Taker = player | recall
@@ -20,16 +21,17 @@ pub fn Inventory.withdraw(edit self, stack: Str, count: Count, taker: Taker) -> 
   claim succeeds == (count <= (old self).units_in(stack))
   claim if succeeds {
     @units_in(stack) == (old self).units_in(stack) - count
+      and @traced_in(stack) == (old self).traced_in(stack) - result.traced
       and @copies_in(stack) == (old self).copies_in(stack) - result.copies
   }
 
-  // A player's copies stay in the stack for as long as it has room for them.
+  // A player's traced units stay in the stack for as long as it has room for them.
   claim if succeeds and taker is :player {
-    @copies_in(stack) == min((old self).copies_in(stack), @units_in(stack))
+    @traced_in(stack) == min((old self).traced_in(stack), @units_in(stack))
   }
 
   claim if succeeds and taker is :recall {
-    result.copies >= min(count, (old self).copies_in(stack))
+    result.traced == min(count, (old self).traced_in(stack))
   }
 
   claim every other: Text {
@@ -52,6 +54,7 @@ pub fn Inventory.deposit(edit self, stack: Str, take lot: Lot) {
   claim if succeeds { @copies == old @copies + (old lot).copies }
   claim if succeeds {
     @units_in(stack) == (old self).units_in(stack) + (old lot).count
+      and @traced_in(stack) == (old self).traced_in(stack) + (old lot).traced
       and @copies_in(stack) == (old self).copies_in(stack) + (old lot).copies
   }
 

@@ -57,6 +57,11 @@ pub spec fn Ledger.units_at(self, server: Str, slot: Slot) -> Int {
   held.units_in(slot.stack)
 }
 
+pub spec fn Ledger.traced_at(self, server: Str, slot: Slot) -> Int {
+  held = @inventories.get(Holder { server, name: slot.holder }) else return 0
+  held.traced_in(slot.stack)
+}
+
 pub spec fn Ledger.copies_at(self, server: Str, slot: Slot) -> Int {
   held = @inventories.get(Holder { server, name: slot.holder }) else return 0
   held.copies_in(slot.stack)
@@ -81,22 +86,27 @@ spec fn Ledger.changed_only(self, before: Ledger, server: Str, changed: Slot) ->
   every home: Text, slot: Slot {
     (home == server and slot == changed)
       or (@units_at(home, slot) == before.units_at(home, slot)
+        and @traced_at(home, slot) == before.traced_at(home, slot)
         and @copies_at(home, slot) == before.copies_at(home, slot))
   }
 }
 
-// The rule for mixed stacks: any stack that has lost copies has no honest unit left.
+// The rule for mixed stacks: any stack that has lost traced units or copies has no honest unit
+// left.
 spec fn Ledger.honest_units_left_first(self, before: Ledger) -> Bool {
   every home: Text, slot: Slot {
-    @copies_at(home, slot) >= before.copies_at(home, slot)
-      or @copies_at(home, slot) == @units_at(home, slot)
+    (@traced_at(home, slot) >= before.traced_at(home, slot)
+        and @copies_at(home, slot) >= before.copies_at(home, slot))
+      or @traced_at(home, slot) == @units_at(home, slot)
   }
 }
 
-// Whether the only stacks with more copies than before are those that the event delivers to.
+// Whether the only stacks with more traced units or copies than before are those that the event
+// delivers to.
 spec fn Ledger.blames_only(self, before: Ledger, server: Str, action: Action) -> Bool {
   every home: Text, slot: Slot {
-    @copies_at(home, slot) <= before.copies_at(home, slot)
+    (@traced_at(home, slot) <= before.traced_at(home, slot)
+        and @copies_at(home, slot) <= before.copies_at(home, slot))
       or (home == server and delivers_to(action, slot))
   }
 }
@@ -141,27 +151,30 @@ pub fn Ledger.apply(edit self, server: Str, action: Action) fails Contradiction 
   // Nobody is blamed for copies by an event that gave them nothing, or by honest loot.
   claim if succeeds { @blames_only(old self, server, action) }
   claim if succeeds and action is :gain(gain) {
-    @copies_at(server, gain.to) - (old self).copies_at(server, gain.to)
-      == ((old @unseen).get(EventId { server, event: @last_event(server) })?.copies else 0)
+    listed = (old @unseen).get(EventId { server, event: @last_event(server) })?.copies else 0
+    @traced_at(server, gain.to) - (old self).traced_at(server, gain.to) == listed
+      and @copies_at(server, gain.to) - (old self).copies_at(server, gain.to) == listed
   }
 
-  // In a trade, the copies that arrive are those that left.
+  // In a trade, the traced units and copies that arrive are those that left.
   claim if succeeds and action is :move(move) and move.from != move.to {
     @units_at(server, move.from) == (old self).units_at(server, move.from) - move.count
       and @units_at(server, move.to) == (old self).units_at(server, move.to) + move.count
+      and @traced_at(server, move.to) - (old self).traced_at(server, move.to)
+        == (old self).traced_at(server, move.from) - @traced_at(server, move.from)
       and @copies_at(server, move.to) - (old self).copies_at(server, move.to)
         == (old self).copies_at(server, move.from) - @copies_at(server, move.from)
   }
 
-  // What a recall took counts against the stack's copies, so no later run takes it again.
+  // What a recall took counts against the stack's traced units, so no later run takes it again.
   claim if succeeds and action is :remove(units) {
-    @copies_at(server, units.from) <= max((old self).copies_at(server, units.from) - units.count, 0)
+    @traced_at(server, units.from) == max((old self).traced_at(server, units.from) - units.count, 0)
   }
 
-  // A `remove` is unexplained just if it took more than the stack's copies, and that's beyond
-  // doubt.
+  // A `remove` is unexplained just if it took more than the stack's traced units, and that's
+  // beyond doubt.
   claim if succeeds and action is :remove(units) {
-    if units.count > (old self).copies_at(server, units.from)
+    if units.count > (old self).traced_at(server, units.from)
         and not (old self).is_in_doubt_at(server, units.from) {
       @named_latest(old self, server, units.from)
     } else {
@@ -169,11 +182,11 @@ pub fn Ledger.apply(edit self, server: Str, action: Action) fails Contradiction 
     }
   }
 
-  // Taking apart a piece with no copies is unexplained too, and no event clears an earlier one.
+  // Taking apart an honest piece is unexplained too, and no event clears an earlier one.
   claim if succeeds and action is :dismantle(undoing) {
     @named_latest(old self, server, undoing.from)
       or (@unexplained == old @unexplained
-        and ((old self).copies_at(server, undoing.from) > 0
+        and ((old self).traced_at(server, undoing.from) > 0
           or (old self).is_in_doubt_at(server, undoing.from)))
   }
 
@@ -208,15 +221,16 @@ fn Ledger.withdraw(edit self, server: Str, from: Slot, count: Count, taker: Take
     @changed_only(old self, server, from)
       and result.count == count
       and @units_at(server, from) == (old self).units_at(server, from) - count
+      and @traced_at(server, from) == (old self).traced_at(server, from) - result.traced
       and @copies_at(server, from) == (old self).copies_at(server, from) - result.copies
   }
 
   claim if succeeds and taker is :player {
-    @copies_at(server, from) == min((old self).copies_at(server, from), @units_at(server, from))
+    @traced_at(server, from) == min((old self).traced_at(server, from), @units_at(server, from))
   }
 
   claim if succeeds and taker is :recall {
-    result.copies >= min(count, (old self).copies_at(server, from))
+    result.traced == min(count, (old self).traced_at(server, from))
   }
 
   edit held =
@@ -232,6 +246,7 @@ fn Ledger.deposit(edit self, server: Str, to: Slot, take lot: Lot) {
   claim if succeeds {
     @changed_only(old self, server, to)
       and @units_at(server, to) == (old self).units_at(server, to) + (old lot).count
+      and @traced_at(server, to) == (old self).traced_at(server, to) + (old lot).traced
       and @copies_at(server, to) == (old self).copies_at(server, to) + (old lot).copies
   }
 
@@ -253,7 +268,7 @@ fn Ledger.consume(edit self, id: EventId, units: Units) {
   claim if succeeds { @accounted_for() == (old self).accounted_for() }
 
   lot = @withdraw(id.server, units.from, units.count, :player)
-  if lot.copies > 0 { @consumed.push(ending(id, units.from, lot.item, lot.copies)) }
+  if lot.traced > 0 { @consumed.push(ending(id, units.from, lot.item, lot.copies)) }
 }
 
 fn Ledger.craft(edit self, server: Str, craft: Craft) {
@@ -268,6 +283,7 @@ fn Ledger.craft(edit self, server: Str, craft: Craft) {
     invariant @honest_units_left_first(old self)
     invariant every home: Text, slot: Slot {
       0 <= (old self).copies_at(home, slot) - @copies_at(home, slot) <= lots.copies_in(ingredients)
+        and @traced_at(home, slot) <= (old self).traced_at(home, slot)
     }
 
     ingredients.push(@withdraw(server, units.from, units.count, :player))
@@ -283,8 +299,8 @@ fn Ledger.dispatch(edit self, id: EventId, take parcel: Parcel) {
   @in_transit[id] = parcel
 }
 
-// Units from a part of a history that can't be read yet count as honest. Any copies among them stay
-// on the books where they were last seen, so that they're neither lost nor counted twice.
+// Units from a part of a history that can't be read yet count as honest. Any traced units among
+// them stay on the books where they were last seen, so that they're neither lost nor counted twice.
 fn Ledger.collect(edit self, receive: Receive) -> Lot {
   claim if succeeds {
     @accounted_for() == (old self).accounted_for() - result.copies
@@ -307,19 +323,19 @@ fn Ledger.remove(edit self, id: EventId, units: Units) {
   claim if succeeds { @accounted_for() == (old self).accounted_for() }
 
   lot = @withdraw(id.server, units.from, units.count, :recall)
-  if lot.copies < lot.count and not lot.is_in_doubt { @note_unexplained(id, units.from, lot.item) }
-  if lot.copies > 0 { @removed.push(ending(id, units.from, lot.item, lot.copies)) }
+  if lot.traced < lot.count and not lot.is_in_doubt { @note_unexplained(id, units.from, lot.item) }
+  if lot.traced > 0 { @removed.push(ending(id, units.from, lot.item, lot.copies)) }
 }
 
 // The run that chose the refunds may have known of fewer copies than this one does, so a refund can
-// carry copies back into play.
+// carry traced units back into play.
 fn Ledger.dismantle(edit self, id: EventId, dismantle: Dismantle) {
   claim if succeeds { @accounted_for() == (old self).accounted_for() }
   claim if succeeds { @blames_only(old self, id.server, :dismantle(dismantle)) }
 
   piece = @withdraw(id.server, dismantle.from, 1, :recall)
   if not piece.is_equipment() {
-    if piece.copies > 0 { fail Contradiction.wrong_refund }
+    if piece.traced > 0 { fail Contradiction.wrong_refund }
     if not piece.is_in_doubt { @note_unexplained(id, dismantle.from, piece.item) }
     for refund in dismantle.refunds {
       invariant @accounted_for() == (old self).accounted_for()

@@ -1,42 +1,47 @@
-// Units of one item, some of which may be copies, and the rule for dividing them.
+// Units of one item, some of which may be traced, and the rules for dividing them. A traced unit is
+// a copy, or was refined wholly from traced units. The others are honest.
 
 pub type Count = Int where it >= 1
 pub type Amount = Int where it >= 0
 
-// A lot is either plain units, or one piece of equipment that has copies crafted into it. Only the
-// second kind has `ingredients`, since honest equipment is never taken apart.
+// A lot is either plain units, or one piece of equipment that has traced units crafted into it.
+// Only the second kind has `ingredients`, since honest equipment is never taken apart.
 pub type Lot {
   pub readonly item: Text,
   pub readonly count: Amount,
+  // A piece of equipment counts as one traced unit, however many went into it.
+  pub readonly traced: Amount = 0,
+  // How many of the original copies the traced units stand for together, which may be none.
   pub readonly copies: Amount = 0,
   pub readonly ingredients: List<Lot> = [],
-  // Whether it's been mixed with units of unknown origin, so that it may have more copies than
-  // this.
+  // Whether it's been mixed with units of unknown origin, so that it may have more traced units
+  // than this.
   pub readonly is_in_doubt: Bool = false,
 }
-  claim if @ingredients.is_empty() {
-    @copies <= @count
-  } else {
-    @count == 1 and @copies > 0 and @copies == copies_in(@ingredients)
+  claim @traced <= @count and (@traced > 0 or @copies == 0)
+  claim if not @ingredients.is_empty() {
+    @count == 1 and @traced == 1 and @copies == copies_in(@ingredients)
   }
 
 pub spec fn copies_in(lots: [Lot]) -> Int { lots.sum(lot => lot.copies) }
 
+// Units that haven't been refined, so that each copy is one traced unit.
 pub fn plain(item: Str, count: Amount, copies: Amount = 0, is_in_doubt: Bool = false) -> Lot {
   require copies <= count
 
-  Lot { item, count, copies, is_in_doubt }
+  Lot { item, count, traced: copies, copies, is_in_doubt }
 }
 
 pub fn crafted(item: Str, take ingredients: List<Lot>) -> Lot {
   claim result.count == 1 and result.copies == copies_in(old ingredients)
-  claim result.item == item and result.is_equipment() == (result.copies > 0)
+  claim result.item == item and result.is_equipment() == (result.traced > 0)
+  claim result.is_equipment() == any lot in old ingredients { lot.traced > 0 }
   claim if result.is_equipment() { identical(result.ingredients, old ingredients) }
 
   copies = ingredients.sum(lot => lot.copies)
   is_in_doubt = ingredients.any(lot => lot.is_in_doubt)
-  if copies == 0 { return plain(item, 1, is_in_doubt: is_in_doubt) }
-  Lot { item, count: 1, copies, ingredients, is_in_doubt }
+  if ingredients.all(lot => lot.traced == 0) { return plain(item, 1, is_in_doubt: is_in_doubt) }
+  Lot { item, count: 1, traced: 1, copies, ingredients, is_in_doubt }
 }
 
 pub fn Lot.is_equipment(self) -> Bool { not @ingredients.is_empty() }
@@ -45,7 +50,7 @@ pub fn Lot.is_equipment(self) -> Bool { not @ingredients.is_empty() }
 pub fn Lot.has_honest_units(self) -> Bool {
   var waiting: List<read Lot> = [self]
   while waiting.pop() is some(lot) {
-    if not lot.is_equipment() and lot.copies < lot.count { return true }
+    if lot.traced < lot.count { return true }
     for ingredient in lot.ingredients { waiting.push(ingredient) }
   }
 
@@ -55,51 +60,60 @@ pub fn Lot.has_honest_units(self) -> Bool {
 pub fn Lot.into_ingredients(take self) -> List<Lot> { take @ingredients }
 
 // The rule for mixed stacks: honest units leave first. Returns how many of the units that leave are
-// copies.
-fn copies_leaving(count: Amount, copies: Amount, leaving: Amount) -> Amount {
-  require copies <= count and leaving <= count
+// traced.
+fn traced_leaving(count: Amount, traced: Amount, leaving: Amount) -> Amount {
+  require traced <= count and leaving <= count
 
-  max(leaving - (count - copies), 0)
+  max(leaving - (count - traced), 0)
 }
 
-// A trace that knows of fewer copies never finds more of them on either side of a split. That's why
-// it's safe to take units of unknown origin for honest.
+// A trace that knows of fewer traced units never finds more of them on either side of a split.
+// That's why it's safe to take units of unknown origin for honest.
 pub proof fn knowing_less_blames_less(count: Amount, fewer: Amount, more: Amount, leaving: Amount) {
   require fewer <= more <= count and leaving <= count
-  claim copies_leaving(count, fewer, leaving) <= copies_leaving(count, more, leaving)
-  claim fewer - copies_leaving(count, fewer, leaving) <= more - copies_leaving(count, more, leaving)
+  claim traced_leaving(count, fewer, leaving) <= traced_leaving(count, more, leaving)
+  claim fewer - traced_leaving(count, fewer, leaving) <= more - traced_leaving(count, more, leaving)
+}
+
+// Returns `part / whole` of the amount, rounded down.
+fn share(amount: Amount, part: Amount, whole: Amount) -> Amount {
+  require part <= whole
+
+  if part == 0 { 0 } else { Int(i128(amount) * part / whole) }
 }
 
 // Takes units out as a player does, by trading, using or crafting with them.
 pub fn Lot.split_off(edit self, count: Count) -> Lot {
   require count <= @count
   claim result.count == count and @count == old @count - count
-  claim result.copies + @copies == old @copies
+  claim result.traced + @traced == old @traced and result.copies + @copies == old @copies
 
-  // Nobody is handed a copy while an honest unit stays behind.
-  claim result.copies == 0 or @copies == @count
+  // Nobody is handed a traced unit while an honest one stays behind.
+  claim result.traced == 0 or @traced == @count
 
   if count == @count { return replace(edit self, plain(@item, 0)) }
-  @divide(count, copies_leaving(@count, @copies, count))
+  @divide(count, traced_leaving(@count, @traced, count))
 }
 
-// Takes units out as a recall does, which is the one case in which copies leave first.
+// Takes units out as a recall does, which is the one case in which traced units leave first.
 pub fn Lot.confiscate(edit self, count: Count) -> Lot {
   require count <= @count
   claim result.count == count and @count == old @count - count
-  claim result.copies + @copies == old @copies
-  claim result.copies >= min(count, old @copies)
+  claim result.traced + @traced == old @traced and result.copies + @copies == old @copies
+  claim result.traced == min(count, old @traced)
 
   if count == @count { return replace(edit self, plain(@item, 0)) }
-  @divide(count, min(count, @copies))
+  @divide(count, min(count, @traced))
 }
 
-fn Lot.divide(edit self, count: Count, copies: Amount) -> Lot {
-  require count < @count and copies <= min(count, @copies) and @copies - copies <= @count - count
+fn Lot.divide(edit self, count: Count, traced: Amount) -> Lot {
+  require count < @count and traced <= min(count, @traced) and @traced - traced <= @count - count
 
+  copies = share(@copies, traced, @traced)
   @count -= count
+  @traced -= traced
   @copies -= copies
-  plain(@item, count, copies, @is_in_doubt)
+  Lot { item: @item, count, traced, copies, is_in_doubt: @is_in_doubt }
 }
 
 pub fn Lot.can_merge(self, other: Lot) -> Bool {
@@ -112,8 +126,10 @@ pub fn Lot.can_merge(self, other: Lot) -> Bool {
 pub fn Lot.merge(edit self, other: Lot) {
   require @can_merge(other)
   claim @count == old @count + other.count and @copies == old @copies + other.copies
+  claim @traced == old @traced + other.traced
 
   @count += other.count
+  @traced += other.traced
   @copies += other.copies
   @is_in_doubt = @is_in_doubt or other.is_in_doubt
 }

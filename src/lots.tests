@@ -31,3 +31,27 @@ test "only plain units of one item stack" {
   expect not stack.can_merge(plain("ore", Int.max_value()))
   expect not plain("blade", 1).can_merge(crafted("blade", [stack]))
 }
+
+fn bars(count: Int, traced: Int, copies: Int) -> Lot { Lot { item: "bar", count, traced, copies } }
+
+test "traced units take their share of the copies, rounded down, and the last take the rest" {
+  var stack = bars(6, traced: 4, copies: 3)
+  expect stack.split_off(3) == bars(3, traced: 1, copies: 0)
+  expect stack.confiscate(1) == bars(1, traced: 1, copies: 1)
+  stack.merge(bars(2, traced: 1, copies: 5))
+  expect stack.confiscate(2) == bars(2, traced: 2, copies: 4)
+  expect stack.split_off(1) == bars(1, traced: 0, copies: 0)
+  expect stack == bars(1, traced: 1, copies: 3)
+}
+
+test "a share is exact, however large the counts" {
+  most = Int.max_value()
+  var stack = bars(most, traced: most, copies: most - 1)
+  expect stack.split_off(most - 1) == bars(most - 1, traced: most - 1, copies: most - 2)
+}
+
+test "equipment is traced even if its traced units stand for no copies" {
+  bow = crafted("bow", [bars(2, traced: 2, copies: 0)])
+  expect bow.is_equipment() and bow.traced == 1 and not bow.has_honest_units()
+  expect crafted("bow", [bars(2, traced: 1, copies: 5)]).has_honest_units()
+}
