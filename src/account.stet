@@ -23,8 +23,15 @@ pub type Account {
 
 pub Account is Json
 
-// Copies that are still in the game, and where they were last seen.
-pub data Outstanding { server: Text, holder: Text?, item: Text, copies: Count, reason: Text }
+// Traced units that are still in the game, and where they were last seen.
+pub data Outstanding {
+  server: Text,
+  holder: Text?,
+  item: Text,
+  copies: Count,
+  units: Count,
+  reason: Text,
+}
 
 // How a visit to a holder ended. It's `unchecked` if it didn't get as far as comparing the
 // inventory with the history.
@@ -151,6 +158,7 @@ fn held_by(holder: Holder, bag: Inventory, reason: Str) -> List<Outstanding> {
     holder: holder.name,
     item: lot.item,
     copies: lot.copies,
+    units: lot.traced,
     reason,
   })
 }
@@ -167,6 +175,7 @@ fn in_transit(ledger: Ledger) -> List<Outstanding> {
         holder: parcel.sender,
         item: parcel.lot.item,
         copies: parcel.lot.copies,
+        units: parcel.lot.traced,
         reason,
       })
     }
@@ -186,6 +195,7 @@ fn unseen(ledger: Ledger) -> List<Outstanding> {
       holder: none,
       item: known.item,
       copies: known.copies,
+      units: known.copies,
       reason,
     })
   }

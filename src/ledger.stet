@@ -12,13 +12,15 @@ pub type KnownCopies = Map<EventId, Duplication>
 
 pub data Parcel { sender: Text, to_server: Text, lot: Lot }
 
-// Copies that left the game in one event. If `item` is equipment, they were crafted into it.
+// Traced units that left the game in one event. If `item` is equipment, the copies were crafted
+// into it, and it counts as one unit.
 pub data Ending is Json {
   server: Text,
   event: Count,
   holder: Text,
   item: Text,
   copies: Amount,
+  units: Count,
   returned: List<Returned> = [],
 }
 
@@ -268,7 +270,7 @@ fn Ledger.consume(edit self, id: EventId, units: Units) {
   claim if succeeds { @accounted_for() == (old self).accounted_for() }
 
   lot = @withdraw(id.server, units.from, units.count, :player)
-  if lot.traced > 0 { @consumed.push(ending(id, units.from, lot.item, lot.copies)) }
+  if lot.traced > 0 { @consumed.push(ending(id, units.from, lot)) }
 }
 
 fn Ledger.craft(edit self, server: Str, craft: Craft) {
@@ -324,7 +326,7 @@ fn Ledger.remove(edit self, id: EventId, units: Units) {
 
   lot = @withdraw(id.server, units.from, units.count, :recall)
   if lot.traced < lot.count and not lot.is_in_doubt { @note_unexplained(id, units.from, lot.item) }
-  if lot.traced > 0 { @removed.push(ending(id, units.from, lot.item, lot.copies)) }
+  if lot.traced > 0 { @removed.push(ending(id, units.from, lot)) }
 }
 
 // The run that chose the refunds may have known of fewer copies than this one does, so a refund can
@@ -348,7 +350,7 @@ fn Ledger.dismantle(edit self, id: EventId, dismantle: Dismantle) {
     return
   }
 
-  item = copy piece.item
+  whole = ending(id, dismantle.from, piece)
   var ingredients = piece.into_ingredients()
   for refund in dismantle.refunds {
     invariant @accounted_for() + lots.copies_in(ingredients) == (old self).accounted_for()
@@ -363,18 +365,27 @@ fn Ledger.dismantle(edit self, id: EventId, dismantle: Dismantle) {
   }
 
   if ingredients.any(kept => kept.has_honest_units() and not kept.is_in_doubt) {
-    @note_unexplained(id, dismantle.from, item)
+    @note_unexplained(id, dismantle.from, whole.item)
   }
 
   copies = ingredients.sum(lot => lot.copies)
   returned = dismantle.refunds.map(refund => Returned { item: refund.item, count: refund.count })
-  @removed.push(Ending { ..ending(id, dismantle.from, item, copies), returned })
+  @removed.push(Ending { ..whole, copies, returned })
 }
 
 fn Ledger.note_unexplained(edit self, id: EventId, from: Slot, item: Str) {
   @unexplained.push(Unexplained { server: id.server, event: id.event, holder: from.holder, item })
 }
 
-fn ending(id: EventId, from: Slot, item: Str, copies: Amount) -> Ending {
-  Ending { server: id.server, event: id.event, holder: from.holder, item, copies }
+fn ending(id: EventId, from: Slot, lot: Lot) -> Ending {
+  require lot.traced > 0
+
+  Ending {
+    server: id.server,
+    event: id.event,
+    holder: from.holder,
+    item: lot.item,
+    copies: lot.copies,
+    units: lot.traced,
+  }
 }

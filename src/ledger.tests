@@ -16,7 +16,7 @@ test "copies follow trades into mixed stacks, and are used last" {
   ledger = after([gain("bob/b", 5, "ore"), move("ann/a", 7, "bob/b"), use_up("bob/b", 10)])
   expect ledger.held_by("ann") == 3 and ledger.held_by("bob") == 2
   expect ledger.consumed
-    == [Ending { server: "eu", event: 4, holder: "bob", item: "ore", copies: 1 }]
+    == [Ending { server: "eu", event: 4, holder: "bob", item: "ore", copies: 1, units: 1 }]
 }
 
 test "copies travel inside equipment, and are consumed with it" {

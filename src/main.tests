@@ -98,14 +98,14 @@ test "a dry run finds every holder, and freezes nobody" {
         Outstanding  11
 
         Consumed
-        copies  in   server  holder  event
-        1       ore  us      cy      2
+        copies  units  in   server  holder  event
+        1       1      ore  us      cy      2
 
         Outstanding
-        copies  in     server  holder  why
-        2       ore    eu      ann     not yet recalled
-        4       ore    eu      bob     not yet recalled
-        5       sword  us      cy      not yet recalled
+        copies  units  in     server  holder  why
+        2       2      ore    eu      ann     not yet recalled
+        4       4      ore    eu      bob     not yet recalled
+        5       1      sword  us      cy      not yet recalled
 
         No inventory was left frozen.
 
@@ -452,7 +452,7 @@ test "an empty list is accounted for, and the JSON ends with the unexplained" {
         """,
     }
 
-    expect run_command("servers copies") == CommandResult {
+    expect run_command("servers copies {each("", "--dry-run")}") == CommandResult {
       stdout: """
         Duplicated   0
         Removed      0
@@ -965,6 +965,9 @@ test "bad input is refused" {
     ("copies", "[{entry},{entry.replace(":1,", ":2,")}]", "too many copies"),
     ("copies", "[{entry.replace("eu", "mars")}]", "no server named mars"),
     ("copies", "[{entry.replace(":1,", ":0,")}]", "event"),
+    ("copies", `[{"server": "eu", "event": 1, "item": "ore", "copies": 4, "units": 2}]`, "allowed"),
+    ("copies", `[{"server": "eu", "event": 1, "item": "ore", "copies": 0}]`, "least"),
+    ("copies", `[{"server": "eu", "event": 1, "item": "ore", "copies": 0.25}]`, "whole"),
     ("servers", "\{\"eu\": \"nowhere\"\}", "the address of eu isn't a URL"),
   )
   with_game(incident(), () => {

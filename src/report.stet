@@ -13,6 +13,7 @@ pub fn text(account: Account) -> Text {
   ]
   outstanding = account.outstanding.map(line => row([
     "{line.copies}",
+    "{line.units}",
     line.item,
     line.server,
     line.holder else "?",
@@ -25,15 +26,15 @@ pub fn text(account: Account) -> Text {
   unicode.format_table(totals, [:left, :right])
     + section(
       "Removed",
-      ["copies", "from", "server", "holder", "event", "returned"],
+      ["copies", "units", "from", "server", "holder", "event", "returned"],
       account.removed.map(ending_row),
     )
     + section(
       "Consumed",
-      ["copies", "in", "server", "holder", "event"],
+      ["copies", "units", "in", "server", "holder", "event"],
       account.consumed.map(ending_row),
     )
-    + section("Outstanding", ["copies", "in", "server", "holder", "why"], outstanding)
+    + section("Outstanding", ["copies", "units", "in", "server", "holder", "why"], outstanding)
     + section(
       "Removals that the list doesn't explain, so copies may remain",
       ["server", "event", "holder", "item"],
@@ -54,7 +55,14 @@ pub fn freezes(account: Account) -> Text {
 }
 
 fn ending_row(ending: Ending) -> List<Text> {
-  var cells = row(["{ending.copies}", ending.item, ending.server, ending.holder, "{ending.event}"])
+  var cells = row([
+    "{ending.copies}",
+    "{ending.units}",
+    ending.item,
+    ending.server,
+    ending.holder,
+    "{ending.event}",
+  ])
   if not ending.returned.is_empty() {
     cells.push(ending.returned.map(units => "{units.count} {units.item}").join(", "))
   }

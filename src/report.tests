@@ -41,18 +41,18 @@ test "the report has a line for every copy, and names who may be frozen" {
     Outstanding  10
 
     Removed
-    copies  from   server  holder  event  returned
-    4       blade  eu      ann     3      2 ore
+    copies  units  from   server  holder  event  returned
+    4       1      blade  eu      ann     3      2 ore
 
     Consumed
-    copies  in   server  holder  event
-    1       ore  eu      ann     4
+    copies  units  in   server  holder  event
+    1       1      ore  eu      ann     4
 
     Outstanding
-    copies  in   server  holder  why
-    3       ore  eu      bob     the freeze timed out
-    2       ore  eu      ann     sent to us in event 5, and not seen to arrive
-    5       gem  us      ?       the history couldn't be followed as far as event 7
+    copies  units  in   server  holder  why
+    3       3      ore  eu      bob     the freeze timed out
+    2       2      ore  eu      ann     sent to us in event 5, and not seen to arrive
+    5       5      gem  us      ?       the history couldn't be followed as far as event 7
 
     Servers with problems
     server  problem
@@ -63,6 +63,13 @@ test "the report has a line for every copy, and names who may be frozen" {
     eu      bob     f1
 
     """
+}
+
+test "in the JSON, each line's units come just after its copies" {
+  encoded = json.encode(Account.of(traced("bob"), Setbacks {}))
+  expect encoded.contains(`"item":"blade","copies":4,"units":1,"returned":[`)
+  expect encoded.contains(`"item":"ore","copies":1,"units":1,"returned":[]`)
+  expect encoded.contains(`"item":"gem","copies":5,"units":5,"reason":`)
 }
 
 test "a player's name can't forge a line" {
@@ -91,10 +98,11 @@ test "a long report leaves nobody out" {
   report = text(Account.of(trail, Setbacks { still_frozen }))
 
   expect lines_under("Removed", report)
-    == List.filled_by(300, i => "1 ore eu player{i} {3 * i + 3}")
+    == List.filled_by(300, i => "1 1 ore eu player{i} {3 * i + 3}")
   expect lines_under("Consumed", report)
-    == List.filled_by(300, i => "2 ore eu player{i} {3 * i + 4}")
-  expect lines_under("Outstanding", report) == names.map(name => "3 ore eu {name} not yet recalled")
+    == List.filled_by(300, i => "2 2 ore eu player{i} {3 * i + 4}")
+  expect lines_under("Outstanding", report)
+    == names.map(name => "3 3 ore eu {name} not yet recalled")
   expect lines_under("May still be frozen, as the release wasn't confirmed", report)
     == names.map(name => "eu {name} f")
 }
@@ -145,7 +153,7 @@ test "unanswered freezes don't hide an unexplained removal, which is listed just
   setbacks.timeouts_in_a_row["eu"] = 3
 
   expect text(Account.of(trail, setbacks)).ends_with("""
-    1       ore  eu      ann     not yet recalled
+    1       1      ore  eu      ann     not yet recalled
 
     Removals that the list doesn't explain, so copies may remain
     server  event  holder  item
