@@ -116,6 +116,33 @@ fn Lot.divide(edit self, count: Count, traced: Amount) -> Lot {
   Lot { item: @item, count, traced, copies, is_in_doubt: @is_in_doubt }
 }
 
+// `spent` is the traced units that went into no traced unit, and so have left the game.
+pub data Refined { made: Lot, spent: Lot }
+
+// Turns the whole lot into `count` units of `item`.
+pub fn Lot.refine(take self, count: Count, item: Str) -> Refined {
+  require @count > 0
+
+  if @is_equipment() {
+    return Refined { made: plain(item, count, is_in_doubt: @is_in_doubt), spent: self }
+  }
+
+  traced = share(count, @traced, @count)
+  spare = @traced - units_needed(traced, count, @count)
+  lost = share(@copies, spare, @traced)
+  Refined {
+    made: Lot { item, count, traced, copies: @copies - lost, is_in_doubt: @is_in_doubt },
+    spent: Lot { item: @item, count: spare, traced: spare, copies: lost },
+  }
+}
+
+// How many units it took to make `part` of those made, rounded up.
+fn units_needed(part: Amount, made: Count, refined: Amount) -> Amount {
+  require part <= made
+
+  Int((i128(part) * refined + made - 1) / made)
+}
+
 pub fn Lot.can_merge(self, other: Lot) -> Bool {
   @item == other.item
     and not @is_equipment()

@@ -55,3 +55,35 @@ test "equipment is traced even if its traced units stand for no copies" {
   expect bow.is_equipment() and bow.traced == 1 and not bow.has_honest_units()
   expect crafted("bow", [bars(2, traced: 1, copies: 5)]).has_honest_units()
 }
+
+// The traced units and copies in what's made, and then in what's spent.
+fn refining(input: Lot, count: Int) -> ((Int, Int), (Int, Int)) {
+  Refined { made, spent } = input.refine(count, "ingot")
+  expect made.item == "ingot" and made.count == count and spent.item == input.item
+  ((made.traced, made.copies), (spent.traced, spent.copies))
+}
+
+test "a refined unit is traced only if it's made wholly from traced units" {
+  expect refining(plain("ore", 200, copies: 200), 100) == ((100, 200), (0, 0))
+  expect refining(plain("ore", 10, copies: 7), 5) == ((3, 6), (1, 1))
+  expect refining(plain("ore", 2, copies: 1), 1) == ((0, 0), (1, 1))
+  expect refining(plain("ore", 2), 1) == ((0, 0), (0, 0))
+  expect refining(plain("log", 2, copies: 1), 8) == ((4, 1), (0, 0))
+}
+
+test "the units needed are rounded up, and the copies of the rest are rounded down" {
+  expect refining(plain("ore", 3, copies: 2), 2) == ((1, 2), (0, 0))
+  expect refining(bars(6, traced: 5, copies: 9), 2) == ((1, 6), (2, 3))
+  expect refining(bars(6, traced: 5, copies: 2), 2) == ((1, 2), (2, 0))
+  expect refining(bars(6, traced: 5, copies: 0), 2) == ((1, 0), (2, 0))
+}
+
+test "refining is exact, however large the counts" {
+  most = Int.max_value()
+  expect refining(plain("ore", most, copies: most), most) == ((most, most), (0, 0))
+  expect refining(plain("ore", most, copies: most - 1), most - 1) == ((most - 2, most - 1), (0, 0))
+  expect refining(plain("ore", most, copies: most - 1), 1) == ((0, 0), (most - 1, most - 1))
+  expect refining(plain("ore", 1, copies: 1), most) == ((most, 1), (0, 0))
+}
+
+expect refining(crafted("sword", [plain("ore", 2, copies: 2)]), 3) == ((0, 0), (1, 2))
