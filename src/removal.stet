@@ -7,71 +7,72 @@ import ./lots { Count, Lot }
 // A stack as its server shows it.
 pub data Stack is Json { stack: Text, item: Text, count: Count }
 
-// Whether every stack that has copies is really there, just as it was traced.
+// Whether every stack that has traced units is really there, just as it was traced.
 pub fn is_as_traced(traced: Inventory, found: [Stack]) -> Bool {
   claim result == every name, lot in traced.stacks {
-    lot.copies == 0 or any stack in found {
+    lot.traced == 0 or any stack in found {
       stack.stack == name and stack.item == lot.item and stack.count == lot.count
     }
   }
 
   stacks = Set.of(found)
   traced.stacks.all(
-    (name, lot) => lot.copies == 0
+    (name, lot) => lot.traced == 0
       or stacks.has(Stack { stack: name, item: lot.item, count: lot.count })
   )
 }
 
-// Returns the steps that remove all of a holder's copies. Refunds go to new stacks, whose names
-// begin with `prefix`.
+// Returns the steps that remove all of a holder's traced units. Refunds go to new stacks, whose
+// names begin with `prefix`.
 pub fn plan(holder: Str, traced: Inventory, prefix: Str) -> List<Action> {
   claim every step in result { step is :remove(_) | :dismantle(_) }
 
-  // A stack loses exactly the copies in it, and only once.
-  claim every name, lot in traced.stacks { taken_from(name, result) == loose_copies(lot) }
+  // A stack loses exactly the traced units in it, and only once.
+  claim every name, lot in traced.stacks { taken_from(name, result) == loose_traced(lot) }
   claim every step in result {
     if step is :remove(units) {
-      units.from.holder == holder and traced.stacks.get(units.from.stack)?.copies == units.count
+      units.from.holder == holder and traced.stacks.get(units.from.stack)?.traced == units.count
     }
   }
 
-  claim taken(result) == traced.stacks.values().sum(lot => loose_copies(lot))
+  claim taken(result) == traced.stacks.values().sum(lot => loose_traced(lot))
 
-  // Every piece with copies in it is taken apart all the way, with full refunds, and no other is.
+  // Every piece with traced units in it is taken apart all the way, with full refunds, and no other
+  // is.
   spec pieces = equipment_in(holder, traced, traced.stacks.keys())
   claim left_whole(pieces, result) is some([])
 
   var steps = List<Action>()
   names = traced.stacks.keys()
   for at, name in names {
-    invariant taken(steps) == traced.stacks.values()[..at].sum(lot => loose_copies(lot))
+    invariant taken(steps) == traced.stacks.values()[..at].sum(lot => loose_traced(lot))
     invariant every i, other in names {
-      taken_from(other, steps) == if i < at { loose_copies(traced.stacks[other]) } else { 0 }
+      taken_from(other, steps) == if i < at { loose_traced(traced.stacks[other]) } else { 0 }
     }
 
     invariant left_whole(pieces, steps) is some(left)
       and identical(left, equipment_in(holder, traced, names[at..]))
 
     lot = traced.stacks[name]
-    if lot.copies == 0 { continue }
+    if lot.traced == 0 { continue }
     from = Slot { holder, stack: name }
     if lot.is_equipment() {
       more = take_apart(from, lot, "{prefix}.{steps.size}")
       proof in_turn(pieces, steps, equipment_in(holder, traced, names[at + 1..]), (from, lot), more)
       steps.append(more)
     } else {
-      steps.push(:remove(Units { from, count: lot.copies }))
+      steps.push(:remove(Units { from, count: lot.traced }))
     }
   }
 
   steps
 }
 
-// Equipment with copies in it, and where it lies.
+// Equipment with traced units in it, and where it lies.
 type Piece = (Slot, read Lot)
 
-// Each step undoes one craft. An ingredient that's itself equipment with copies in it is given back
-// whole, and taken apart by a later step.
+// Each step undoes one craft. An ingredient that's itself equipment with traced units in it is
+// given back whole, and taken apart by a later step.
 fn take_apart(from: Slot, piece: Lot, prefix: Str) -> List<Action> {
   claim left_whole([(from, piece)], result) is some([])
   claim every step in result { step is :dismantle(_) }
@@ -100,7 +101,7 @@ fn refunds_for(piece: Lot, holder: Str, prefix: Str) -> List<Refund> {
 
   var refunds = List<Refund>()
   for at, part in piece.ingredients {
-    count = if part.is_equipment() { 1 } else { part.count - part.copies }
+    count = if part.is_equipment() { 1 } else { part.count - part.traced }
     if count > 0 {
       refunds.push(Refund {
         ingredient: at,
@@ -114,9 +115,9 @@ fn refunds_for(piece: Lot, holder: Str, prefix: Str) -> List<Refund> {
   refunds
 }
 
-// The copies in a stack that haven't been crafted into anything.
-spec fn loose_copies(lot: Lot) -> Int {
-  if lot.is_equipment() { 0 } else { lot.copies }
+// The traced units in a stack that haven't been crafted into anything.
+spec fn loose_traced(lot: Lot) -> Int {
+  if lot.is_equipment() { 0 } else { lot.traced }
 }
 
 spec fn taken(steps: [Action]) -> Int {
@@ -131,11 +132,11 @@ spec fn taken_from(stack: Str, steps: [Action]) -> Int {
   })
 }
 
-// All that's kept from the holder is the copies that went into this craft as they were.
+// All that's kept from the holder is the traced units that went into this craft as they were.
 spec fn is_full_refund(refunds: [Refund], piece: Lot, holder: Str) -> Bool {
   (every at in 0..piece.ingredients.size {
     part = piece.ingredients[at]
-    refunded(refunds, at) == if part.is_equipment() { 1 } else { part.count - part.copies }
+    refunded(refunds, at) == if part.is_equipment() { 1 } else { part.count - part.traced }
   })
     and (every refund in refunds {
       refund.to.holder == holder
@@ -159,7 +160,7 @@ spec fn left_whole(pieces: [Piece], steps: [Action]) -> [Piece]? {
   before.without(at) + inner_pieces(before[at].1, undoing.refunds)
 }
 
-// The refunds that still have copies in them.
+// The refunds that still have traced units in them.
 spec fn inner_pieces(piece: Lot, refunds: [Refund]) -> [Piece] {
   refund = refunds.last() else return []
   earlier = inner_pieces(piece, refunds[..refunds.size - 1])

@@ -38,6 +38,34 @@ test "a stack with copies has to be just as it was traced" {
   expect not is_as_traced(bag, [changed])
 }
 
+fn refined(take input: Lot, count: Int, item: Str) -> Lot { input.refine(count, item).made }
+
+test "refined units are taken by their number, whatever copies they stand for" {
+  var planks = refined(plain("log", 2, copies: 1), 8, "plank")
+  bow = crafted("bow", [planks.split_off(5), plain("string", 1)])
+  bag = holding([
+    ("a", refined(plain("ore", 10, copies: 7), 5, "ingot")),
+    ("b", planks.split_off(2)),
+    ("c", bow),
+  ])
+  expect bag.stacks.map((_, lot) => lot.copies) == [6, 0, 0]
+  expect plan("ann", bag, "f") == [
+    remove("ann/a", 3),
+    remove("ann/b", 2),
+    dismantle("ann/c", [
+      refund(0, "ann/f.2.0.0", 4, "plank"),
+      refund(1, "ann/f.2.0.1", 1, "string"),
+    ]),
+  ]
+}
+
+test "a stack whose traced units stand for no copies is checked too" {
+  var planks = refined(plain("log", 1, copies: 1), 4, "plank")
+  bag = holding([("a", planks.split_off(3))])
+  count = each(2, 3, 4)
+  expect is_as_traced(bag, [Stack { stack: "a", item: "plank", count }]) == (count == 3)
+}
+
 type Few = Int where 0 <= it <= 2
 type Part = material(honest: Few, copies: Few) | equipment(List<Part>)
 
