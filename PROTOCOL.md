@@ -14,10 +14,13 @@ Each event has a `number`, a `type` and that type's fields:
 | `move` | `from`, `to`, `count` | Units were traded, split off or stacked, within this server. |
 | `use` | `from`, `count` | Units were used up, destroyed or sold to the game. |
 | `craft` | `ingredients` (a list of `from`, `count`), `to`, `item` | One piece of equipment was made. Equipment never stacks. |
+| `refine` | `from`, `count`, `to`, `item`, `made` | `count` units were taken from one stack, and then `made` units of `item` were put in `to`, which may be the slot just emptied. They stack like any others. Anything else that the recipe needs, such as fuel, is logged as a `use`. |
 | `send` | `from`, `count`, `server` | Units left for another server. |
 | `receive` | `sent` (`server`, `event`), `to`, `item`, `count` | All the units of that `send` arrived. |
 | `remove` | `from`, `count` | A recall removed units. |
 | `dismantle` | `from`, `refunds` (a list of `ingredient`, `to`, `item`, `count`) | A recall destroyed a piece of equipment, and gave back these units. `ingredient` is a position in its craft's list, from 0. |
+
+A `refine` is impossible if the stack is too small, or `to` can't hold what's made.
 
 A transfer is followed to wherever it arrives, even if that isn't the `server` that its `send` named.
 

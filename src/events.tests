@@ -1,7 +1,8 @@
 // Short ways to write events in tests. A slot is written "holder/stack".
 import format
 import ./history {
-  Action, Craft, Dismantle, Event, EventId, Gain, Move, Page, Receive, Refund, Send, Slot, Units,
+  Action, Craft, Dismantle, Event, EventId, Gain, Move, Page, Receive, Refine, Refund, Send, Slot,
+  Units,
 }
 import ./ledger { Duplication, KnownCopies }
 
@@ -21,6 +22,10 @@ pub fn use_up(from: Str, count: Int) -> Action { :use(Units { from: slot(from), 
 pub fn craft(to: Str, item: Str, ingredients: [(Str, Int)]) -> Action {
   units = ingredients.map(((from, count)) => Units { from: slot(from), count })
   :craft(Craft { ingredients: units, to: slot(to), item })
+}
+
+pub fn refine(from: Str, count: Int, to: Str, made: Int, item: Str) -> Action {
+  :refine(Refine { from: slot(from), count, to: slot(to), item, made })
 }
 
 pub fn send(from: Str, count: Int, server: Str) -> Action {

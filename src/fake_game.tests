@@ -158,6 +158,7 @@ fn holders_in(action: history.Action) -> List<Text> {
     :move(move) => [move.from.holder, move.to.holder]
     :use(units) | :remove(units) => [units.from.holder]
     :craft(craft) => craft.ingredients.map(units => units.from.holder) + [craft.to.holder]
+    :refine(refine) => [refine.from.holder, refine.to.holder]
     :send(send) => [send.from.holder]
     :receive(receive) => [receive.to.holder]
     :dismantle(dismantle) =>

@@ -12,6 +12,7 @@ pub type Action =
   | move(Move)
   | use(Units)
   | craft(Craft)
+  | refine(Refine)
   | send(Send)
   | receive(Receive)
   | remove(Units)
@@ -20,6 +21,7 @@ pub type Action =
 pub data Gain { to: Slot, item: Text, count: Count }
 pub data Move { from: Slot, to: Slot, count: Count }
 pub data Craft { ingredients: List<Units>, to: Slot, item: Text }
+pub data Refine { from: Slot, count: Count, to: Slot, item: Text, made: Count }
 pub data Send { from: Slot, count: Count, server: Text }
 pub data Receive { sent: EventId, to: Slot, item: Text, count: Count }
 pub data Dismantle { from: Slot, refunds: List<Refund> }
@@ -47,4 +49,12 @@ test "an event is one flat object" {
     json.decode<Event>(`{"number":3,"type":"use","from":{"holder":"ann","stack":"a"},"count":2}`)
   expect event.number == 3
   expect event.action.value == :use(Units { from: Slot { holder: "ann", stack: "a" }, count: 2 })
+}
+
+test "a refining takes and makes at least one unit" {
+  (count, made) = (each(0, 2), each(0, 1))
+  slot = `{"holder":"ann","stack":"a"}`
+  fields = `"number":3,"type":"refine","item":"ingot","from":` + slot + `,"to":` + slot
+  event = json.try_decode<Event>("\{{fields},\"count\":{count},\"made\":{made}\}")
+  expect (event is not none) == (count > 0 and made > 0)
 }

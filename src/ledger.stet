@@ -1,8 +1,8 @@
 // Where every copy is, after some of each server's history.
 import json { Json }
-import ./history { Action, Contradiction, Craft, Dismantle, EventId, Receive, Slot, Units }
+import ./history { Action, Contradiction, Craft, Dismantle, EventId, Receive, Refine, Slot, Units }
 import ./inventory { Inventory, Taker }
-import ./lots { Amount, Count, Lot }
+import ./lots { Amount, Count, Lot, Refined }
 
 pub data Holder { server: Text, name: Text }
 
@@ -74,6 +74,11 @@ spec fn Ledger.is_in_doubt_at(self, server: Str, slot: Slot) -> Bool {
   held.stacks.get(slot.stack)?.is_in_doubt else false
 }
 
+spec fn Ledger.is_equipment_at(self, server: Str, slot: Slot) -> Bool {
+  held = @inventories.get(Holder { server, name: slot.holder }) else return false
+  held.stacks.get(slot.stack) is some(lot) and lot.is_equipment()
+}
+
 // Whether the server's latest event has been added to the unexplained removals, and no other.
 spec fn Ledger.named_latest(self, before: Ledger, server: Str, from: Slot) -> Bool {
   @unexplained.last() is some(line)
@@ -103,6 +108,31 @@ spec fn Ledger.honest_units_left_first(self, before: Ledger) -> Bool {
   }
 }
 
+// Whether just these units have been refined, honest ones first, and as many of those made are
+// traced as came wholly from traced units. What's made from equipment is honest.
+spec fn Ledger.has_refined(self, before: Ledger, server: Str, refine: Refine) -> Bool {
+  honest = before.units_at(server, refine.from) - before.traced_at(server, refine.from)
+  taken = max(refine.count - honest, 0)
+  made = if before.is_equipment_at(server, refine.from) {
+    0
+  } else {
+    refine.made * taken / refine.count
+  }
+
+  every home: Text, slot: Slot {
+    is_source = home == server and slot == refine.from
+    is_target = home == server and slot == refine.to
+    @units_at(home, slot)
+        == before.units_at(home, slot)
+          - (if is_source { refine.count } else { 0 })
+          + (if is_target { refine.made } else { 0 })
+      and @traced_at(home, slot)
+        == before.traced_at(home, slot)
+          - (if is_source { taken } else { 0 })
+          + (if is_target { made } else { 0 })
+  }
+}
+
 // Whether the only stacks with more traced units or copies than before are those that the event
 // delivers to.
 spec fn Ledger.blames_only(self, before: Ledger, server: Str, action: Action) -> Bool {
@@ -118,6 +148,7 @@ spec fn delivers_to(action: Action, slot: Slot) -> Bool {
     :gain(gain) => gain.to == slot
     :move(move) => move.to == slot
     :craft(craft) => craft.to == slot
+    :refine(refine) => refine.to == slot
     :receive(receive) => receive.to == slot
     :dismantle(dismantle) => any refund in dismantle.refunds { refund.to == slot }
     :use(_) | :send(_) | :remove(_) => false
@@ -139,9 +170,12 @@ pub fn Ledger.has_followed(self, id: EventId) -> Bool { id.event <= @last_event(
 // be thrown away.
 pub fn Ledger.apply(edit self, server: Str, action: Action) fails Contradiction {
   claim if succeeds { @accounted_for() == (old self).accounted_for() }
-  claim if succeeds and action is not :remove(_) | :dismantle(_) {
+  claim if succeeds and action is not :remove(_) | :dismantle(_) | :refine(_) {
     @honest_units_left_first(old self)
   }
+
+  // A refining may put honest units in the stack that it took from, so it has a claim of its own.
+  claim if succeeds and action is :refine(refine) { @has_refined(old self, server, refine) }
 
   // No history counts as followed any further than it has been.
   claim if succeeds {
@@ -202,6 +236,7 @@ pub fn Ledger.apply(edit self, server: Str, action: Action) fails Contradiction 
     :move(move) => @deposit(server, move.to, @withdraw(server, move.from, move.count, :player))
     :use(units) => @consume(id, units)
     :craft(craft) => @craft(server, craft)
+    :refine(refine) => @refine(id, refine)
     :send(send) => {
       lot = @withdraw(server, send.from, send.count, :player)
       @dispatch(id, Parcel { sender: send.from.holder, to_server: send.server, lot })
@@ -292,6 +327,15 @@ fn Ledger.craft(edit self, server: Str, craft: Craft) {
   }
 
   @deposit(server, craft.to, lots.crafted(craft.item, ingredients))
+}
+
+fn Ledger.refine(edit self, id: EventId, refine: Refine) {
+  claim if succeeds { @accounted_for() == (old self).accounted_for() }
+
+  input = @withdraw(id.server, refine.from, refine.count, :player)
+  Refined { made, spent } = input.refine(refine.made, refine.item)
+  if spent.traced > 0 { @consumed.push(ending(id, refine.from, spent)) }
+  @deposit(id.server, refine.to, made)
 }
 
 fn Ledger.dispatch(edit self, id: EventId, take parcel: Parcel) {

@@ -1,4 +1,6 @@
-import ./events { copied_ore, craft, dismantle, gain, move, receive, refund, remove, send, use_up }
+import ./events {
+  copied_ore, craft, dismantle, gain, move, receive, refine, refund, remove, send, use_up,
+}
 
 // Ann gains ten ore, of which six are copies, and then the actions happen on her server.
 fn after(actions: [Action]) -> Ledger {
@@ -23,6 +25,43 @@ test "copies travel inside equipment, and are consumed with it" {
   story = [craft("ann/b", "blade", [("ann/a", 6)]), move("ann/b", 1, "bob/b"), use_up("bob/b", 1)]
   expect after(story[..2]).held_by("bob") == 2
   expect after(story).consumed.map(each => (each.item, each.copies)) == [("blade", 2)]
+}
+
+// The traced units in a stack on eu, and their copies.
+fn Ledger.traced_in(self, holder: Str, stack: Str) -> (Int, Int) {
+  lot = @inventories[Holder { server: "eu", name: holder }].stacks[stack]
+  (lot.traced, lot.copies)
+}
+
+test "honest units are refined first, and traced ones that make nothing traced are consumed" {
+  ledger = after([refine("ann/a", 7, "bob/b", 3, "ingot")])
+  expect ledger.traced_in("ann", "a") == (3, 3) and ledger.traced_in("bob", "b") == (1, 3)
+  expect ledger.consumed.is_empty()
+  expect after([refine("ann/a", 9, "bob/b", 3, "ingot")]).consumed
+    == [Ending { server: "eu", event: 2, holder: "ann", item: "ore", copies: 2, units: 2 }]
+}
+
+test "what's refined may go to the slot just emptied, stack with its kind and be refined again" {
+  ledger = after([
+    refine("ann/a", 10, "ann/a", 5, "ingot"),
+    gain("ann/b", 2, "wire"),
+    refine("ann/a", 3, "ann/b", 12, "wire"),
+  ])
+  expect ledger.traced_in("ann", "a") == (2, 4) and ledger.traced_in("ann", "b") == (4, 2)
+}
+
+test "refining equipment consumes its copies, and makes honest units" {
+  ledger =
+    after([craft("ann/b", "blade", [("ann/a", 10)]), refine("ann/b", 1, "ann/b", 3, "scrap")])
+  expect ledger.traced_in("ann", "b") == (0, 0)
+  expect ledger.consumed.map(each => (each.item, each.copies, each.units)) == [("blade", 6, 1)]
+}
+
+test "traced units that stand for no copies get their lines when they're used or removed" {
+  ledger =
+    after([refine("ann/a", 10, "ann/a", 100, "wire"), use_up("ann/a", 43), remove("ann/a", 2)])
+  expect ledger.consumed.map(each => (each.copies, each.units)) == [(0, 3)]
+  expect ledger.removed.map(each => (each.copies, each.units)) == [(0, 2)]
 }
 
 test "a transfer arrives once, as it was sent" {
@@ -81,6 +120,13 @@ test "a removal is unexplained if it takes more units than the stack's copies" {
   expect unexplained_after([remove("ann/a", 6), remove("ann/a", 1)]) == [(3, "ore")]
 }
 
+test "a removal of refined units is judged by the traced units, and not by their copies" {
+  (made, traced) = each((5, 3), (100, 60))
+  refining = refine("ann/a", 10, "ann/a", made, "ingot")
+  expect unexplained_after([refining, remove("ann/a", traced)]).is_empty()
+  expect unexplained_after([refining, remove("ann/a", traced + 1)]) == [(3, "ingot")]
+}
+
 test "a dismantling is unexplained if the piece has no copies, or an honest unit is kept back" {
   (units, returned, is_explained) =
     each((4, 4, false), (4, 3, false), (6, 3, false), (6, 4, true), (6, 6, true))
@@ -106,6 +152,7 @@ test "no removal is unexplained once its units have been mixed with some of unkn
   arrival = receive("bob/b", 4, "ore", "us", 1)
   removals: List<Action> = each(
     [remove("bob/b", 4)],
+    [refine("bob/b", 4, "bob/i", 2, "ingot"), remove("bob/i", 2)],
     [move("bob/b", 2, "ann/a"), remove("ann/a", 8)],
     [move("ann/a", 2, "bob/b"), move("bob/b", 5, "cy/c"), remove("cy/c", 3)],
     [
@@ -133,6 +180,16 @@ test "events that can't have happened are refused" {
   expect after([blade, dismantle("ann/b", [refund(1, "ann/r", 1, "ore")])]) fails :wrong_refund
   expect after([blade, dismantle("ann/b", [refund(0, "ann/r", 1, "gem")])]) fails :wrong_refund
   expect after([dismantle("ann/a", [])]) fails :wrong_refund
+}
+
+test "a refining is refused if the stack is too small, or what's made doesn't fit" {
+  expect after([refine("ann/a", 11, "ann/b", 1, "ingot")]) fails :too_few_units
+  expect after([refine("ann/a", 9, "ann/a", 1, "ingot")]) fails :cannot_stack
+  expect after([refine("ann/a", 9, "ann/a", Int.max_value(), "ore")]) fails :cannot_stack
+  expect after([
+    craft("ann/b", "blade", [("ann/a", 6)]),
+    refine("ann/a", 1, "ann/b", 1, "blade"),
+  ]) fails :cannot_stack
 }
 
 test "the list of copies has to match the history" {
