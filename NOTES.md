@@ -23,7 +23,7 @@ None.
 - Equipment is taken apart one craft at a time, all in one request. So the report has a line for each craft, and a line has 0 copies if they were all in an inner piece, which the next lines take apart. Honest equipment that was an ingredient comes back whole.
 - Copies in equipment that was used up or refined count as consumed, and nothing is taken in their place.
 - A refining's Consumed line names the item that went in, and the holder that it came from.
-- A round gets somewhere, and so isn't followed by a pause, if it leaves fewer copies outstanding, or as many copies and fewer lines of 0 copies. The count that's logged for each round is of copies, so it may be 0.
+- A round gets somewhere, and so isn't followed by a pause, if it leaves fewer copies outstanding, or more lines under Removed and Consumed. The count that's logged for each round is of copies, so it may be 0.
 - Units that came from a server whose history can't be read, or that isn't listed, count as honest until it can be. Any traced units among them are outstanding where they were last seen.
 - Nobody is frozen on a server whose history can't be read. If a read fails in mid-round, it's tried again before the next freeze, and a second failure ends that server's round. One whose history is impossible, or contradicts the list of copies, is left alone for the rest of the run. The other servers carry on.
 - If two histories disagree about a transfer, it's the one with the arrival that counts as impossible. If real transfers wait for each other in a circle, one server in that circle is blamed, as there's no telling which is wrong.

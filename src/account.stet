@@ -28,7 +28,7 @@ pub data Outstanding {
   server: Text,
   holder: Text?,
   item: Text,
-  copies: Count,
+  copies: Amount,
   units: Count,
   reason: Text,
 }
@@ -83,9 +83,9 @@ pub fn Account.of(trail: Trail, setbacks: Setbacks) -> Account {
 
   var server_problems = history_problems
   for holder, bag in trail.ledger.inventories {
-    if bag.copies > 0
-        and setbacks.has_given_up_on(holder.server)
-        and not server_problems.has(holder.server) {
+    if setbacks.has_given_up_on(holder.server)
+        and not server_problems.has(holder.server)
+        and bag.has_traced_units() {
       server_problems[holder.server] = "its freezes aren't being answered"
     }
   }
@@ -153,7 +153,7 @@ fn held(
 fn held_by(holder: Holder, bag: Inventory, reason: Str) -> List<Outstanding> {
   claim copies_in(result) == bag.copies
 
-  bag.stacks.values().filter(lot => lot.copies > 0).map(lot => Outstanding {
+  bag.stacks.values().filter(lot => lot.traced > 0).map(lot => Outstanding {
     server: holder.server,
     holder: holder.name,
     item: lot.item,
@@ -168,7 +168,7 @@ fn in_transit(ledger: Ledger) -> List<Outstanding> {
 
   var lines = List<Outstanding>()
   for id, parcel in ledger.in_transit {
-    if parcel.lot.copies > 0 {
+    if parcel.lot.traced > 0 {
       reason = "sent to {parcel.to_server} in event {id.event}, and not seen to arrive"
       lines.push(Outstanding {
         server: id.server,

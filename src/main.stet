@@ -54,8 +54,8 @@ fn layout(account: Account, as_json: Bool) -> Text {
 
 // Returns the exit code.
 fn publish(account: Account, as_json: Bool) -> u8 {
-  // Success means that the whole account was printed, no copy is left, nobody may be frozen and no
-  // removal is unexplained.
+  // Success means that the whole account was printed, no traced unit is left, nobody may be frozen
+  // and no removal is unexplained.
   claim if result == 0 {
     account.outstanding.is_empty()
       and account.still_frozen.is_empty()

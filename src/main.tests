@@ -6,10 +6,11 @@ import server/scenarios {
   CommandResult, Peers, peer_address, run_command, set_peer, start_command, write_file,
 }
 import ./account { Account }
-import ./events { craft, gain, move, receive, send, use_up }
+import ./events { craft, gain, move, receive, refine, send, use_up }
 import ./fake_game { FakeGame, Fault }
 import ./game { Freeze }
 import ./history
+import ./ledger { Ending }
 import ./players
 import ./world { World }
 
@@ -54,7 +55,7 @@ fn run_recall(options: Str = "", unexplained: [Named] = []) -> Account {
   account = json.decode<Account>(run.stdout)
   expect account.named() == unexplained
   is_done =
-    account.outstanding_copies() == 0 and account.still_frozen.is_empty() and unexplained.is_empty()
+    account.outstanding.is_empty() and account.still_frozen.is_empty() and unexplained.is_empty()
   expect run.exit_code == if is_done { 0 } else { 1 }
   account
 }
@@ -467,6 +468,143 @@ test "an empty list is accounted for, and the JSON ends with the unexplained" {
     write_file("copies", `[{"server": "mars", "event": 1, "item": "star", "copies": 3}]`)
     run = run_command("servers copies --json")
     expect run.exit_code == 2 and run.stdout == "" and run.stderr.contains("mars")
+  })
+}
+
+// The copies, units, item and holder of each line.
+fn briefly(lines: [Ending]) -> List<Text> {
+  lines.map(line => "{line.copies} {line.units} {line.item} {line.holder}")
+}
+
+test "refined units are recalled from whoever has them, and a partly honest one is left" {
+  var game = World {}
+  game.play("eu", gain("ann/a", 10, "ore"), copies: 7)
+  game.play("eu", refine("ann/a", 10, "ann/i", 5, "ingot"))
+  game.play("eu", move("ann/i", 3, "bob/i"))
+  with_game(game, () => {
+    account = run_recall()
+    expect account.consumed
+      == [Ending { server: "eu", event: 2, holder: "ann", item: "ore", copies: 1, units: 1 }]
+    expect briefly(account.removed).sorted() == ["2 1 ingot bob", "4 2 ingot ann"]
+    expect account.is_settled()
+    expect belongings("eu", "ann").is_empty() and belongings("eu", "bob") == ["2 ingot"]
+  })
+}
+
+// Ann saws a copied log into four planks. She sends three to us, and uses the last, which takes the
+// whole copy with it.
+fn planks_sent() -> World {
+  var game = World {}
+  game.play("eu", gain("ann/a", 1, "log"), copies: 1)
+  for action in [
+    refine("ann/a", 1, "ann/a", 4, "plank"),
+    send("ann/a", 3, "us"),
+    use_up("ann/a", 1),
+  ] {
+    game.play("eu", action)
+  }
+
+  game
+}
+
+fn planks_received() -> World {
+  var game = planks_sent()
+  game.play("us", receive("bob/p", 3, "plank", "eu", 3))
+  game
+}
+
+test "traced units that stand for no copies are outstanding, and are recalled" {
+  var game = planks_received()
+  game.play("us", gain("bob/s", 1, "string"))
+  game.play("us", craft("bob/b", "bow", [("bob/p", 2), ("bob/s", 1)]))
+  with_game(game, () => {
+    expect run_command("servers copies --dry-run") == CommandResult {
+      exit_code: 1,
+      stdout: """
+        Duplicated   1
+        Removed      0
+        Consumed     1
+        Outstanding  0
+
+        Consumed
+        copies  units  in     server  holder  event
+        1       1      plank  eu      ann     4
+
+        Outstanding
+        copies  units  in     server  holder  why
+        0       1      plank  us      bob     not yet recalled
+        0       1      bow    us      bob     not yet recalled
+
+        No inventory was left frozen.
+
+        """,
+    }
+
+    account = run_recall()
+    expect briefly(account.removed) == ["0 1 plank bob", "0 1 bow bob"] and account.is_settled()
+    expect belongings("us", "bob") == ["1 string"]
+  })
+}
+
+test "a transfer of traced units that stand for no copies is outstanding until it arrives" {
+  with_game(planks_sent(), () => {
+    expect run_recall("--rounds 1").outstanding.map(line => (line.copies, line.units, line.reason))
+      == [(0, 3, "sent to us in event 3, and not seen to arrive")]
+
+    (account, _) = tasks.all(
+      () => run_recall(),
+      () => {
+        _ = tasks.sleep(5s)
+        Peers.world.play("us", receive("bob/p", 3, "plank", "eu", 3))
+      },
+    )
+    expect briefly(account.removed) == ["0 3 plank bob"] and account.is_settled()
+  })
+}
+
+test "traced units that stand for no copies are chased, and taking some is progress" {
+  Peers.dodges = [refine("bob/p", 2, "cy/s", 6, "stick"), move("cy/s", 6, "dee/s")]
+  with_game(planks_received(), () => {
+    began = Clock.now()
+    account = run_recall("--pause 1m")
+    expect briefly(account.removed) == ["0 1 plank bob", "0 6 stick dee"] and account.is_settled()
+
+    // Only the second round takes nothing.
+    expect 1m <= Clock.now() - began < 2m
+  })
+}
+
+test "unanswered freezes are reported where the traced units stand for no copies" {
+  var game = planks_received()
+  for holder in ["cy", "dee"] { game.play("us", move("bob/p", 1, "{holder}/p")) }
+  for holder in ["bob", "cy", "dee"] { Peers.faults[holder] = :hang }
+  with_game(game, () => {
+    expect run_recall("--rounds 1").server_problems
+      == Map.of_pairs([("us", "its freezes aren't being answered")])
+  })
+}
+
+test "a longer list finds more refined units, and a shorter one can't explain their removal" {
+  var game = World {}
+  for (count, copies) in [(3, 3), (3, 3), (2, 0)] {
+    game.play("eu", gain("ann/a", count, "ore"), copies)
+  }
+
+  game.play("eu", refine("ann/a", 8, "ann/i", 4, "ingot"))
+  with_game(game, () => {
+    list_only(0, 1)
+    first = run_recall()
+    expect first.totals() == (2, 1, 0)
+      and first.removed.map(line => (line.event, line.units)) == [(5, 1)]
+
+    list_only(0, 0)
+    expect run_recall(unexplained: [("eu", 5, "ann", "ingot")]).totals() == (0, 0, 0)
+
+    list_only(0, 2)
+    last = run_recall()
+    expect last.totals() == (6, 0, 0) and last.is_settled()
+    expect briefly(last.removed) == ["2 1 ingot ann", "4 2 ingot ann"]
+    expect belongings("eu", "ann") == ["1 ingot"]
   })
 }
 
@@ -952,7 +1090,7 @@ test "a run succeeds just if nothing is left and its list explains every removal
       unexplained = Peers.world.unexplained_by(listed)
       expect account.named() == unexplained
 
-      is_done = account.outstanding_copies() == 0 and unexplained.is_empty()
+      is_done = account.outstanding.is_empty() and unexplained.is_empty()
       expect run.exit_code == if is_done { 0 } else { 1 }
     }
   })

@@ -16,7 +16,7 @@ pub shared port Desk = Progress {
   note_caught_up,
   retrace,
   holders_to_visit,
-  has_copies,
+  has_traced_units,
   begin_round,
   admit_freeze,
   note_freeze_result,
@@ -24,7 +24,7 @@ pub shared port Desk = Progress {
   note_visit,
   note_release,
   still_frozen,
-  outstanding,
+  tally,
   account,
 }
 
@@ -106,7 +106,7 @@ fn Progress.holders_to_visit(self, server: Str) -> List<Holder> {
       == (is_usable
         and holder.server == server
         and @trail.ledger.inventories.get(holder) is some(bag)
-        and bag.copies > 0)
+        and bag.has_traced_units())
   }
 
   // Nobody is frozen again before their last release is confirmed.
@@ -119,14 +119,14 @@ fn Progress.holders_to_visit(self, server: Str) -> List<Holder> {
   if @is_flawed(server) or @has_outage(server) { return [] }
   if not @still_frozen(server).is_empty() { return [] }
   @trail.ledger.inventories.keys()
-    .filter(holder => holder.server == server and @has_copies(holder))
+    .filter(holder => holder.server == server and @has_traced_units(holder))
     .sorted_by(holder => @timeouts_of(holder))
 }
 
 fn Progress.timeouts_of(self, holder: Holder) -> Amount { @setbacks.timeouts.get(holder) else 0 }
 
-fn Progress.has_copies(self, holder: Holder) -> Bool {
-  @trail.ledger.inventories.get(holder) is some(bag) and bag.copies > 0
+fn Progress.has_traced_units(self, holder: Holder) -> Bool {
+  @trail.ledger.inventories.get(holder) is some(bag) and bag.has_traced_units()
 }
 
 fn Progress.begin_round(edit self, server: Str) {
@@ -197,13 +197,13 @@ fn Progress.judge(edit self, freeze: Freeze, frozen: FrozenInventory) -> Verdict
       and steps == removal.plan(freeze.holder, bag, freeze.id)
   }
 
-  // A holder who passes those checks, and has copies, is never let off.
+  // A holder who passes those checks, and has traced units, is never let off.
   claim if result is not :remove(_) {
     @trail.ledger.last_event(freeze.server) < frozen.last_event
       or @trail.flaws.has(freeze.server)
       or not (@trail.ledger.inventories.get(Holder { server: freeze.server, name: freeze.holder })
           is some(bag)
-        and bag.copies > 0
+        and bag.has_traced_units()
         and removal.is_as_traced(bag, frozen.stacks))
   }
 
@@ -214,7 +214,7 @@ fn Progress.judge(edit self, freeze: Freeze, frozen: FrozenInventory) -> Verdict
 
   holder = Holder { server: freeze.server, name: freeze.holder }
   bag = @trail.ledger.inventories.get(holder) else return :slipped_away
-  if bag.copies == 0 { return :slipped_away }
+  if not bag.has_traced_units() { return :slipped_away }
   if not removal.is_as_traced(bag, frozen.stacks) { return :differs }
   :remove(removal.plan(holder.name, bag, freeze.id))
 }
@@ -233,7 +233,21 @@ fn Progress.note_visit(edit self, holder: Holder, visit: Visit?) {
   }
 }
 
-fn Progress.outstanding(self) -> Int { Account.of(@trail, @setbacks).outstanding_copies() }
+// How far the chase has got. Copies alone don't show that, as a traced unit may stand for none.
+pub data Tally { outstanding_copies: Int, outstanding_lines: Int, ended_lines: Int }
+
+pub fn Tally.is_ahead_of(self, earlier: Tally) -> Bool {
+  @outstanding_copies < earlier.outstanding_copies or @ended_lines > earlier.ended_lines
+}
+
+fn Progress.tally(self) -> Tally {
+  account = Account.of(@trail, @setbacks)
+  Tally {
+    outstanding_copies: account.outstanding_copies(),
+    outstanding_lines: account.outstanding.size,
+    ended_lines: account.removed.size + account.consumed.size,
+  }
+}
 
 fn Progress.account(self) -> Account {
   claim result.duplicated == duplicated(@trail.known)

@@ -45,15 +45,15 @@ pub fn run(servers: [Server], known: KnownCopies, policy: Policy) -> Account {
 // Each round goes after whatever slipped away from the one before.
 fn chase(servers: [Server], policy: Policy) {
   for round in 1..=policy.rounds {
-    outstanding = Desk.outstanding()
-    if outstanding == 0 or tasks.is_canceled() { return }
-    Log.line("round {round}: {outstanding} outstanding")
+    before = Desk.tally()
+    if before.outstanding_lines == 0 or tasks.is_canceled() { return }
+    Log.line("round {round}: {before.outstanding_copies} outstanding")
 
     tasks.each_index(servers.size, i => sweep(servers[i], policy.at_once))
     survey(servers)
 
     // If nothing could be done, give transfers time to arrive and servers time to come back.
-    if Desk.outstanding() >= outstanding and round < policy.rounds {
+    if not Desk.tally().is_ahead_of(before) and round < policy.rounds {
       _ = tasks.sleep(policy.pause)
       survey(servers)
     }
@@ -62,10 +62,10 @@ fn chase(servers: [Server], policy: Policy) {
 
 type ServerFailing {}
 
-// Visits everyone on the server who had copies at the last trace, and still seems to. It gives up
-// for this round if a release fails or the history can no longer be read, so that thousands of
-// players aren't frozen on a failing server. If its freezes keep timing out, the rest aren't
-// admitted, so that the other servers' next round doesn't wait for them all.
+// Visits everyone on the server who had traced units at the last trace, and still seems to. It
+// gives up for this round if a release fails or the history can no longer be read, so that
+// thousands of players aren't frozen on a failing server. If its freezes keep timing out, the rest
+// aren't admitted, so that the other servers' next round doesn't wait for them all.
 fn sweep(server: Server, at_once: Count) {
   release_again(server)
   holders = Desk.holders_to_visit(server.name)
@@ -73,7 +73,7 @@ fn sweep(server: Server, at_once: Count) {
 
   Desk.begin_round(server.name)
   tasks.each_index(holders.size, max_tasks: at_once, i => {
-    if tasks.is_canceled() or not Desk.has_copies(holders[i]) { return }
+    if tasks.is_canceled() or not Desk.has_traced_units(holders[i]) { return }
 
     // A visit reads in a hurry, so the history gets another chance before the next one.
     if Desk.has_outage(server.name) and not catch_up(server) { fail ServerFailing {} }

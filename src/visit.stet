@@ -32,7 +32,7 @@ pub fn visit(server: Server, holder: Holder) -> Bool {
   release(server, freeze)
 }
 
-// Returns none if the copies have left this holder.
+// Returns none if the traced units have left this holder.
 pub fn freeze_and_remove(server: Server, freeze: Freeze) -> Visit? {
   proved require freeze.server == server.name
 
