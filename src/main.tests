@@ -620,7 +620,7 @@ test "while players keep playing, the account matches what really happened" (see
     game = Peers.world
     expect account.totals() == (game.removed, game.consumed, game.copies_left())
     expect account.duplicated == game.duplicated() and is_everyone_released()
-    expect game.stacks.all((_, units) => world.copies_among(units) == 0)
+    expect game.stacks.all((_, units) => world.traced_among(units) == 0)
   })
 }
 
@@ -1066,7 +1066,7 @@ test "runs that each miss a server and part of the list take no honest unit" (se
     account = run_recall("--rounds 2")
     game = Peers.world
     expect account.totals() == (game.removed, game.consumed, game.copies_left())
-    expect game.stacks.all((_, units) => world.copies_among(units) == 0) and is_everyone_released()
+    expect game.stacks.all((_, units) => world.traced_among(units) == 0) and is_everyone_released()
   })
 }
 

@@ -1,6 +1,6 @@
 // Generated play. Each choice is turned into an action that's possible in the world as it stands.
 import random
-import ./history { Action, Craft, Gain, Move, Receive, Send, Slot, Units }
+import ./history { Action, Craft, Gain, Move, Receive, Refine, Send, Slot, Units }
 import ./world { World }
 
 pub const servers: List<Text> = ["eu", "us", "asia"]
@@ -11,7 +11,7 @@ const materials: List<Text> = ["ore", "gem"]
 pub fn choose(game: World, edit rng: random.Rng, may_duplicate: Bool) -> (Text, Action, Int)? {
   holder = holders[rng.below(holders.size)]
   server = servers[rng.below(servers.size)]
-  kind = rng.below(10)
+  kind = rng.below(13)
   if kind < 2 {
     item = materials[rng.below(materials.size)]
     count = 1 + rng.below(9)
@@ -46,6 +46,16 @@ pub fn choose(game: World, edit rng: random.Rng, may_duplicate: Bool) -> (Text, 
         to: slot_for(game, home, holder, "sword", edit rng),
         item: "sword",
       })
+    }
+    7 | 8 | 9 => {
+      item = materials[rng.below(materials.size)]
+      to = if count == units.size and from.stack.starts_with(item) {
+        from
+      } else {
+        slot_for(game, home, holder, item, edit rng)
+      }
+
+      :refine(Refine { from, count, to, item, made: 1 + rng.below(12) })
     }
     else => :move(Move { from, count, to: slot_for(game, home, holder, units[0].item, edit rng) })
   }

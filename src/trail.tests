@@ -1,9 +1,11 @@
 import random
+import ./account { Account, Setbacks }
 import ./events { copied_ore, craft, gain, move, page, receive, send }
 import ./ledger { Duplication, Holder }
+import ./lots
 import ./players { played_world, servers }
 import ./removal
-import ./world { World, copies_among }
+import ./world { World, copies_among, traced_among }
 
 fn new_trail() -> Trail { Trail(["us", "eu"], copied_ore(6)) }
 
@@ -148,6 +150,16 @@ fn Trail.copies_at(self, server: Str, slot: history.Slot) -> Int {
   bag.stacks.get(slot.stack)?.copies else 0
 }
 
+// This includes those that were crafted into equipment.
+fn traced_in(lot: lots.Lot) -> Int {
+  if lot.is_equipment() { lot.ingredients.sum(part => traced_in(part)) } else { lot.traced }
+}
+
+fn Trail.traced_at(self, server: Str, slot: history.Slot) -> Int {
+  bag = @ledger.inventories.get(Holder { server, name: slot.holder }) else return 0
+  traced_in(bag.stacks.get(slot.stack) else return 0)
+}
+
 test "the trace matches a model of every unit, and with histories missing blames no more" (
   seed: u64,
   turns: u8,
@@ -158,7 +170,7 @@ test "the trace matches a model of every unit, and with histories missing blames
     trail.add(server, 0, page(server, game.history(server)))
     trail.follow()
     for (home, slot), units in game.stacks {
-      expect trail.copies_at(home, slot) <= copies_among(units)
+      expect trail.traced_at(home, slot) <= traced_among(units)
     }
   }
 
@@ -167,6 +179,7 @@ test "the trace matches a model of every unit, and with histories missing blames
   expect trail.ledger.consumed.sum(ending => ending.copies) == game.consumed
   for (home, slot), units in game.stacks {
     expect trail.copies_at(home, slot) == copies_among(units)
+    expect trail.traced_at(home, slot) == traced_among(units)
   }
 }
 
@@ -206,7 +219,7 @@ test "one server's impossible event stops that history there, and no other" (see
   }
 
   for (home, slot), units in game.stacks {
-    if not trail.flaws.has(home) { expect trail.copies_at(home, slot) <= copies_among(units) }
+    if not trail.flaws.has(home) { expect trail.traced_at(home, slot) <= traced_among(units) }
   }
 }
 
@@ -223,7 +236,7 @@ fn Trail.read_at(edit self, game: World, moments: [Int]) {
   @follow()
 }
 
-// The players play, and now and then one of them has all their copies recalled.
+// The players play, and now and then one of them has all their traced units recalled.
 fn world_with_recalls(edit rng: random.Rng) -> World {
   var game = World {}
   for turn in 0..200 {
@@ -262,5 +275,28 @@ test "whenever each history is read, no earlier removal is hidden and no false o
     earlier =
       unexplained.filter(line => line.1 <= game.log[..began].count(((home, _)) => home == line.0))
     expect Set.of(named).has_all(Set.of(earlier)) and Set.of(unexplained).has_all(Set.of(named))
+  }
+}
+
+// The game is short, so that it often ends with few traced units or none.
+test "however little has been read, something is outstanding while a traced unit remains" (
+  seed: u64,
+) {
+  set_time_limit(120s)
+  var rng = random.new(seed), game = World {}
+  game.play("eu", gain("ann/ore0", 3, "ore"), copies: 2)
+  for _ in 0..60 {
+    (server, action, _) = players.choose(game, edit rng, may_duplicate: false) else continue
+    game.play(server, action)
+    remains =
+      (game.stacks.values() + game.in_transit.values()).any(units => traced_among(units) > 0)
+
+    var trail = trail_of(game)
+    trail.read_at(game, servers.map(_ => rng.below(game.log.size + 1)))
+    expect not (remains and Account.of(trail, Setbacks {}).is_settled())
+
+    trail.read_at(game, servers.map(_ => game.log.size))
+    trail.retrace()
+    expect Account.of(trail, Setbacks {}).is_settled() == not remains
   }
 }
