@@ -7,6 +7,7 @@ It writes FOLDER/servers.json and FOLDER/copies.json, and stops by itself after 
 import collections
 import http.server
 import json
+import math
 import pathlib
 import random
 import sys
@@ -16,11 +17,41 @@ import time
 SERVERS = ["eu", "us", "asia"]
 NAMES = ["ann", "bob", "cy", "dee", "eli", "fay"]
 MATERIALS = ["starmetal", "iron", "leather"]
+# What each material is refined into, how many units that takes, and how many it makes.
+RECIPES = {"starmetal": ("ingot", 2, 1), "iron": ("ingot", 3, 2), "ingot": ("wire", 1, 4), "leather": ("strap", 1, 2),
+           "sword": ("scrap", 1, 3)}
+STACKABLE = {*MATERIALS, *(item for item, _, _ in RECIPES.values())}
 TOKEN = "demo"
 PAGE_SIZE = 5000
 
-# Every unit knows whether it's a copy, so a test can tell what a recall really took.
-Unit = collections.namedtuple("Unit", "item is_copy made_of", defaults=[False, ()])
+# Every unit knows whether it's traced, so a test can tell what a recall really took. A stack's traced units stand
+# for their copies together, so it doesn't matter which of them carries how many.
+Unit = collections.namedtuple("Unit", "item is_traced copies made_of", defaults=[False, 0, ()])
+
+
+def carrying(units, copies):
+    """Returns the units, with the traced ones standing for that many copies."""
+    traced = [Unit(unit.item, True, 0) for unit in units if unit.is_traced]
+    if traced:
+        traced[0] = traced[0]._replace(copies=copies)
+    return traced + [unit for unit in units if not unit.is_traced]
+
+
+def divide(units, count, traced_first=False):
+    """Returns the units that leave, and those that stay."""
+    units = sorted(units, key=lambda unit: unit.is_traced != traced_first)
+    leaving, staying = units[:count], units[count:]
+    copies = sum(unit.copies for unit in units)
+    if not copies or not staying:
+        return leaving, staying
+    share = copies * sum(unit.is_traced for unit in leaving) // sum(unit.is_traced for unit in units)
+    return carrying(leaving, share), carrying(staying, copies - share)
+
+
+def refined(units, item, made):
+    traced = made * sum(unit.is_traced for unit in units) // len(units)
+    _, needed = divide(units, len(units) - math.ceil(traced * len(units) / made))
+    return carrying([Unit(item, i < traced) for i in range(made)], sum(unit.copies for unit in needed))
 
 
 class Game:
@@ -43,19 +74,20 @@ class Game:
         self.bags[server, slot["holder"]].setdefault(slot["stack"], []).extend(units)
         self.last_events[server, slot["holder"]] = len(self.histories[server]) + 1
 
-    def pull(self, server, slot, count, copies_first=False):
+    def pull(self, server, slot, count, traced_first=False):
         bag = self.bags[server, slot["holder"]]
-        units = sorted(bag.pop(slot["stack"]), key=lambda unit: unit.is_copy != copies_first)
-        if units[count:]:
-            bag[slot["stack"]] = units[count:]
+        leaving, staying = divide(bag.pop(slot["stack"]), count, traced_first)
+        if staying:
+            bag[slot["stack"]] = staying
         self.last_events[server, slot["holder"]] = len(self.histories[server]) + 1
-        return units[:count]
+        return leaving
 
     def play(self, server, event, copies=0):
         number = len(self.histories[server]) + 1
         kind = event["type"]
         if kind == "gain":
-            self.put(server, event["to"], [Unit(event["item"], i < copies) for i in range(event["count"])])
+            honest = event["count"] - copies
+            self.put(server, event["to"], [Unit(event["item"], True, 1)] * copies + [Unit(event["item"])] * honest)
             if copies:
                 self.known_copies.append({"server": server, "event": number, "item": event["item"], "copies": copies})
         elif kind == "move":
@@ -65,20 +97,22 @@ class Game:
         elif kind == "craft":
             parts = [self.pull(server, each["from"], each["count"]) for each in event["ingredients"]]
             self.put(server, event["to"], [Unit(event["item"], made_of=parts)])
+        elif kind == "refine":
+            units = self.pull(server, event["from"], event["count"])
+            self.put(server, event["to"], refined(units, event["item"], event["made"]))
         elif kind == "send":
             units = self.pull(server, event["from"], event["count"])
             self.in_transit.append((event["server"], {"server": server, "event": number}, units))
         elif kind == "receive":
             self.put(server, event["to"], self.in_transit.popleft()[2])
         elif kind == "remove":
-            self.destroyed += self.pull(server, event["from"], event["count"], copies_first=True)
+            self.destroyed += self.pull(server, event["from"], event["count"], traced_first=True)
         elif kind == "dismantle":
             piece = self.pull(server, event["from"], 1)[0]
-            parts = [sorted(part, key=lambda unit: unit.is_copy) for part in piece.made_of]
+            parts = list(piece.made_of)
             for refund in event["refunds"]:
-                part = parts[refund["ingredient"]]
-                self.put(server, refund["to"], part[:refund["count"]])
-                del part[:refund["count"]]
+                returned, parts[refund["ingredient"]] = divide(parts[refund["ingredient"]], refund["count"])
+                self.put(server, refund["to"], returned)
             self.destroyed += [unit for part in parts for unit in part]
         self.histories[server].append(json.dumps({"number": number, **event}))
 
@@ -87,7 +121,7 @@ class Game:
         return freeze if time.monotonic() < until and freeze not in self.released else None
 
     def slot(self, server, holder, item):
-        return {"holder": holder, "stack": item if item in MATERIALS else f"s{len(self.histories[server])}"}
+        return {"holder": holder, "stack": item if item in STACKABLE else f"s{len(self.histories[server])}"}
 
     def take_turn(self, duplication_chance=0.0):
         pick = self.random.choice
@@ -101,7 +135,7 @@ class Game:
             return self.play(server, dict(type="receive", sent=sent, to=to, item=units[0].item, count=len(units)))
 
         bag = self.bags[server, holder]
-        kind = pick(["gain", "gain", "move", "move", "move", "use", "craft", "send"]) if bag else "gain"
+        kind = pick(["gain", "gain", "move", "move", "move", "use", "craft", "refine", "send"]) if bag else "gain"
         if kind == "gain":
             is_bug = self.random.random() < duplication_chance
             item, count = "starmetal" if is_bug else pick(MATERIALS), self.random.randint(1, 9)
@@ -114,6 +148,13 @@ class Game:
         if kind == "craft":
             item = pick(["sword", "shield", "helm"])
             self.play(server, dict(type=kind, ingredients=taken, to=self.slot(server, holder, item), item=item))
+        elif kind == "refine":
+            item, needs, makes = RECIPES.get(bag[stacks[0]][0].item, (None, 1, 0))
+            batches = taken[0]["count"] // needs
+            if item and batches:
+                taken[0]["count"] = batches * needs
+                to = self.slot(server, holder, item)
+                self.play(server, dict(type=kind, **taken[0], to=to, item=item, made=batches * makes))
         elif kind == "move":
             self.play(server, dict(type=kind, **taken[0], to=self.slot(server, other, bag[stacks[0]][0].item)))
         elif kind == "send":

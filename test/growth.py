@@ -57,6 +57,12 @@ def one_piece_reforged_many_times(game, size):
         game.craft([slot], 1 if i else 2)
 
 
+def one_stack_refined_many_times(game, size):
+    slot = game.gain("smith", "ore")
+    for i in range(size):
+        game.play("eu", {"type": "refine", "from": slot, "count": 2, "to": slot, "item": f"alloy{i}", "made": 2})
+
+
 def processor_time(shape, size):
     game, demo.PAGE_SIZE = QuietGame(), 5000
     shape(game, size)
@@ -72,7 +78,8 @@ def processor_time(shape, size):
 # Eight times the input takes 64 times as long if the work is quadratic.
 too_slow = []
 for shape in [an_auction_house_with_many_stacks, a_long_list_and_many_pages, many_holders,
-              many_pieces_of_equipment, one_piece_of_many_ingredients, one_piece_reforged_many_times]:
+              many_pieces_of_equipment, one_piece_of_many_ingredients, one_piece_reforged_many_times,
+              one_stack_refined_many_times]:
     small, large = processor_time(shape, 10_000), processor_time(shape, 80_000)
     print(f"{shape.__name__}: {small:.2f} s, and {large:.2f} s for 8 times as much")
     if large > 20 * small + 0.3:

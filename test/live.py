@@ -35,11 +35,12 @@ account = json.loads(run.stdout)
 removed, consumed = (sum(line["copies"] for line in account[key]) for key in ["removed", "consumed"])
 with game.lock:
     assert removed + consumed == account["duplicated"] == sum(each["copies"] for each in game.known_copies)
-    assert removed == len(game.destroyed) and all(unit.is_copy for unit in game.destroyed)
+    assert removed == sum(unit.copies for unit in game.destroyed) and all(unit.is_traced for unit in game.destroyed)
+    assert any(unit.item == "wire" for unit in game.destroyed), "nothing that was refined twice was recalled"
     assert set(game.freezes) <= game.released
 
     units = [unit for bag in game.bags.values() for stack in bag.values() for unit in stack]
     while units:
         unit = units.pop()
-        assert not unit.is_copy
+        assert not unit.is_traced
         units += [each for part in unit.made_of for each in part]
