@@ -76,6 +76,9 @@ pub fn Account.of(trail: Trail, setbacks: Setbacks) -> Account {
   claim result.still_frozen == setbacks.still_frozen
   claim result.names_the_unexplained(trail, setbacks)
 
+  // Something is outstanding for as long as a traced unit remains, whatever it stands for.
+  claim result.outstanding.is_empty() == not trail.ledger.has_traced_units()
+
   var history_problems = setbacks.outages
   for server, flaw in trail.flaws {
     history_problems[server] = "its history can't be used: {flaw}"
@@ -132,6 +135,7 @@ fn held(
   problems: Map<Text, Text>,
 ) -> List<Outstanding> {
   claim copies_in(result) == ledger.inventories.values().sum(bag => bag.copies)
+  claim result.is_empty() == every _, bag in ledger.inventories { not bag.has_traced_units() }
 
   var lines = List<Outstanding>()
   for holder, bag in ledger.inventories {
@@ -152,6 +156,8 @@ fn held(
 
 fn held_by(holder: Holder, bag: Inventory, reason: Str) -> List<Outstanding> {
   claim copies_in(result) == bag.copies
+  claim result.sum(line => line.units) == bag.stacks.values().sum(lot => lot.traced)
+  claim result.is_empty() == not bag.has_traced_units()
 
   bag.stacks.values().filter(lot => lot.traced > 0).map(lot => Outstanding {
     server: holder.server,
@@ -165,6 +171,7 @@ fn held_by(holder: Holder, bag: Inventory, reason: Str) -> List<Outstanding> {
 
 fn in_transit(ledger: Ledger) -> List<Outstanding> {
   claim copies_in(result) == ledger.in_transit.values().sum(parcel => parcel.lot.copies)
+  claim result.is_empty() == every _, parcel in ledger.in_transit { parcel.lot.traced == 0 }
 
   var lines = List<Outstanding>()
   for id, parcel in ledger.in_transit {
@@ -185,7 +192,7 @@ fn in_transit(ledger: Ledger) -> List<Outstanding> {
 }
 
 fn unseen(ledger: Ledger) -> List<Outstanding> {
-  claim copies_in(result) == duplicated(ledger.unseen)
+  claim copies_in(result) == duplicated(ledger.unseen) and result.size == ledger.unseen.size
 
   var lines = List<Outstanding>()
   for id, known in ledger.unseen {

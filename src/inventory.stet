@@ -11,7 +11,11 @@ pub spec fn Inventory.units_in(self, stack: Str) -> Int { @stacks.get(stack)?.co
 pub spec fn Inventory.traced_in(self, stack: Str) -> Int { @stacks.get(stack)?.traced else 0 }
 pub spec fn Inventory.copies_in(self, stack: Str) -> Int { @stacks.get(stack)?.copies else 0 }
 
-pub fn Inventory.has_traced_units(self) -> Bool { @stacks.any((_, lot) => lot.traced > 0) }
+pub fn Inventory.has_traced_units(self) -> Bool {
+  claim result == any _, lot in @stacks { lot.traced > 0 }
+
+  @stacks.any((_, lot) => lot.traced > 0)
+}
 
 pub type Taker = player | recall
 

@@ -54,6 +54,13 @@ pub spec fn Ledger.accounted_for(self) -> Int {
     + @consumed.sum(ending => ending.copies)
 }
 
+// Whether any traced unit is in a stack or in transit, or comes from an event not yet followed.
+pub spec fn Ledger.has_traced_units(self) -> Bool {
+  (any _, held in @inventories { held.has_traced_units() })
+    or (any _, parcel in @in_transit { parcel.lot.traced > 0 })
+    or not @unseen.is_empty()
+}
+
 pub spec fn Ledger.units_at(self, server: Str, slot: Slot) -> Int {
   held = @inventories.get(Holder { server, name: slot.holder }) else return 0
   held.units_in(slot.stack)
@@ -79,13 +86,17 @@ spec fn Ledger.is_equipment_at(self, server: Str, slot: Slot) -> Bool {
   held.stacks.get(slot.stack) is some(lot) and lot.is_equipment()
 }
 
-// Whether the server's latest event has been added to the unexplained removals, and no other.
-spec fn Ledger.named_latest(self, before: Ledger, server: Str, from: Slot) -> Bool {
+// Whether this event has been added to the unexplained removals, and no other.
+spec fn Ledger.named(self, before: Ledger, id: EventId, from: Slot) -> Bool {
   @unexplained.last() is some(line)
     and @unexplained == before.unexplained + [line]
-    and line.server == server
-    and line.event == @last_event(server)
+    and line.server == id.server
+    and line.event == id.event
     and line.holder == from.holder
+}
+
+spec fn Ledger.named_latest(self, before: Ledger, server: Str, from: Slot) -> Bool {
+  @last_event(server) > 0 and @named(before, EventId { server, event: @last_event(server) }, from)
 }
 
 // Whether every stack but this one holds what it did before.
@@ -262,6 +273,10 @@ fn Ledger.withdraw(edit self, server: Str, from: Slot, count: Count, taker: Take
       and @copies_at(server, from) == (old self).copies_at(server, from) - result.copies
   }
 
+  claim if succeeds {
+    result.is_in_doubt == (old self).is_in_doubt_at(server, from)
+  }
+
   claim if succeeds and taker is :player {
     @traced_at(server, from) == min((old self).traced_at(server, from), @units_at(server, from))
   }
@@ -320,13 +335,19 @@ fn Ledger.craft(edit self, server: Str, craft: Craft) {
     invariant @honest_units_left_first(old self)
     invariant every home: Text, slot: Slot {
       0 <= (old self).copies_at(home, slot) - @copies_at(home, slot) <= lots.copies_in(ingredients)
-        and @traced_at(home, slot) <= (old self).traced_at(home, slot)
+        and 0
+          <= (old self).traced_at(home, slot) - @traced_at(home, slot)
+          <= ingredients.sum(lot => lot.traced)
     }
 
     ingredients.push(@withdraw(server, units.from, units.count, :player))
   }
 
-  @deposit(server, craft.to, lots.crafted(craft.item, ingredients))
+  piece = lots.crafted(craft.item, ingredients)
+  prove piece.is_equipment()
+    or (@traced_at(server, craft.to) == (old self).traced_at(server, craft.to)
+      and @copies_at(server, craft.to) == (old self).copies_at(server, craft.to))
+  @deposit(server, craft.to, piece)
 }
 
 fn Ledger.refine(edit self, id: EventId, refine: Refine) {
@@ -378,8 +399,15 @@ fn Ledger.remove(edit self, id: EventId, units: Units) {
 fn Ledger.dismantle(edit self, id: EventId, dismantle: Dismantle) {
   claim if succeeds { @accounted_for() == (old self).accounted_for() }
   claim if succeeds { @blames_only(old self, id.server, :dismantle(dismantle)) }
+  claim if succeeds {
+    @named(old self, id, dismantle.from)
+      or (@unexplained == old @unexplained
+        and ((old self).traced_at(id.server, dismantle.from) > 0
+          or (old self).is_in_doubt_at(id.server, dismantle.from)))
+  }
 
   piece = @withdraw(id.server, dismantle.from, 1, :recall)
+  prove piece.traced <= (old self).traced_at(id.server, dismantle.from)
   if not piece.is_equipment() {
     if piece.traced > 0 { fail Contradiction.wrong_refund }
     if not piece.is_in_doubt { @note_unexplained(id, dismantle.from, piece.item) }

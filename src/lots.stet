@@ -78,8 +78,20 @@ pub proof fn knowing_less_blames_less(count: Amount, fewer: Amount, more: Amount
 // Returns `part / whole` of the amount, rounded down.
 fn share(amount: Amount, part: Amount, whole: Amount) -> Amount {
   require part <= whole
+  claim never panics
 
   if part == 0 { 0 } else { Int(i128(amount) * part / whole) }
+}
+
+// The same goes for what's made by refining, though not for the copies that it stands for.
+pub proof fn knowing_less_refines_less(made: Count, count: Count, fewer: Amount, more: Amount) {
+  require fewer <= more <= count
+  claim share(made, fewer, count) <= share(made, more, count)
+}
+
+// Whether the traced units that left took their share of the lot's copies, rounded down.
+spec fn Lot.has_share_of(self, whole: Lot) -> Bool {
+  @copies == if whole.traced == 0 { 0 } else { whole.copies * @traced / whole.traced }
 }
 
 // Takes units out as a player does, by trading, using or crafting with them.
@@ -87,6 +99,7 @@ pub fn Lot.split_off(edit self, count: Count) -> Lot {
   require count <= @count
   claim result.count == count and @count == old @count - count
   claim result.traced + @traced == old @traced and result.copies + @copies == old @copies
+  claim result.has_share_of(old self)
 
   // Nobody is handed a traced unit while an honest one stays behind.
   claim result.traced == 0 or @traced == @count
@@ -100,7 +113,7 @@ pub fn Lot.confiscate(edit self, count: Count) -> Lot {
   require count <= @count
   claim result.count == count and @count == old @count - count
   claim result.traced + @traced == old @traced and result.copies + @copies == old @copies
-  claim result.traced == min(count, old @traced)
+  claim result.traced == min(count, old @traced) and result.has_share_of(old self)
 
   if count == @count { return replace(edit self, plain(@item, 0)) }
   @divide(count, min(count, @traced))
@@ -122,6 +135,25 @@ pub data Refined { made: Lot, spent: Lot }
 // Turns the whole lot into `count` units of `item`.
 pub fn Lot.refine(take self, count: Count, item: Str) -> Refined {
   require @count > 0
+  claim never panics
+  spec input = old self
+  claim result.made.count == count and result.made.item == item and not result.made.is_equipment()
+  claim result.made.copies + result.spent.copies == input.copies
+    and result.spent.has_share_of(input)
+  claim if input.is_equipment() {
+    result.made.traced == 0 and result.spent.traced == 1
+  } else {
+    result.made.traced == count * input.traced / input.count
+      and result.spent.traced == input.traced - (result.made.traced * input.count).ceil_div(count)
+  }
+
+  // The traced units that were kept are enough to have made every traced one, with nothing honest.
+  claim result.made.traced * input.count <= (input.traced - result.spent.traced) * count
+
+  // Refining doesn't launder a stack that's wholly traced.
+  claim if input.traced == input.count and not input.is_equipment() {
+    result.made.traced == count and result.made.copies == input.copies
+  }
 
   if @is_equipment() {
     return Refined { made: plain(item, count, is_in_doubt: @is_in_doubt), spent: self }

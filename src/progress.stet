@@ -254,6 +254,7 @@ fn Progress.account(self) -> Account {
   claim result.removed == @trail.ledger.removed and result.consumed == @trail.ledger.consumed
   claim result.still_frozen == @setbacks.still_frozen
   claim result.names_the_unexplained(@trail, @setbacks)
+  claim result.outstanding.is_empty() == not @trail.ledger.has_traced_units()
 
   Account.of(@trail, @setbacks)
 }
