@@ -247,7 +247,7 @@ class Handler(http.server.BaseHTTPRequestHandler):
 
 if __name__ == "__main__":
     game = Game()
-    for _ in range(150):
+    for _ in range(400):
         game.take_turn(duplication_chance=0.15)
     game.open(sys.argv[1])
     time.sleep(300)
