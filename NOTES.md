@@ -1,7 +1,10 @@
 # Notes
 
 ## Open questions
-None.
+1. **May `--by-holder` say `clear` or "finished" just because no copies are outstanding?** Its ticket says so, but that can break rules 7 and 10, which it doesn't name. So they win in these two cases:
+   - A traced unit remains that stands for 0 copies. Its holder is `pending`, and has a row even if that's all zeros, since with none they'd seem to be done with. The recall isn't finished.
+   - The report names an unexplained removal, so copies may remain. The recall isn't finished. No status changes, as there's no telling who has those copies.
+2. **Is the recall finished while someone may still be frozen?** For now it is, as the ticket says. They're named just above the verdict, which keeps rule 6, and the exit code is still 1.
 
 ## Rules that always hold
 1. **Every copy is accounted for.** Removed, consumed and outstanding copies add up exactly to the number duplicated.
@@ -14,6 +17,8 @@ None.
 8. **A list that has all the earlier lists' copies never gets a removal called unexplained.**
 9. **I never lose a refined unit unless it was refined wholly from traced units.**
 10. **I'm not told that all is well while a traced unit remains,** even one that stands for 0 copies.
+11. **Each column of the table by holder adds up exactly to its total.**
+12. **`--by-holder` never changes who is frozen or what is taken.**
 
 ## Other rules
 - A buyer isn't paid back. Traced units are taken from whoever holds them, and neither trades nor refining are undone. The report says who lost what.
@@ -36,3 +41,6 @@ None.
 - If an arrival has been read but its `send` on a listed server hasn't, as when it was made during the run, those units are in doubt, and so is every stack that they're mixed or refined into. A removal of such units isn't called unexplained. Every other removal is judged as usual.
 - Once units have arrived from a server that isn't listed, even during the run, no removal is named as unexplained.
 - An inner piece that a dismantling kept back counts as an honest ingredient if anything honest went into it, however deep.
+- In the table by holder, the same name on two servers is two holders, and copies in transit count for their sender. A server's listed copies that were never reached share its `?` row. A holder who's really named `?` has a row apart from that one.
+- Rows with the most copies, over all three columns, come first. Ties go by server and then by holder, in byte order, with a server's `?` row last.
+- A holder whose removed and consumed units all stood for 0 copies, and who has no traced unit left, has no row. With no rows, the table and its title are left out.
