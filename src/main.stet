@@ -30,7 +30,8 @@ data Options {
   rounds: Count = 10,    // chase what's left at most N times
   pause: Duration = 2s,  // wait this long after a round that gets nowhere
   json: Bool,            // print the account as JSON
-}
+  by_holder: Bool,       // show the account by holder, and not by event
+} where not (by_holder and json), "--by-holder can't be used with --json"
 
 Options is cli.Cli { servers as "SERVERS", copies as "COPIES" }
 
@@ -48,12 +49,22 @@ fn connect() -> List<Server> {
   servers
 }
 
-fn layout(account: Account, as_json: Bool) -> Text {
-  if as_json { json.pretty(json.encode(account)) + "\n" } else { report.text(account) }
+type View = by_event | by_holder | json
+
+fn Options.view(self) -> View {
+  if @json { :json } else if @by_holder { :by_holder } else { :by_event }
+}
+
+fn layout(account: Account, view: View) -> Text {
+  match view {
+    :by_event => report.text(account)
+    :by_holder => report.by_holder(account)
+    :json => json.pretty(json.encode(account)) + "\n"
+  }
 }
 
 // Returns the exit code.
-fn publish(account: Account, as_json: Bool) -> u8 {
+fn publish(account: Account, view: View) -> u8 {
   // Success means that the whole account was printed, no traced unit is left, nobody may be frozen
   // and no removal is unexplained.
   claim if result == 0 {
@@ -63,7 +74,7 @@ fn publish(account: Account, as_json: Bool) -> u8 {
   }
 
   claim if result != 3 {
-    io.printed() is some(printed) and printed == layout(account, as_json).bytes
+    io.printed() is some(printed) and printed == layout(account, view).bytes
   }
 
   // Writing the report may never end, so anyone who may be frozen has been named by then.
@@ -76,7 +87,7 @@ fn publish(account: Account, as_json: Bool) -> u8 {
   freezes = report.freezes(account)
   if not account.still_frozen.is_empty() { io.print_error(freezes.trim()) }
 
-  io.write_stdout(layout(account, as_json)) catch e {
+  io.write_stdout(layout(account, view)) catch e {
     if account.still_frozen.is_empty() { io.print_error(freezes.trim()) }
     return io.report(3, "recall: the report was lost: {e}")
   }
@@ -119,7 +130,7 @@ fn main() -> u8 {
 
   (exit_code, received) = sockets.until_signal([:int, :term, :hup], grace, () => {
     account = recall.run(servers, known, policy)
-    tasks.uncanceled(forever, () => publish(account, options.json))
+    tasks.uncanceled(forever, () => publish(account, options.view()))
   })
 
   if received is some(signal) { Signals.exit_with_signal(signal) }

@@ -476,12 +476,17 @@ fn briefly(lines: [Ending]) -> List<Text> {
   lines.map(line => "{line.copies} {line.units} {line.item} {line.holder}")
 }
 
-test "refined units are recalled from whoever has them, and a partly honest one is left" {
+// Ann refines ten ore, of which seven are copies, into five ingots, and trades three to Bob.
+fn ingots_traded() -> World {
   var game = World {}
   game.play("eu", gain("ann/a", 10, "ore"), copies: 7)
   game.play("eu", refine("ann/a", 10, "ann/i", 5, "ingot"))
   game.play("eu", move("ann/i", 3, "bob/i"))
-  with_game(game, () => {
+  game
+}
+
+test "refined units are recalled from whoever has them, and a partly honest one is left" {
+  with_game(ingots_traded(), () => {
     account = run_recall()
     expect account.consumed
       == [Ending { server: "eu", event: 2, holder: "ann", item: "ore", copies: 1, units: 1 }]
@@ -1093,6 +1098,120 @@ test "a run succeeds just if nothing is left and its list explains every removal
       is_done = account.outstanding.is_empty() and unexplained.is_empty()
       expect run.exit_code == if is_done { 0 } else { 1 }
     }
+  })
+}
+
+// What a run with `--by-holder` shows. Each row has one space between its cells.
+data Summary { rows: List<Text>, exit_code: Int }
+
+fn summary_of(run: CommandResult) -> Summary {
+  shown = run.stdout.split_text("\n\n").first_where(block => block.starts_with("By holder\n"))
+  rows = if shown is some(block) {
+    block.lines()[2..].map(line => line.words().list().join(" "))
+  } else {
+    []
+  }
+
+  Summary { rows, exit_code: run.exit_code }
+}
+
+fn run_by_holder(options: Str = "") -> Summary {
+  summary_of(run_command("servers copies --by-holder {options}"))
+}
+
+test "by holder, a dry run shows who's pending, and a real run leaves them clear" {
+  with_game(ingots_traded(), () => {
+    expect run_by_holder("--dry-run")
+      == Summary { rows: ["eu ann 0 1 4 pending", "eu bob 0 0 2 pending"], exit_code: 1 }
+    expect Peers.asked.is_empty()
+
+    run = run_command("servers copies --by-holder")
+    expect run.exit_code == 0
+    expect run.stdout == """
+      Duplicated   7
+      Removed      6
+      Consumed     1
+      Outstanding  0
+
+      By holder
+      server  holder  removed  consumed  outstanding  status
+      eu      ann     4        1         0            clear
+      eu      bob     2        0         0            clear
+
+      No inventory was left frozen.
+
+      """
+  })
+}
+
+test "by holder, a name on two servers is two holders, and a transfer counts for its sender" {
+  var game = World {}
+  game.play("eu", gain("ann/a", 5, "ore"), copies: 5)
+  game.play("eu", send("ann/a", 2, "us"))
+  game.play("us", gain("ann/a", 5, "ore"), copies: 5)
+  game.play("us", use_up("ann/a", 5))
+  with_game(game, () => {
+    expect run_by_holder()
+      == Summary { rows: ["eu ann 3 0 2 pending", "us ann 0 5 0 clear"], exit_code: 1 }
+  })
+}
+
+test "by holder, a server's copies that were never reached share a row" {
+  var game = World {}
+  game.play("eu", gain("bob/b", 2, "ore"), copies: 2)
+  game.play("us", gain("cy/c", 3, "ore"), copies: 3)
+  game.play("us", gain("dee/d", 1, "ore"), copies: 1)
+  with_game(game, () => {
+    set_peer("us", :down)
+    run = run_command("servers copies --by-holder")
+    expect summary_of(run)
+      == Summary { rows: ["us ? 0 0 4 pending", "eu bob 2 0 0 clear"], exit_code: 1 }
+    expect run.stdout.contains("clear\n\nServers with problems\nserver  problem\nus ")
+  })
+}
+
+test "by holder, nested equipment counts once, and an honest player has no row" {
+  var game = World {}
+  game.play("eu", gain("cy/a", 3, "ore"), copies: 3)
+  game.play("eu", gain("cy/i", 2, "iron"))
+  game.play("eu", craft("cy/b", "blade", [("cy/a", 3)]))
+  game.play("eu", craft("cy/s", "sword", [("cy/b", 1), ("cy/i", 2)]))
+  game.play("eu", gain("bob/a", 3, "ore"), copies: 3)
+  game.play("eu", use_up("bob/a", 1))
+  game.play("eu", gain("dee/a", 4, "ore"))
+  with_game(game, () => {
+    expect run_by_holder()
+      == Summary { rows: ["eu bob 2 1 0 clear", "eu cy 3 0 0 clear"], exit_code: 0 }
+  })
+}
+
+test "by holder, an empty list has no table" {
+  with_game(World {}, () => {
+    write_file("servers", "\{\}")
+    expect run_command("servers copies {each("", "--dry-run")} --by-holder") == CommandResult {
+      stdout: """
+        Duplicated   0
+        Removed      0
+        Consumed     0
+        Outstanding  0
+
+        No inventory was left frozen.
+
+        """,
+    }
+
+    write_file("copies", `[{"server": "mars", "event": 1, "item": "ore", "copies": 2}]`)
+    run = run_command("servers copies --by-holder")
+    expect run.exit_code == 2 and run.stdout == "" and run.stderr.contains("mars")
+  })
+}
+
+test "--by-holder with --json is refused before any server is asked" {
+  with_game(incident(), () => {
+    run = run_command("servers copies {each("--by-holder --json", "--json --dry-run --by-holder")}")
+    expect run.exit_code == 2 and run.stdout == ""
+    expect run.stderr.contains("--by-holder can't be used with --json")
+    expect Peers.respond never called
   })
 }
 

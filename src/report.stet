@@ -2,15 +2,34 @@
 // through `format_table`, which makes control characters harmless.
 import unicode
 import ./account { Account }
+import ./holders
 import ./ledger { Ending }
 
 pub fn text(account: Account) -> Text {
-  totals: List<List<Text>> = [
+  totals(account) + copies_by_event(account) + warnings(account)
+}
+
+pub fn by_holder(account: Account) -> Text {
+  totals(account)
+    + section(
+      "By holder",
+      ["server", "holder", "removed", "consumed", "outstanding", "status"],
+      holders.rows(account).map(holder_row),
+    )
+    + warnings(account)
+}
+
+fn totals(account: Account) -> Text {
+  rows: List<List<Text>> = [
     ["Duplicated", "{account.duplicated}"],
     ["Removed", "{account.removed_copies()}"],
     ["Consumed", "{account.consumed_copies()}"],
     ["Outstanding", "{account.outstanding_copies()}"],
   ]
+  unicode.format_table(rows, [:left, :right])
+}
+
+fn copies_by_event(account: Account) -> Text {
   outstanding = account.outstanding.map(line => row([
     "{line.copies}",
     "{line.units}",
@@ -19,27 +38,30 @@ pub fn text(account: Account) -> Text {
     line.holder else "?",
     line.reason,
   ]))
-  unexplained =
-    account.unexplained.map(line => row([line.server, "{line.event}", line.holder, line.item]))
-  problems = account.server_problems.map((server, problem) => row([server, problem]))
 
-  unicode.format_table(totals, [:left, :right])
-    + section(
-      "Removed",
-      ["copies", "units", "from", "server", "holder", "event", "returned"],
-      account.removed.map(ending_row),
-    )
+  section(
+    "Removed",
+    ["copies", "units", "from", "server", "holder", "event", "returned"],
+    account.removed.map(ending_row),
+  )
     + section(
       "Consumed",
       ["copies", "units", "in", "server", "holder", "event"],
       account.consumed.map(ending_row),
     )
     + section("Outstanding", ["copies", "units", "in", "server", "holder", "why"], outstanding)
-    + section(
-      "Removals that the list doesn't explain, so copies may remain",
-      ["server", "event", "holder", "item"],
-      unexplained,
-    )
+}
+
+fn warnings(account: Account) -> Text {
+  unexplained =
+    account.unexplained.map(line => row([line.server, "{line.event}", line.holder, line.item]))
+  problems = account.server_problems.map((server, problem) => row([server, problem]))
+
+  section(
+    "Removals that the list doesn't explain, so copies may remain",
+    ["server", "event", "holder", "item"],
+    unexplained,
+  )
     + section("Servers with problems", ["server", "problem"], problems)
     + freezes(account)
 }
@@ -68,6 +90,17 @@ fn ending_row(ending: Ending) -> List<Text> {
   }
 
   cells
+}
+
+fn holder_row(sums: holders.Row) -> List<Text> {
+  row([
+    sums.server,
+    sums.holder else "?",
+    "{sums.removed}",
+    "{sums.consumed}",
+    "{sums.outstanding}",
+    if sums.is_pending { "pending" } else { "clear" },
+  ])
 }
 
 fn row(cells: [Str]) -> List<Text> { cells.map(cell => "{cell}") }

@@ -65,6 +65,41 @@ test "the report has a line for every copy, and names who may be frozen" {
     """
 }
 
+test "by holder, one table takes the place of the lines, and the other sections stay" {
+  var trail = traced("bob")
+  trail.add("eu", 6, page("eu", [remove("ann/r", 1)], after: 6))
+  trail.add("us", 0, page("us", List.filled(6, gain("cy/c", 1, "ore")) + [gain("cy/g", 5, "gem")]))
+  trail.follow()
+  var setbacks = Setbacks { still_frozen: [Freeze { server: "eu", holder: "bob", id: "f1" }] }
+  setbacks.timeouts_in_a_row["eu"] = 3
+
+  expect by_holder(Account.of(trail, setbacks)) == """
+    Duplicated   15
+    Removed       4
+    Consumed      1
+    Outstanding  10
+
+    By holder
+    server  holder  removed  consumed  outstanding  status
+    eu      ann     4        1         2            pending
+    us      cy      0        0         5            pending
+    eu      bob     0        0         3            pending
+
+    Removals that the list doesn't explain, so copies may remain
+    server  event  holder  item
+    eu      7      ann     ore
+
+    Servers with problems
+    server  problem
+    eu      its freezes aren't being answered
+
+    May still be frozen, as the release wasn't confirmed
+    server  holder  freeze
+    eu      bob     f1
+
+    """
+}
+
 test "in the JSON, each line's units come just after its copies" {
   encoded = json.encode(Account.of(traced("bob"), Setbacks {}))
   expect encoded.contains(`"item":"blade","copies":4,"units":1,"returned":[`)
@@ -75,6 +110,11 @@ test "in the JSON, each line's units come just after its copies" {
 test "a player's name can't forge a line" {
   report = text(Account.of(traced("bob\nRemoved"), Setbacks {}))
   expect report.lines().count(line => line.starts_with("Removed")) == 2
+}
+
+test "a player's name can't forge a row by holder" {
+  report = by_holder(Account.of(traced("bob\neu ann 0 0 0 clear"), Setbacks {}))
+  expect lines_under("By holder", report).size == 3
 }
 
 // The lines under a section's title and headings, with one space between their cells.
