@@ -123,9 +123,11 @@ pub proof fn totals_add_up(account: Account) {
     == account.duplicated
 }
 
-pub fn Account.is_settled(self) -> Bool {
-  @outstanding.is_empty() and @still_frozen.is_empty() and @unexplained.is_empty()
-}
+// No outstanding copies isn't enough. A traced unit may stand for none, and an unexplained removal
+// means that copies may remain which the list doesn't have.
+pub fn Account.is_finished(self) -> Bool { @outstanding.is_empty() and @unexplained.is_empty() }
+
+pub fn Account.is_settled(self) -> Bool { @is_finished() and @still_frozen.is_empty() }
 
 spec fn copies_in(lines: [Outstanding]) -> Int { lines.sum(line => line.copies) }
 

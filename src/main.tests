@@ -1102,7 +1102,7 @@ test "a run succeeds just if nothing is left and its list explains every removal
 }
 
 // What a run with `--by-holder` shows. Each row has one space between its cells.
-data Summary { rows: List<Text>, exit_code: Int }
+data Summary { rows: List<Text>, is_finished: Bool, exit_code: Int }
 
 fn summary_of(run: CommandResult) -> Summary {
   shown = run.stdout.split_text("\n\n").first_where(block => block.starts_with("By holder\n"))
@@ -1112,7 +1112,9 @@ fn summary_of(run: CommandResult) -> Summary {
     []
   }
 
-  Summary { rows, exit_code: run.exit_code }
+  is_finished = run.stdout.ends_with("\n\nThe recall is finished.\n")
+  expect is_finished or run.stdout.ends_with("\n\nThe recall isn't finished.\n")
+  Summary { rows, is_finished, exit_code: run.exit_code }
 }
 
 fn run_by_holder(options: Str = "") -> Summary {
@@ -1121,8 +1123,12 @@ fn run_by_holder(options: Str = "") -> Summary {
 
 test "by holder, a dry run shows who's pending, and a real run leaves them clear" {
   with_game(ingots_traded(), () => {
-    expect run_by_holder("--dry-run")
-      == Summary { rows: ["eu ann 0 1 4 pending", "eu bob 0 0 2 pending"], exit_code: 1 }
+    expect run_by_holder("--dry-run") == Summary {
+      rows: ["eu ann 0 1 4 pending", "eu bob 0 0 2 pending"],
+      is_finished: false,
+      exit_code: 1,
+    }
+
     expect Peers.asked.is_empty()
 
     run = run_command("servers copies --by-holder")
@@ -1140,6 +1146,8 @@ test "by holder, a dry run shows who's pending, and a real run leaves them clear
 
       No inventory was left frozen.
 
+      The recall is finished.
+
       """
   })
 }
@@ -1151,8 +1159,11 @@ test "by holder, a name on two servers is two holders, and a transfer counts for
   game.play("us", gain("ann/a", 5, "ore"), copies: 5)
   game.play("us", use_up("ann/a", 5))
   with_game(game, () => {
-    expect run_by_holder()
-      == Summary { rows: ["eu ann 3 0 2 pending", "us ann 0 5 0 clear"], exit_code: 1 }
+    expect run_by_holder() == Summary {
+      rows: ["eu ann 3 0 2 pending", "us ann 0 5 0 clear"],
+      is_finished: false,
+      exit_code: 1,
+    }
   })
 }
 
@@ -1164,8 +1175,12 @@ test "by holder, a server's copies that were never reached share a row" {
   with_game(game, () => {
     set_peer("us", :down)
     run = run_command("servers copies --by-holder")
-    expect summary_of(run)
-      == Summary { rows: ["us ? 0 0 4 pending", "eu bob 2 0 0 clear"], exit_code: 1 }
+    expect summary_of(run) == Summary {
+      rows: ["us ? 0 0 4 pending", "eu bob 2 0 0 clear"],
+      is_finished: false,
+      exit_code: 1,
+    }
+
     expect run.stdout.contains("clear\n\nServers with problems\nserver  problem\nus ")
   })
 }
@@ -1180,8 +1195,51 @@ test "by holder, nested equipment counts once, and an honest player has no row" 
   game.play("eu", use_up("bob/a", 1))
   game.play("eu", gain("dee/a", 4, "ore"))
   with_game(game, () => {
-    expect run_by_holder()
-      == Summary { rows: ["eu bob 2 1 0 clear", "eu cy 3 0 0 clear"], exit_code: 0 }
+    expect run_by_holder() == Summary {
+      rows: ["eu bob 2 1 0 clear", "eu cy 3 0 0 clear"],
+      is_finished: true,
+      exit_code: 0,
+    }
+  })
+}
+
+test "by holder, all isn't well while a traced unit that stands for no copies remains" {
+  var game = planks_received()
+  game.play("us", move("bob/p", 1, "cy/p"))
+  game.play("us", gain("cy/a", 2, "ore"), copies: 2)
+  game.play("us", use_up("cy/a", 2))
+  with_game(game, () => {
+    expect run_by_holder("--dry-run") == Summary {
+      rows: ["us cy 0 2 0 pending", "eu ann 0 1 0 clear", "us bob 0 0 0 pending"],
+      is_finished: false,
+      exit_code: 1,
+    }
+
+    expect run_by_holder() == Summary {
+      rows: ["us cy 0 2 0 clear", "eu ann 0 1 0 clear"],
+      is_finished: true,
+      exit_code: 0,
+    }
+  })
+}
+
+test "by holder, the recall isn't finished if the list leaves out copies recalled before" {
+  with_game(one_holder(), () => {
+    expect run_by_holder().is_finished
+
+    list_only(0, 0)
+    expect run_by_holder(each("", "--dry-run"))
+      == Summary { rows: [], is_finished: false, exit_code: 1 }
+  })
+}
+
+test "by holder, someone who may be frozen is named above the verdict, and the run fails" {
+  Peers.failing_releases = 1000
+  with_game(one_holder(), () => {
+    run = run_command("servers copies --by-holder")
+    expect summary_of(run)
+      == Summary { rows: ["eu ann 6 0 0 clear"], is_finished: true, exit_code: 1 }
+    expect run.stdout.contains("eu      ann     {Peers.asked.keys()[0]}\n\nThe recall")
   })
 }
 
@@ -1196,6 +1254,8 @@ test "by holder, an empty list has no table" {
         Outstanding  0
 
         No inventory was left frozen.
+
+        The recall is finished.
 
         """,
     }

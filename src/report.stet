@@ -17,6 +17,15 @@ pub fn by_holder(account: Account) -> Text {
       holders.rows(account).map(holder_row),
     )
     + warnings(account)
+    + verdict(account)
+}
+
+fn verdict(account: Account) -> Str {
+  if account.is_finished() {
+    "\nThe recall is finished.\n"
+  } else {
+    "\nThe recall isn't finished.\n"
+  }
 }
 
 fn totals(account: Account) -> Text {

@@ -97,6 +97,8 @@ test "by holder, one table takes the place of the lines, and the other sections 
     server  holder  freeze
     eu      bob     f1
 
+    The recall isn't finished.
+
     """
 }
 
