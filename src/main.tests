@@ -1266,6 +1266,67 @@ test "by holder, an empty list has no table" {
   })
 }
 
+// The table's rows, added up by hand from the account's lines.
+fn rows_by_hand(account: Account) -> List<Text> {
+  var rows = List<(Int, Text)>()
+  for server in players.servers.sorted() {
+    for holder in ["ann", "bob", "cy", "?"] {
+      removed = account.removed.filter(line => line.server == server and line.holder == holder)
+      consumed = account.consumed.filter(line => line.server == server and line.holder == holder)
+      left = account.outstanding.filter(
+        line => line.server == server and (line.holder else "?") == holder
+      )
+      sums = [
+        removed.sum(line => line.copies),
+        consumed.sum(line => line.copies),
+        left.sum(line => line.copies),
+      ]
+      if sums.sum() == 0 and left.is_empty() { continue }
+
+      status = if left.is_empty() { "clear" } else { "pending" }
+      rows.push((sums.sum(), "{server} {holder} {sums[0]} {sums[1]} {sums[2]} {status}"))
+    }
+  }
+
+  rows.sorted_by(row => -row.0).map(row => row.1)
+}
+
+// Whose freezes were asked for, and what's left in the game. The ids of freezes and refunds are
+// random.
+fn effects() -> (List<Text>, List<List<Text>>) {
+  left = players.servers.flat_map(
+    server => ["ann", "bob", "cy"].map(holder => belongings(server, holder))
+  )
+  (Peers.asked.values().sorted(), left)
+}
+
+test "--by-holder freezes and takes the same, and its table adds up the same account" (seed: u64) {
+  set_time_limit(120s)
+  game = players.played_world(seed, 60)
+  with_game(game, () => {
+    var rng = random.new(seed ^ 1)
+    if rng.below(3) == 0 {
+      set_peer(players.servers[rng.below(3)], :down, optional: true)
+    }
+
+    if rng.below(3) == 0 { Peers.faults["bob"] = :status(500) }
+    options = ["--dry-run", "--rounds 1", "--rounds 2"][rng.below(3)]
+    account = run_recall(options)
+    without_option = effects()
+
+    Peers.world = game
+    Peers.asked.clear()
+    is_finished = account.outstanding.is_empty()
+    expect run_by_holder(options) == Summary {
+      rows: rows_by_hand(account),
+      is_finished,
+      exit_code: if is_finished { 0 } else { 1 },
+    }
+
+    expect effects() == without_option
+  })
+}
+
 test "--by-holder with --json is refused before any server is asked" {
   with_game(incident(), () => {
     run = run_command("servers copies {each("--by-holder --json", "--json --dry-run --by-holder")}")
