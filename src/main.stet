@@ -113,6 +113,14 @@ fn main() -> u8 {
     last cli.read<Options> returned given and policy.is_dry_run == given.dry_run
   }
 
+  // How the account is shown has no bearing on the recall's policy.
+  claim before recall.run(_, _, policy) {
+    last cli.read<Options> returned given
+      and policy.at_once == given.at_once
+      and policy.rounds == given.rounds
+      and policy.pause == given.pause
+  }
+
   claim never uses network except [Server.history, Server.freeze, Server.remove, Server.release]
 
   options = cli.read<Options>("recall") catch e { return cli.report(e) }

@@ -21,6 +21,9 @@ pub fn by_holder(account: Account) -> Text {
 }
 
 fn verdict(account: Account) -> Str {
+  claim (result == "\nThe recall is finished.\n")
+    == (account.outstanding.is_empty() and account.unexplained.is_empty())
+
   if account.is_finished() {
     "\nThe recall is finished.\n"
   } else {
