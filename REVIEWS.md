@@ -36,3 +36,35 @@ These may be deliberate, but each could hurt someone.
 - Odd names, the order of ties, bad and extreme options, a missing or wrong token, a server that's listed twice, and an inventory that differs from its history.
 - A piece reforged 500,000 times, one traded or sent after each of 80,000 reforgings, and 5,000 freezes at once.
 - Ten rounds on 2 million events took 21 s with their pauses, and 35 s once a unit had come from a server that isn't listed.
+
+## 2027-01-09, a second look, at 9dc9200
+This looked where the review above didn't: many servers, slow links, https, and the operator's own mistakes. It found two more bugs. Both need a game with many servers, and neither takes an honest unit or reports a false success. All of this was seen in the built program. The code hasn't changed since the review above, so its findings stand.
+
+### Bugs
+**1. Healthy servers with large pages crowd each other out, so nothing is ever recalled.**
+- Input: 12 servers that keep to PROTOCOL.md. On each, Ann gains 5 copies at event 1, and 149,999 honest gains follow. Each serves its history as one page of 15.5 MB, without gzip, which is within the 16 MiB allowed. They share the operator's link of 100 Mbit/s.
+- Right answer: all 60 copies are removed, in about 15 s, which is how long the link needs for 186 MB. That's what happens when the same servers use pages of 5,000 events. With the large pages and only 6 servers, it takes 8 s.
+- What it did: it ran for 624 s, downloaded 7.5 GB, read no event and removed nothing. It listed all 12 servers under problems, as "the call's timeout (10 s by default) ran out", and exited with 1. No option changes that limit, and no document gives it.
+- One such server is enough on a link of 10 Mbit/s, where a dry run read nothing.
+
+**2. One misspelling in the list of copies turns seconds of work into minutes, and Ctrl-C then gets no report.**
+- Input: 100 servers have 2 million events and 100,000 players in all. Nearly all events are trades, and 2% are a `send` or a `receive` between servers picked at random. Each server's last event is a gain of 5 `ore`, as the duplication was recent. The list has those 100 gains, but spells the item `Ore`. The run has `--dry-run`.
+- Right answer: within seconds, a report that each history contradicts the list. With `ore`, the whole run takes 2 s.
+- What it did: it gave that report after 130 s of computing, with nothing printed meanwhile. It took 7 s with the same events spread over 3 servers, 50 s over 30, and 253 s over 250. With 100 servers and no transfers, it took 17 s.
+- With Ctrl-C after 5 s, it computed for another minute, and ended with "the grace period after a signal ran out" and no report. README.md says that it reports after Ctrl-C.
+
+### For the owner to decide
+1. **A history that lags at all can stop every removal on a busy server.** One lagged by 100 ms, with 100 events a second, and its freezes gave the server's latest event as `last_event`, as PROTOCOL.md allows. All 50 holders were frozen ten times, nothing was removed, and no server was listed with a problem. NOTES.md expects lag, but PROTOCOL.md doesn't say whether it's allowed.
+2. **`--by-holder` hides why someone is `pending`.** When every removal got 403, each holder was frozen ten times, and neither the report nor standard error told of a refusal. A holder whose removal was accepted, but isn't in the history yet, looks just the same. NOTES.md says that the report tells of such a removal, and only the report by event does.
+3. **A rate limit without `Retry-After` cuts every round short.** At 100 requests a second, with 429 for the rest, ten rounds removed 397 of 2,196 copies, and no server was listed with a problem. With `Retry-After: 1`, one round removed them all.
+4. **A server whose history hangs holds up all the others.** It had no copies, yet the first freeze elsewhere came after 30 s, and the report after 60 s. When it had one copy, the run took 595 s, though the other servers were done in the first round.
+5. **A server that writes an empty list as `null`, as Go does, becomes unreadable.** The recall can bring that on itself: after it took apart a sword made only of copies, that event had `"refunds": null`, and the history couldn't be read past it. One event of an unknown `type` also loses its whole page. Both are reported, and PROTOCOL.md allows neither.
+6. **A release counts as confirmed on a 200, where PROTOCOL.md has 204.** When a maintenance page answered the releases, the report said "No inventory was left frozen.", and the exit code was 0, with two holders still frozen for the rest of their 10 s.
+7. **Ctrl-\ (SIGQUIT) is as good as a kill,** which README.md doesn't say. It left 8 holders frozen for the rest of their 10 s, and named none.
+
+### Tried, with nothing wrong
+- With a true list: 250 servers with 3 million players took 33 s, and with 10 million events 18 s. No freeze lasted 2 s.
+- https, with a trusted and an untrusted certificate. SIGINT, SIGTERM and SIGHUP sent to the whole process group, and the last two to the TLS helper as well, left nobody frozen.
+- `nohup`, a stop of 12 s in mid-round, a second run straight after a kill, and a limit of 64 open files with `--at-once 200`.
+- Releases answered with 302, 303, 307 or 404, whose holders were all named, and names that aren't UTF-8, whose history was refused.
+- Input files that are piped, linked, empty, cut short, doubled or swapped, or begin with a byte-order mark. The JSON report given as the list. A full or closed standard output or error.
