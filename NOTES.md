@@ -1,10 +1,7 @@
 # Notes
 
 ## Open questions
-1. **May `--by-holder` say `clear` or "finished" just because no copies are outstanding?** Its ticket says so, but that can break rules 7 and 10, which it doesn't name. So they win in these two cases:
-   - A traced unit remains that stands for 0 copies. Its holder is `pending`, and has a row even if that's all zeros, since with none they'd seem to be done with. The recall isn't finished.
-   - The report names an unexplained removal, so copies may remain. The recall isn't finished. No status changes, as there's no telling who has those copies.
-2. **Is the recall finished while someone may still be frozen?** For now it is, as the ticket says. They're named just above the verdict, which keeps rule 6, and the exit code is still 1.
+None.
 
 ## Rules that always hold
 1. **Every copy is accounted for.** Removed, consumed and outstanding copies add up exactly to the number duplicated.
@@ -44,3 +41,6 @@
 - In the table by holder, the same name on two servers is two holders, and copies in transit count for their sender. A server's listed copies that were never reached share its `?` row. A holder who's really named `?` has a row apart from that one.
 - Rows with the most copies, over all three columns, come first. Ties go by server and then by holder, in byte order, with a server's `?` row last.
 - A holder whose removed and consumed units all stood for 0 copies, and who has no traced unit left, has no row. With no rows, the table and its title are left out.
+- A holder with a traced unit that stands for 0 copies is `pending`, and has a row even if that's all zeros.
+- An unexplained removal changes no holder's status, as there's no telling who has the copies that may remain.
+- The recall can be finished while someone may still be frozen. The exit code is still 1.
