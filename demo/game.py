@@ -235,7 +235,7 @@ class Handler(http.server.BaseHTTPRequestHandler):
                 status, text = self.server.game.answer(self.server.name, self.command, self.path, body)
         self.send_response(status)
         if status != 204:
-            self.send_header("Content-Length", str(len(text)))
+            self.send_header("Content-Length", str(len(text.encode())))
         self.end_headers()
         self.wfile.write(text.encode())
 

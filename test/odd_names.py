@@ -1,9 +1,12 @@
 #!/usr/bin/env python3
 # A server that cuts names at a UTF-16 length writes half an emoji, such as "ann\ud83d". Python's strings can hold
 # such a half, so this game knows its names without any of the program's help.
+import collections
 import json
 import os
 import pathlib
+import random
+import re
 import subprocess
 import sys
 
@@ -74,6 +77,78 @@ def names_go_back_as_they_came():
     assert r"eu ann\ud83d 2 0 0 clear" in lines(recall("--by-holder"))
 
 
+def renamed(value, rename):
+    """Returns the JSON value, with every holder, stack and item renamed."""
+    if isinstance(value, list):
+        return [renamed(each, rename) for each in value]
+    if isinstance(value, dict):
+        return {key: rename(each) if key in ["holder", "stack", "item"] else renamed(each, rename)
+                for key, each in value.items()}
+    return value
+
+
+class DisguisedGame(QuietGame):
+    """Shows each holder, stack and item under a drawn name, which is spelled another way each time."""
+
+    PIECES = ["\ud83d", "\ud83c", "\ude00", "\udfff", "\ufffd", "\ud7ff", "\ue000", "\\", "ud83d", '"', "/", "é"]
+
+    def __init__(self, seed):
+        super().__init__(seed=seed)
+        self.draws, self.disguises, self.real_names = random.Random(seed), {}, {}
+
+    def disguise(self, name):
+        while name not in self.disguises:
+            # Two halves in a row may make a whole.
+            drawn = json.loads(json.dumps("".join(self.draws.choices(self.PIECES, k=self.draws.randint(1, 4)))))
+            # The list of copies can't have a half.
+            if drawn not in self.real_names and not (name == "starmetal" and re.search("[\ud800-\udfff]", drawn)):
+                self.disguises[name], self.real_names[drawn] = drawn, name
+        return self.disguises[name]
+
+    def unmask(self, name):
+        is_refund = name.partition(".")[0] in self.freezes
+        return name if is_refund else self.real_names[name]
+
+    def spell(self, character):
+        units = character.encode("utf-16-be", "surrogatepass").hex(" ", 2).split()
+        spellings = ["".join(f"\\u{case(unit)}" for unit in units) for case in [str.lower, str.upper]]
+        if not "\ud800" <= character <= "\udfff":
+            spellings.append(json.dumps(character, ensure_ascii=False)[1:-1])
+        return self.draws.choice(spellings)
+
+    def answer(self, server, method, path, body):
+        status, text = super().answer(server, method, path, renamed(body, self.unmask))
+        if not text:
+            return status, text
+        marked = renamed(json.loads(text), lambda name: f"<{name}>")
+        return status, re.sub("<(.*?)>", lambda found: "".join(map(self.spell, self.disguise(found[1]))),
+                              json.dumps(marked))
+
+
+def names_make_no_difference(seed):
+    plain, odd = QuietGame(seed=seed), DisguisedGame(seed)
+    for game in plain, odd:
+        for _ in range(150):
+            game.take_turn(duplication_chance=0.3)
+    odd.known_copies = renamed(odd.known_copies, odd.disguise)
+
+    def outcome(game, real_name, shown_name):
+        while game.in_transit:
+            game.take_turn()
+        game.open(".")
+        account = renamed(json.loads(recall("--json", "--at-once", "1")), real_name)
+        rows = [row.split() for row in recall("--by-holder").split("\n\n")[1].splitlines()[2:]]
+        return (sorted(map(json.dumps, account["removed"] + account["consumed"])), sorted(game.freezes.values()),
+                collections.Counter(unit.item for unit in game.destroyed),
+                sorted([server, shown_name(holder), *copies] for server, holder, *copies in rows))
+
+    found = outcome(odd, odd.unmask, str)
+    expected = outcome(plain, str, lambda name: odd.disguises[name].encode("utf-8", "backslashreplace").decode())
+    assert found == expected, f"seed {seed}"
+
+
+for seed in range(40):
+    names_make_no_difference(seed)
 the_buyer_of_the_copies_loses_them(slot("x\ud83d"), slot("x\ud83c"))
 the_buyer_of_the_copies_loses_them(slot("x", "s\ud83d"), slot("x", "s\ud83c"))
 names_go_back_as_they_came()
