@@ -4,6 +4,7 @@ import ./game { Freeze }
 import ./inventory { Inventory }
 import ./ledger { Ending, Holder, Ledger, Unexplained, duplicated }
 import ./lots { Amount, Count }
+import ./names { Name }
 import ./trail { Trail }
 
 // Only this module can make or change an account, so nothing is dropped on its way to the report.
@@ -26,8 +27,8 @@ pub Account is Json
 // Traced units that are still in the game, and where they were last seen.
 pub data Outstanding {
   server: Text,
-  holder: Text?,
-  item: Text,
+  holder: Name?,
+  item: Name,
   copies: Amount,
   units: Count,
   reason: Text,

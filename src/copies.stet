@@ -4,6 +4,7 @@ import json { Json }
 import ./history { EventId }
 import ./ledger { Duplication, KnownCopies, duplicated }
 import ./lots { Count }
+import ./names
 
 data Entry is Json { server: Text, event: Count, item: Text, copies: Count }
 
@@ -16,7 +17,7 @@ fn index(entries: [Entry], servers: [Text]) -> KnownCopies {
   claim if succeeds {
     every entry in entries {
       result.get(EventId { server: entry.server, event: entry.event })
-        == Duplication { item: entry.item, copies: entry.copies }
+        == Duplication { item: names.of(entry.item), copies: entry.copies }
     }
   }
 
@@ -32,7 +33,7 @@ fn index(entries: [Entry], servers: [Text]) -> KnownCopies {
 
     total =
       total.checked_add(entry.copies) else fail error.other("there are too many copies to count")
-    known[id] = Duplication { item: entry.item, copies: entry.copies }
+    known[id] = Duplication { item: names.of(entry.item), copies: entry.copies }
   }
 
   known

@@ -5,13 +5,14 @@ import ./history {
   Units,
 }
 import ./ledger { Duplication, KnownCopies }
+import ./names { Name }
 
 pub fn slot(path: Str) -> Slot {
   (holder, some(stack)) = path.cut('/') else panic("a slot has a slash")
-  Slot { holder, stack }
+  Slot { holder: names.of(holder), stack: names.of(stack) }
 }
 
-pub fn gain(to: Str, count: Int, item: Str) -> Action { :gain(Gain { to: slot(to), item, count }) }
+pub fn gain(to: Str, count: Int, item: Name) -> Action { :gain(Gain { to: slot(to), item, count }) }
 
 pub fn move(from: Str, count: Int, to: Str) -> Action {
   :move(Move { from: slot(from), to: slot(to), count })
@@ -19,12 +20,12 @@ pub fn move(from: Str, count: Int, to: Str) -> Action {
 
 pub fn use_up(from: Str, count: Int) -> Action { :use(Units { from: slot(from), count }) }
 
-pub fn craft(to: Str, item: Str, ingredients: [(Str, Int)]) -> Action {
+pub fn craft(to: Str, item: Name, ingredients: [(Str, Int)]) -> Action {
   units = ingredients.map(((from, count)) => Units { from: slot(from), count })
   :craft(Craft { ingredients: units, to: slot(to), item })
 }
 
-pub fn refine(from: Str, count: Int, to: Str, made: Int, item: Str) -> Action {
+pub fn refine(from: Str, count: Int, to: Str, made: Int, item: Name) -> Action {
   :refine(Refine { from: slot(from), count, to: slot(to), item, made })
 }
 
@@ -32,7 +33,7 @@ pub fn send(from: Str, count: Int, server: Str) -> Action {
   :send(Send { from: slot(from), count, server })
 }
 
-pub fn receive(to: Str, count: Int, item: Str, server: Str, event: Int) -> Action {
+pub fn receive(to: Str, count: Int, item: Name, server: Str, event: Int) -> Action {
   :receive(Receive { sent: EventId { server, event }, to: slot(to), item, count })
 }
 
@@ -42,7 +43,7 @@ pub fn dismantle(from: Str, refunds: [Refund]) -> Action {
   :dismantle(Dismantle { from: slot(from), refunds: copy refunds })
 }
 
-pub fn refund(ingredient: Int, to: Str, count: Int, item: Str) -> Refund {
+pub fn refund(ingredient: Int, to: Str, count: Int, item: Name) -> Refund {
   Refund { ingredient, to: slot(to), item, count }
 }
 

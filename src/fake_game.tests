@@ -5,13 +5,14 @@ import server/scenarios { FakeResponse, PeerRequest, Peers }
 import ./events
 import ./game { FreezeRequest, FrozenInventory, RemovalRequest }
 import ./history { Page }
+import ./names { Name }
 import ./players
 import ./removal { Stack }
 import ./world { World }
 
 const page_size = 4
 
-pub data Lease { server: Text, holder: Text, ends: Moment, has_removed: Bool = false }
+pub data Lease { server: Text, holder: Name, ends: Moment, has_removed: Bool = false }
 
 // What a server does in place of a freeze.
 pub type Fault = hang | status(Int)
@@ -21,11 +22,11 @@ pub shared type FakeGame {
   pub leases: Map<Text, Lease> = Map(),
   pub released: Set<Text> = Set(),
   // The holder of every freeze that was asked for, by its id, whatever came of it.
-  pub asked: Map<Text, Text> = Map(),
+  pub asked: Map<Text, Name> = Map(),
   // These holders' freezes never work.
-  pub faults: Map<Text, Fault> = Map(),
+  pub faults: Map<Name, Fault> = Map(),
   // These holders' freezes work, but each answer takes this long.
-  pub delays: Map<Text, Duration> = Map(),
+  pub delays: Map<Name, Duration> = Map(),
   pub most_frozen: Int = 0,
   // This many releases will fail.
   pub failing_releases: Int = 0,
@@ -92,7 +93,7 @@ fn FakeGame.is_in_force(self, id: Str, now: Moment) -> Bool {
   @leases.get(id) is some(lease) and now < lease.ends and not @released.has(id)
 }
 
-fn FakeGame.frozen_on(self, server: Str, now: Moment) -> List<Text> {
+fn FakeGame.frozen_on(self, server: Str, now: Moment) -> List<Name> {
   @leases.filter_map((id, lease) => if lease.server == server and @is_in_force(id, now) {
     copy lease.holder
   } else {
@@ -152,7 +153,7 @@ fn FakeGame.remove(edit self, id: Str, request: PeerRequest) -> FakeResponse {
   FakeResponse { status: 204 }
 }
 
-fn holders_in(action: history.Action) -> List<Text> {
+fn holders_in(action: history.Action) -> List<Name> {
   match action {
     :gain(gain) => [gain.to.holder]
     :move(move) => [move.from.holder, move.to.holder]

@@ -3,6 +3,7 @@ import json { Json }
 import web
 import ./history { Action, Page }
 import ./lots { Amount }
+import ./names { Name }
 import ./removal { Stack }
 
 // A server ends a freeze by itself after this long, in case this program is killed.
@@ -13,8 +14,8 @@ pub const hurried = 2s
 
 pub type Server { pub readonly name: Text, api: web.Client }
 
-pub data Freeze { server: Text, holder: Text, id: Text }
-pub data FreezeRequest is Json { holder: Text, seconds: Int }
+pub data Freeze { server: Text, holder: Name, id: Text }
+pub data FreezeRequest is Json { holder: Name, seconds: Int }
 pub data FrozenInventory is Json { last_event: Amount, stacks: List<Stack> }
 pub data RemovalRequest is Json { steps: List<Action> }
 

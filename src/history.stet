@@ -2,9 +2,10 @@
 import format
 import json { Json }
 import ./lots { Amount, Count }
+import ./names { Name }
 
 pub data EventId { server: Text, event: Count }
-pub data Slot { holder: Text, stack: Text }
+pub data Slot { holder: Name, stack: Name }
 pub data Units { from: Slot, count: Count }
 
 pub type Action =
@@ -18,14 +19,14 @@ pub type Action =
   | remove(Units)
   | dismantle(Dismantle)
 
-pub data Gain { to: Slot, item: Text, count: Count }
+pub data Gain { to: Slot, item: Name, count: Count }
 pub data Move { from: Slot, to: Slot, count: Count }
-pub data Craft { ingredients: List<Units>, to: Slot, item: Text }
-pub data Refine { from: Slot, count: Count, to: Slot, item: Text, made: Count }
+pub data Craft { ingredients: List<Units>, to: Slot, item: Name }
+pub data Refine { from: Slot, count: Count, to: Slot, item: Name, made: Count }
 pub data Send { from: Slot, count: Count, server: Text }
-pub data Receive { sent: EventId, to: Slot, item: Text, count: Count }
+pub data Receive { sent: EventId, to: Slot, item: Name, count: Count }
 pub data Dismantle { from: Slot, refunds: List<Refund> }
-pub data Refund { ingredient: Amount, to: Slot, item: Text, count: Count }
+pub data Refund { ingredient: Amount, to: Slot, item: Name, count: Count }
 
 pub Action is Json { tag = :member("type") }
 

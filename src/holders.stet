@@ -2,11 +2,12 @@
 import ./account { Account, Outstanding }
 import ./ledger { Ending }
 import ./lots { Amount }
+import ./names { Name }
 
 // `holder` is none in the row for a server's listed copies that were never reached.
 pub data Row {
   server: Text,
-  holder: Text?,
+  holder: Name?,
   removed: Amount = 0,
   consumed: Amount = 0,
   outstanding: Amount = 0,
@@ -15,7 +16,7 @@ pub data Row {
 }
 
 // The rows by their server and holder.
-type Rows = Map<(Text, Text?), Row>
+type Rows = Map<(Text, Name?), Row>
 
 fn Row.copies(self) -> Int { @removed + @consumed + @outstanding }
 
@@ -30,11 +31,11 @@ spec fn adds_up(
     and rows.sum(row => row.outstanding) == outstanding.sum(line => line.copies)
 }
 
-spec fn ended_at(lines: [Ending], server: Text, holder: Text?) -> Int {
+spec fn ended_at(lines: [Ending], server: Text, holder: Name?) -> Int {
   lines.sum(line => if line.server == server and holder == line.holder { line.copies } else { 0 })
 }
 
-spec fn left_at(lines: [Outstanding], server: Text, holder: Text?) -> Int {
+spec fn left_at(lines: [Outstanding], server: Text, holder: Name?) -> Int {
   lines.sum(line => if line.server == server and holder == line.holder { line.copies } else { 0 })
 }
 
@@ -58,7 +59,7 @@ spec fn all_count(
   consumed: [Ending],
   outstanding: [Outstanding],
 ) -> Bool {
-  every server: Text, holder: Text? {
+  every server: Text, holder: Name? {
     row = found.get((server, holder)) else Row { server, holder }
     row.server == server and row.holder == holder and row.counts(removed, consumed, outstanding)
   }
@@ -151,6 +152,6 @@ fn add_up(account: Account) -> Rows {
   found
 }
 
-fn row_for(edit found: Rows, server: Text, holder: Text?) -> edit Row {
+fn row_for(edit found: Rows, server: Text, holder: Name?) -> edit Row {
   found.get_or_insert((server, holder), Row { server, holder })
 }

@@ -1,15 +1,16 @@
 // One holder's stacks, as the trace sees them.
 import ./history { Contradiction }
 import ./lots { Amount, Count, Lot }
+import ./names { Name }
 
-pub type Inventory { pub readonly stacks: Map<Text, Lot> = Map(), pub readonly copies: Amount = 0 }
+pub type Inventory { pub readonly stacks: Map<Name, Lot> = Map(), pub readonly copies: Amount = 0 }
   claim @copies == @stacks.values().sum(lot => lot.copies)
 
 pub fn Inventory.new() -> Inventory { Inventory {} }
 
-pub spec fn Inventory.units_in(self, stack: Str) -> Int { @stacks.get(stack)?.count else 0 }
-pub spec fn Inventory.traced_in(self, stack: Str) -> Int { @stacks.get(stack)?.traced else 0 }
-pub spec fn Inventory.copies_in(self, stack: Str) -> Int { @stacks.get(stack)?.copies else 0 }
+pub spec fn Inventory.units_in(self, stack: Name) -> Int { @stacks.get(stack)?.count else 0 }
+pub spec fn Inventory.traced_in(self, stack: Name) -> Int { @stacks.get(stack)?.traced else 0 }
+pub spec fn Inventory.copies_in(self, stack: Name) -> Int { @stacks.get(stack)?.copies else 0 }
 
 pub fn Inventory.has_traced_units(self) -> Bool {
   claim result == any _, lot in @stacks { lot.traced > 0 }
@@ -19,7 +20,7 @@ pub fn Inventory.has_traced_units(self) -> Bool {
 
 pub type Taker = player | recall
 
-pub fn Inventory.withdraw(edit self, stack: Str, count: Count, taker: Taker) -> Lot {
+pub fn Inventory.withdraw(edit self, stack: Name, count: Count, taker: Taker) -> Lot {
   claim if succeeds {
     result.count == count and @copies == old @copies - result.copies
   }
@@ -40,7 +41,7 @@ pub fn Inventory.withdraw(edit self, stack: Str, count: Count, taker: Taker) -> 
     result.traced == min(count, (old self).traced_in(stack))
   }
 
-  claim every other: Text {
+  claim every other: Name {
     other == stack or identical(@stacks.get(other), (old @stacks).get(other))
   }
 
@@ -56,7 +57,7 @@ pub fn Inventory.withdraw(edit self, stack: Str, count: Count, taker: Taker) -> 
   taken
 }
 
-pub fn Inventory.deposit(edit self, stack: Str, take lot: Lot) {
+pub fn Inventory.deposit(edit self, stack: Name, take lot: Lot) {
   claim if succeeds { @copies == old @copies + (old lot).copies }
   claim if succeeds {
     @units_in(stack) == (old self).units_in(stack) + (old lot).count
@@ -64,7 +65,7 @@ pub fn Inventory.deposit(edit self, stack: Str, take lot: Lot) {
       and @copies_in(stack) == (old self).copies_in(stack) + (old lot).copies
   }
 
-  claim every other: Text {
+  claim every other: Name {
     other == stack or identical(@stacks.get(other), (old @stacks).get(other))
   }
 

@@ -3,32 +3,33 @@ import json { Json }
 import ./history { Action, Contradiction, Craft, Dismantle, EventId, Receive, Refine, Slot, Units }
 import ./inventory { Inventory, Taker }
 import ./lots { Amount, Count, Lot, Refined }
+import ./names { Name }
 
-pub data Holder { server: Text, name: Text }
+pub data Holder { server: Text, name: Name }
 
 // The copies among the units that one `gain` event created.
-pub data Duplication { item: Text, copies: Count }
+pub data Duplication { item: Name, copies: Count }
 pub type KnownCopies = Map<EventId, Duplication>
 
-pub data Parcel { sender: Text, to_server: Text, lot: Lot }
+pub data Parcel { sender: Name, to_server: Text, lot: Lot }
 
 // Traced units that left the game in one event. If `item` is equipment, the copies were crafted
 // into it, and it counts as one unit.
 pub data Ending is Json {
   server: Text,
   event: Count,
-  holder: Text,
-  item: Text,
+  holder: Name,
+  item: Name,
   copies: Amount,
   units: Count,
   returned: List<Returned> = [],
 }
 
-pub data Returned { item: Text, count: Count }
+pub data Returned { item: Name, count: Count }
 
 // A removal that took a unit which the list of copies counts as honest. It was probably made for
 // copies that aren't listed, so the totals may count it in place of copies that are still there.
-pub data Unexplained is Json { server: Text, event: Count, holder: Text, item: Text }
+pub data Unexplained is Json { server: Text, event: Count, holder: Name, item: Name }
 
 pub type Ledger {
   // The known copies whose events haven't been followed yet.
@@ -306,7 +307,7 @@ fn Ledger.deposit(edit self, server: Str, to: Slot, take lot: Lot) {
   held.deposit(to.stack, lot)
 }
 
-fn Ledger.create(edit self, id: EventId, item: Str, count: Count) -> Lot {
+fn Ledger.create(edit self, id: EventId, item: Name, count: Count) -> Lot {
   claim if succeeds {
     @accounted_for() == (old self).accounted_for() - result.copies
   }
@@ -445,7 +446,7 @@ fn Ledger.dismantle(edit self, id: EventId, dismantle: Dismantle) {
   @removed.push(Ending { ..whole, copies, returned })
 }
 
-fn Ledger.note_unexplained(edit self, id: EventId, from: Slot, item: Str) {
+fn Ledger.note_unexplained(edit self, id: EventId, from: Slot, item: Name) {
   @unexplained.push(Unexplained { server: id.server, event: id.event, holder: from.holder, item })
 }
 

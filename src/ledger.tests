@@ -10,7 +10,7 @@ fn after(actions: [Action]) -> Ledger {
   ledger
 }
 
-fn Ledger.held_by(self, name: Str, server: Str = "eu") -> Int {
+fn Ledger.held_by(self, name: Name, server: Str = "eu") -> Int {
   @inventories.get(Holder { server, name })?.copies else 0
 }
 
@@ -28,7 +28,7 @@ test "copies travel inside equipment, and are consumed with it" {
 }
 
 // The traced units in a stack on eu, and their copies.
-fn Ledger.traced_in(self, holder: Str, stack: Str) -> (Int, Int) {
+fn Ledger.traced_in(self, holder: Name, stack: Name) -> (Int, Int) {
   lot = @inventories[Holder { server: "eu", name: holder }].stacks[stack]
   (lot.traced, lot.copies)
 }
@@ -110,7 +110,7 @@ test "refunds from equipment that only an earlier run knew to have copies can be
   expect ledger.removed.is_empty() and ledger.consumed.is_empty() and ledger.held_by("ann") == 6
 }
 
-fn unexplained_after(actions: [Action]) -> List<(Int, Text)> {
+fn unexplained_after(actions: [Action]) -> List<(Int, Name)> {
   after(actions).unexplained.map(line => (Int(line.event), line.item))
 }
 

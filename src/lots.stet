@@ -1,5 +1,6 @@
 // Units of one item, some of which may be traced, and the rules for dividing them. A traced unit is
 // a copy, or was refined wholly from traced units. The others are honest.
+import ./names { Name }
 
 pub type Count = Int where it >= 1
 pub type Amount = Int where it >= 0
@@ -7,7 +8,7 @@ pub type Amount = Int where it >= 0
 // A lot is either plain units, or one piece of equipment that has traced units crafted into it.
 // Only the second kind has `ingredients`, since honest equipment is never taken apart.
 pub type Lot {
-  pub readonly item: Text,
+  pub readonly item: Name,
   pub readonly count: Amount,
   // A piece of equipment counts as one traced unit, however many went into it.
   pub readonly traced: Amount = 0,
@@ -26,13 +27,13 @@ pub type Lot {
 pub spec fn copies_in(lots: [Lot]) -> Int { lots.sum(lot => lot.copies) }
 
 // Units that haven't been refined, so that each copy is one traced unit.
-pub fn plain(item: Str, count: Amount, copies: Amount = 0, is_in_doubt: Bool = false) -> Lot {
+pub fn plain(item: Name, count: Amount, copies: Amount = 0, is_in_doubt: Bool = false) -> Lot {
   require copies <= count
 
   Lot { item, count, traced: copies, copies, is_in_doubt }
 }
 
-pub fn crafted(item: Str, take ingredients: List<Lot>) -> Lot {
+pub fn crafted(item: Name, take ingredients: List<Lot>) -> Lot {
   claim result.count == 1 and result.copies == copies_in(old ingredients)
   claim result.item == item and result.is_equipment() == (result.traced > 0)
   claim result.is_equipment() == any lot in old ingredients { lot.traced > 0 }
@@ -133,7 +134,7 @@ fn Lot.divide(edit self, count: Count, traced: Amount) -> Lot {
 pub data Refined { made: Lot, spent: Lot }
 
 // Turns the whole lot into `count` units of `item`.
-pub fn Lot.refine(take self, count: Count, item: Str) -> Refined {
+pub fn Lot.refine(take self, count: Count, item: Name) -> Refined {
   require @count > 0
   claim never panics
   spec input = old self

@@ -11,13 +11,14 @@ import ./fake_game { FakeGame, Fault }
 import ./game { Freeze }
 import ./history
 import ./ledger { Ending }
+import ./names { Name }
 import ./players
 import ./world { World }
 
 with scenarios
 with Peers = FakeGame {}
 
-fn list_of(duplications: [(history.EventId, Text, Int)]) -> Text {
+fn list_of(duplications: [(history.EventId, Name, Int)]) -> Text {
   entries = duplications.map(
     ((id, item, copies)) => json.object()
       .put("server", id.server)
@@ -43,7 +44,7 @@ fn with_game(take game: World, scene: fn()) {
 }
 
 // The server, event, holder and item.
-type Named = (Text, Int, Text, Text)
+type Named = (Text, Int, Name, Name)
 
 fn Account.named(self) -> List<Named> {
   @unexplained.map(line => (line.server, Int(line.event), line.holder, line.item))
@@ -117,7 +118,7 @@ test "a dry run finds every holder, and freezes nobody" {
   })
 }
 
-fn belongings(server: Str, holder: Str) -> List<Text> {
+fn belongings(server: Str, holder: Name) -> List<Text> {
   Peers.world.stacks
     .filter_map(((home, slot), units) => {
       if home == server and slot.holder == holder { "{units.size} {units[0].item}" } else { none }
@@ -582,7 +583,7 @@ test "traced units that stand for no copies are chased, and taking some is progr
 test "unanswered freezes are reported where the traced units stand for no copies" {
   var game = planks_received()
   for holder in ["cy", "dee"] { game.play("us", move("bob/p", 1, "{holder}/p")) }
-  for holder in ["bob", "cy", "dee"] { Peers.faults[holder] = :hang }
+  for holder in ["bob", "cy", "dee"] { Peers.faults[names.of(holder)] = :hang }
   with_game(game, () => {
     expect run_recall("--rounds 1").server_problems
       == Map.of_pairs([("us", "its freezes aren't being answered")])
@@ -743,7 +744,8 @@ test "copies that slip away and come back aren't reported with an earlier visit'
   with_game(game, () => {
     // Neither can be frozen in the first round, and each dodges in the second.
     for holder in ["ann", "bob"] {
-      Peers.leases[holder] = fake_game.Lease { server: "eu", holder, ends: Clock.now() + 1s }
+      ends = Clock.now() + 1s
+      Peers.leases[holder] = fake_game.Lease { server: "eu", holder: names.of(holder), ends }
     }
 
     account = run_recall("--rounds 2 --at-once 1")
@@ -760,11 +762,13 @@ test "a holder who's under someone else's freeze is recalled once it ends" {
   })
 }
 
+fn player(number: Int) -> Name { names.of("player{number}") }
+
 // Gives each of these many players on us a copy, and their freezes the fault, if there is one.
 fn add_players(edit game: World, faults: [Fault?]) {
   for i, fault in faults {
     game.play("us", gain("player{i}/a", 1, "ore"), copies: 1)
-    if fault is some(kind) { Peers.faults["player{i}"] = kind }
+    if fault is some(kind) { Peers.faults[player(i)] = kind }
   }
 }
 
@@ -782,7 +786,7 @@ test "a server whose freezes hang doesn't hold up the chase on another" {
         expect scenarios.becomes_true(30s, () => Peers.world.removed == 4)
       },
     )
-    tried = Peers.asked.values().filter(holder => holder.starts_with("player"))
+    tried = Peers.asked.values().filter(holder => holder.shown().starts_with("player"))
     expect tried.size <= 20 and Set.of(tried).size == tried.size and is_every_freeze_released()
     expect account.totals() == (4, 0, 80) and account.still_frozen.is_empty()
     expect account.server_problems == Map.of_pairs([("us", "its freezes aren't being answered")])
@@ -801,7 +805,7 @@ test "a server that refuses every freeze has all its holders tried in each round
 test "a freeze that's under way when the round is given up finishes, and doesn't revive it" {
   var game = World {}
   add_players(edit game, List.filled(3, some(Fault.hang)) + List.filled(20, none))
-  for i in 3..23 { Peers.delays["player{i}"] = 1800ms }
+  for i in 3..23 { Peers.delays[player(i)] = 1800ms }
   with_game(game, () => {
     // The three time out during the fourth of the slow visits, and the first two may each be
     // followed by another.
@@ -873,7 +877,7 @@ test "one at a time, each round tries the least timed out first, until three in 
 
   with_game(game, () => {
     account = run_recall("--at-once 1 --rounds {rounds}")
-    expect Peers.asked.values() == tried.map(i => "player{i}") and is_every_freeze_released()
+    expect Peers.asked.values() == tried.map(player) and is_every_freeze_released()
     expect account.outstanding_copies() == left.size
     expect account.server_problems.has("us") == (in_a_row == 3)
   })
@@ -1012,8 +1016,8 @@ test "two runs at once on flaky servers remove each copy once" (seed: u64) {
 }
 
 // The holders from whom the game has taken something that the account doesn't list as removed.
-fn with_unlisted_removals(account: Account) -> Set<(Text, Text?)> {
-  var holders = Set<(Text, Text?)>()
+fn with_unlisted_removals(account: Account) -> Set<(Text, Name?)> {
+  var holders = Set<(Text, Name?)>()
   for server, actions in Peers.world.histories {
     for at, action in actions {
       from = match action {
@@ -1041,7 +1045,7 @@ test "whatever the histories fail to show, the report tells of every removal" (s
     for server in players.servers { set_peer(server, :flaky(percent), optional: true) }
     account = run_recall("--rounds {1 + Peers.rng.below(3)}")
 
-    var accepted = Set<(Text, Text?)>(), unconfirmed = Set<(Text, Text?)>()
+    var accepted = Set<(Text, Name?)>(), unconfirmed = Set<(Text, Name?)>()
     for line in account.outstanding {
       holder = (line.server, line.holder)
       if line.reason.starts_with("the server accepted a removal") { accepted.add(holder) }
@@ -1082,7 +1086,7 @@ test "a run succeeds just if nothing is left and its list explains every removal
     var rng = random.new(seed ^ 1)
     Peers.rng = random.new(seed ^ 2)
     for options in ["--rounds 2", "--rounds 2", "--dry-run"] {
-      var listed = List<(history.EventId, Text, Int)>()
+      var listed = List<(history.EventId, Name, Int)>()
       for (id, item, copies) in copy Peers.world.duplications {
         known = [0, copies, 1 + rng.below(copies)][rng.below(3)]
         if known > 0 { listed.push((id, item, known)) }
@@ -1270,7 +1274,7 @@ test "by holder, an empty list has no table" {
 fn rows_by_hand(account: Account) -> List<Text> {
   var rows = List<(Int, Text)>()
   for server in players.servers.sorted() {
-    for holder in ["ann", "bob", "cy", "?"] {
+    for holder in ["ann", "bob", "cy", "?"].map(names.of) {
       removed = account.removed.filter(line => line.server == server and line.holder == holder)
       consumed = account.consumed.filter(line => line.server == server and line.holder == holder)
       left = account.outstanding.filter(
@@ -1293,9 +1297,9 @@ fn rows_by_hand(account: Account) -> List<Text> {
 
 // Whose freezes were asked for, and what's left in the game. The ids of freezes and refunds are
 // random.
-fn effects() -> (List<Text>, List<List<Text>>) {
+fn effects() -> (List<Name>, List<List<Text>>) {
   left = players.servers.flat_map(
-    server => ["ann", "bob", "cy"].map(holder => belongings(server, holder))
+    server => ["ann", "bob", "cy"].map(holder => belongings(server, names.of(holder)))
   )
   (Peers.asked.values().sorted(), left)
 }

@@ -1,11 +1,12 @@
 // Generated play. Each choice is turned into an action that's possible in the world as it stands.
 import random
 import ./history { Action, Craft, Gain, Move, Receive, Refine, Send, Slot, Units }
+import ./names { Name }
 import ./world { World }
 
 pub const servers: List<Text> = ["eu", "us", "asia"]
-const holders: List<Text> = ["ann", "bob", "cy"]
-const materials: List<Text> = ["ore", "gem"]
+const holders: List<Name> = ["ann", "bob", "cy"]
+const materials: List<Name> = ["ore", "gem"]
 
 // Returns the server, the action and how many copies it makes, or none if nothing came of it.
 pub fn choose(game: World, edit rng: random.Rng, may_duplicate: Bool) -> (Text, Action, Int)? {
@@ -49,7 +50,7 @@ pub fn choose(game: World, edit rng: random.Rng, may_duplicate: Bool) -> (Text, 
     }
     7 | 8 | 9 => {
       item = materials[rng.below(materials.size)]
-      to = if count == units.size and from.stack.starts_with(item) {
+      to = if count == units.size and from.stack.shown().starts_with(item.shown()) {
         from
       } else {
         slot_for(game, home, holder, item, edit rng)
@@ -64,9 +65,9 @@ pub fn choose(game: World, edit rng: random.Rng, may_duplicate: Bool) -> (Text, 
 }
 
 // A holder keeps each material in one of two stacks, and each sword in its own.
-fn slot_for(game: World, server: Str, holder: Str, item: Str, edit rng: random.Rng) -> Slot {
+fn slot_for(game: World, server: Str, holder: Name, item: Name, edit rng: random.Rng) -> Slot {
   number = if item == "sword" { game.history(server).size } else { rng.below(2) }
-  Slot { holder, stack: "{item}{number}" }
+  Slot { holder, stack: names.of("{item}{number}") }
 }
 
 pub fn played_world(seed: u64, turns: Int) -> World {

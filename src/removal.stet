@@ -3,9 +3,10 @@ import json { Json }
 import ./history { Action, Dismantle, Refund, Slot, Units }
 import ./inventory { Inventory }
 import ./lots { Count, Lot }
+import ./names { Name }
 
 // A stack as its server shows it.
-pub data Stack is Json { stack: Text, item: Text, count: Count }
+pub data Stack is Json { stack: Name, item: Name, count: Count }
 
 // Whether every stack that has traced units is really there, just as it was traced.
 pub fn is_as_traced(traced: Inventory, found: [Stack]) -> Bool {
@@ -24,7 +25,7 @@ pub fn is_as_traced(traced: Inventory, found: [Stack]) -> Bool {
 
 // Returns the steps that remove all of a holder's traced units. Refunds go to new stacks, whose
 // names begin with `prefix`.
-pub fn plan(holder: Str, traced: Inventory, prefix: Str) -> List<Action> {
+pub fn plan(holder: Name, traced: Inventory, prefix: Str) -> List<Action> {
   claim every step in result { step is :remove(_) | :dismantle(_) }
 
   // A stack loses exactly the traced units in it, and only once.
@@ -43,22 +44,28 @@ pub fn plan(holder: Str, traced: Inventory, prefix: Str) -> List<Action> {
   claim left_whole(pieces, result) is some([])
 
   var steps = List<Action>()
-  names = traced.stacks.keys()
-  for at, name in names {
+  stacks = traced.stacks.keys()
+  for at, name in stacks {
     invariant taken(steps) == traced.stacks.values()[..at].sum(lot => loose_traced(lot))
-    invariant every i, other in names {
+    invariant every i, other in stacks {
       taken_from(other, steps) == if i < at { loose_traced(traced.stacks[other]) } else { 0 }
     }
 
     invariant left_whole(pieces, steps) is some(left)
-      and identical(left, equipment_in(holder, traced, names[at..]))
+      and identical(left, equipment_in(holder, traced, stacks[at..]))
 
     lot = traced.stacks[name]
     if lot.traced == 0 { continue }
     from = Slot { holder, stack: name }
     if lot.is_equipment() {
       more = take_apart(from, lot, "{prefix}.{steps.size}")
-      proof in_turn(pieces, steps, equipment_in(holder, traced, names[at + 1..]), (from, lot), more)
+      proof in_turn(
+        pieces,
+        steps,
+        equipment_in(holder, traced, stacks[at + 1..]),
+        (from, lot),
+        more,
+      )
       steps.append(more)
     } else {
       steps.push(:remove(Units { from, count: lot.traced }))
@@ -96,7 +103,7 @@ fn take_apart(from: Slot, piece: Lot, prefix: Str) -> List<Action> {
   steps
 }
 
-fn refunds_for(piece: Lot, holder: Str, prefix: Str) -> List<Refund> {
+fn refunds_for(piece: Lot, holder: Name, prefix: Str) -> List<Refund> {
   claim is_full_refund(result, piece, holder)
 
   var refunds = List<Refund>()
@@ -105,7 +112,7 @@ fn refunds_for(piece: Lot, holder: Str, prefix: Str) -> List<Refund> {
     if count > 0 {
       refunds.push(Refund {
         ingredient: at,
-        to: Slot { holder, stack: "{prefix}.{at}" },
+        to: Slot { holder, stack: names.of("{prefix}.{at}") },
         item: part.item,
         count,
       })
@@ -124,7 +131,7 @@ spec fn taken(steps: [Action]) -> Int {
   steps.sum(step => if step is :remove(units) { units.count } else { 0 })
 }
 
-spec fn taken_from(stack: Str, steps: [Action]) -> Int {
+spec fn taken_from(stack: Name, steps: [Action]) -> Int {
   steps.sum(step => if step is :remove(units) and units.from.stack == stack {
     units.count
   } else {
@@ -133,7 +140,7 @@ spec fn taken_from(stack: Str, steps: [Action]) -> Int {
 }
 
 // All that's kept from the holder is the traced units that went into this craft as they were.
-spec fn is_full_refund(refunds: [Refund], piece: Lot, holder: Str) -> Bool {
+spec fn is_full_refund(refunds: [Refund], piece: Lot, holder: Name) -> Bool {
   (every at in 0..piece.ingredients.size {
     part = piece.ingredients[at]
     refunded(refunds, at) == if part.is_equipment() { 1 } else { part.count - part.traced }
@@ -169,9 +176,9 @@ spec fn inner_pieces(piece: Lot, refunds: [Refund]) -> [Piece] {
 }
 
 // The pieces in the stacks that have these names.
-spec fn equipment_in(holder: Str, traced: Inventory, names: [Text]) -> [Piece] {
-  name = names.first() else return []
-  others = equipment_in(holder, traced, names[1..])
+spec fn equipment_in(holder: Name, traced: Inventory, stacks: [Name]) -> [Piece] {
+  name = stacks.first() else return []
+  others = equipment_in(holder, traced, stacks[1..])
   lot = traced.stacks.get(name) else return others
   if lot.is_equipment() { others + [(Slot { holder, stack: name }, lot)] } else { others }
 }

@@ -3,7 +3,7 @@ import ./ledger { Duplication, Holder, Ledger }
 import ./lots { crafted, plain }
 import ./world { World }
 
-fn holding(stacks: [(Str, Lot)]) -> Inventory {
+fn holding(stacks: [(Name, Lot)]) -> Inventory {
   var bag = Inventory()
   for (name, lot) in stacks { bag.deposit(name, lot) }
   bag
@@ -38,7 +38,7 @@ test "a stack with copies has to be just as it was traced" {
   expect not is_as_traced(bag, [changed])
 }
 
-fn refined(take input: Lot, count: Int, item: Str) -> Lot { input.refine(count, item).made }
+fn refined(take input: Lot, count: Int, item: Name) -> Lot { input.refine(count, item).made }
 
 test "refined units are taken by their number, whatever copies they stand for" {
   var planks = refined(plain("log", 2, copies: 1), 8, "plank")

@@ -45,9 +45,9 @@ fn copies_by_event(account: Account) -> Text {
   outstanding = account.outstanding.map(line => row([
     "{line.copies}",
     "{line.units}",
-    line.item,
+    line.item.shown(),
     line.server,
-    line.holder else "?",
+    line.holder?.shown() else "?",
     line.reason,
   ]))
 
@@ -65,8 +65,12 @@ fn copies_by_event(account: Account) -> Text {
 }
 
 fn warnings(account: Account) -> Text {
-  unexplained =
-    account.unexplained.map(line => row([line.server, "{line.event}", line.holder, line.item]))
+  unexplained = account.unexplained.map(line => row([
+    line.server,
+    "{line.event}",
+    line.holder.shown(),
+    line.item.shown(),
+  ]))
   problems = account.server_problems.map((server, problem) => row([server, problem]))
 
   section(
@@ -80,7 +84,7 @@ fn warnings(account: Account) -> Text {
 
 pub fn freezes(account: Account) -> Text {
   if account.still_frozen.is_empty() { return "\nNo inventory was left frozen.\n" }
-  rows = account.still_frozen.map(freeze => row([freeze.server, freeze.holder, freeze.id]))
+  rows = account.still_frozen.map(freeze => row([freeze.server, freeze.holder.shown(), freeze.id]))
   section(
     "May still be frozen, as the release wasn't confirmed",
     ["server", "holder", "freeze"],
@@ -92,13 +96,13 @@ fn ending_row(ending: Ending) -> List<Text> {
   var cells = row([
     "{ending.copies}",
     "{ending.units}",
-    ending.item,
+    ending.item.shown(),
     ending.server,
-    ending.holder,
+    ending.holder.shown(),
     "{ending.event}",
   ])
   if not ending.returned.is_empty() {
-    cells.push(ending.returned.map(units => "{units.count} {units.item}").join(", "))
+    cells.push(ending.returned.map(units => "{units.count} {units.item.shown()}").join(", "))
   }
 
   cells
@@ -107,7 +111,7 @@ fn ending_row(ending: Ending) -> List<Text> {
 fn holder_row(sums: holders.Row) -> List<Text> {
   row([
     sums.server,
-    sums.holder else "?",
+    sums.holder?.shown() else "?",
     "{sums.removed}",
     "{sums.consumed}",
     "{sums.outstanding}",

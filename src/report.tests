@@ -5,6 +5,7 @@ import ./game { Freeze }
 import ./history { EventId }
 import ./ledger { Duplication, Holder }
 import ./lots
+import ./names { Name }
 import ./trail { Trail }
 
 fn traced(last_holder: Str) -> Trail {
@@ -136,7 +137,7 @@ test "a long report leaves nobody out" {
   var trail = Trail(["eu"], events.copied_ore(1800))
   trail.add("eu", 0, page("eu", actions))
   trail.follow()
-  still_frozen = names.map(name => Freeze { server: "eu", holder: name, id: "f" })
+  still_frozen = names.map(name => Freeze { server: "eu", holder: Name(name), id: "f" })
   report = text(Account.of(trail, Setbacks { still_frozen }))
 
   expect lines_under("Removed", report)

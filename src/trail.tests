@@ -3,13 +3,14 @@ import ./account { Account, Setbacks }
 import ./events { copied_ore, craft, gain, move, page, receive, send }
 import ./ledger { Duplication, Holder }
 import ./lots
+import ./names { Name }
 import ./players { played_world, servers }
 import ./removal
 import ./world { World, copies_among, traced_among }
 
 fn new_trail() -> Trail { Trail(["us", "eu"], copied_ore(6)) }
 
-fn Trail.held_by(self, server: Str, name: Str) -> Int {
+fn Trail.held_by(self, server: Str, name: Name) -> Int {
   @ledger.inventories.get(Holder { server, name })?.copies else 0
 }
 
@@ -141,7 +142,7 @@ test "a history has to reach its own last listed event, in whatever order the li
 
 fn trail_of(game: World) -> Trail { trail_for(game.duplications) }
 
-fn trail_for(listed: [(history.EventId, Text, Int)]) -> Trail {
+fn trail_for(listed: [(history.EventId, Name, Int)]) -> Trail {
   Trail(servers, Map.of(listed, ((id, item, copies)) => (id, Duplication { item, copies })))
 }
 

@@ -1,10 +1,11 @@
 // A slow, plain model of the game for tests. It gives every unit its own record, so it knows which
 // are really traced without any of the program's arithmetic.
 import ./history { Action, EventId, Slot }
+import ./names { Name }
 
 // A stack's traced units stand for their copies together, so it doesn't matter which carries them.
 pub data Unit {
-  item: Text,
+  item: Name,
   is_traced: Bool = false,
   copies: Int = 0,
   made_of: List<List<Unit>> = [],
@@ -28,7 +29,7 @@ pub data World {
   // Every server's events, in the order in which they happened.
   log: List<(Text, Action)> = [],
   // The list of known copies: where they were made, the item and how many.
-  duplications: List<(EventId, Text, Int)> = [],
+  duplications: List<(EventId, Name, Int)> = [],
   removed: Int = 0,
   consumed: Int = 0,
 }
@@ -55,8 +56,8 @@ pub fn World.play(edit self, server: Str, action: Action, copies: Int = 0) {
 
 // The server, event, holder and item of each removal that would have taken something honest, had
 // only these duplications made copies.
-pub fn World.unexplained_by(self, listed: [(EventId, Text, Int)]) -> List<(Text, Int, Text, Text)> {
-  var replay = World {}, found = List<(Text, Int, Text, Text)>()
+pub fn World.unexplained_by(self, listed: [(EventId, Name, Int)]) -> List<(Text, Int, Name, Name)> {
+  var replay = World {}, found = List<(Text, Int, Name, Name)>()
   for (server, action) in @log {
     id = EventId { server, event: replay.history(server).size + 1 }
     from = match action {
@@ -171,7 +172,7 @@ fn hand_copies(edit units: List<Unit>, copies: Int) {
 
 // Cuts each unit of the input into `count` slivers, traced ones first, and fills one new unit after
 // another from them. Leaves in `input` the units that went into no traced unit.
-fn refine_units(edit input: List<Unit>, count: Int, item: Str) -> List<Unit> {
+fn refine_units(edit input: List<Unit>, count: Int, item: Name) -> List<Unit> {
   input.sort_by(unit => not unit.is_traced)
   slivers = List.filled_by(input.size * count, i => i / count)
   var made = List<Unit>(), needed = Set<Int>()
