@@ -1,7 +1,7 @@
 # Notes
 
 ## Open questions
-None.
+1. **How should copies of an item whose name has half an emoji be listed?** For now they can't be. The list of copies is read as before, so a half there is bad input, and U+FFFD in its place names another item, which contradicts the history. Such items are traced and recalled as usual if they were crafted or refined from listed copies.
 
 ## Rules that always hold
 1. **Every copy is accounted for.** Removed, consumed and outstanding copies add up exactly to the number duplicated.
@@ -16,6 +16,7 @@ None.
 10. **I'm not told that all is well while a traced unit remains,** even one that stands for 0 copies.
 11. **Each column of the table by holder adds up exactly to its total.**
 12. **`--by-holder` never changes who is frozen or what is taken.**
+13. **I'm never frozen, and never lose anything, in place of someone with another name.**
 
 ## Other rules
 - A buyer isn't paid back. Traced units are taken from whoever holds them, and neither trades nor refining are undone. The report says who lost what.
@@ -44,3 +45,4 @@ None.
 - A holder with a traced unit that stands for 0 copies is `pending`, and has a row even if that's all zeros.
 - An unexplained removal changes no holder's status, as there's no telling who has the copies that may remain.
 - The recall can be finished while someone may still be frozen. The exit code is still 1.
+- In the text reports, a real backslash is shown as it is, so a name with one can look like a name with half an emoji. They're still two holders, and `--json` tells them apart. In a tie, a half goes where a backslash would, after any real one.

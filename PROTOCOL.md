@@ -6,6 +6,8 @@ A server's history lists every change to its inventories, from the time when the
 
 A **slot**, such as `{"holder": "ann", "stack": "s1"}`, names one stack of one holder. A holder is anything with an inventory, such as a player, a guild bank or an auction house. A stack holds one kind of item, begins when something is put in its slot, and ends when it's empty. Every count is at least 1.
 
+The name of a holder, a stack or an item is any JSON string, even one with half of a surrogate pair, such as `"ann\ud83d"`. Two names are the same just if they have the same UTF-16 code units.
+
 Each event has a `number`, a `type` and that type's fields:
 
 | `type` | Fields | What happened |

@@ -1250,7 +1250,8 @@ test "by holder, someone who may be frozen is named above the verdict, and the r
 test "by holder, an empty list has no table" {
   with_game(World {}, () => {
     write_file("servers", "\{\}")
-    expect run_command("servers copies {each("", "--dry-run")} --by-holder") == CommandResult {
+    options = each("", "--dry-run", "--at-once 1 --rounds 1")
+    expect run_command("servers copies --by-holder {options}") == CommandResult {
       stdout: """
         Duplicated   0
         Removed      0
@@ -1350,6 +1351,10 @@ test "bad input is refused" {
     ("copies", `[{"server": "eu", "event": 1, "item": "ore", "copies": 4, "units": 2}]`, "allowed"),
     ("copies", `[{"server": "eu", "event": 1, "item": "ore", "copies": 0}]`, "least"),
     ("copies", `[{"server": "eu", "event": 1, "item": "ore", "copies": 0.25}]`, "whole"),
+    ("copies", `[{"server": "mars", "event": 1, "item": "ore\ud83d", "copies": 2}]`, "half"),
+    ("copies", `[{"server": "mars", "event": 1, "item": "ore\ud83d\ude00", "copies": 2}]`, "mars"),
+    ("copies", `[{"server": "\u006dars", "event": 1, "item": "ore\\ud83d", "copies": 2}]`, "mars"),
+    ("servers", `{"eu\ud83d": "http://127.0.0.1:1"}`, "half"),
     ("servers", "\{\"eu\": \"nowhere\"\}", "the address of eu isn't a URL"),
   )
   with_game(incident(), () => {
