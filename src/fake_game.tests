@@ -28,6 +28,8 @@ pub shared type FakeGame {
   // These holders' freezes work, but each answer takes this long.
   pub delays: Map<Name, Duration> = Map(),
   pub most_frozen: Int = 0,
+  // How long each freeze had lasted when it was released.
+  pub held_for: List<Duration> = [],
   // This many releases will fail.
   pub failing_releases: Int = 0,
   // Once anyone has been frozen, this many requests for a history will fail.
@@ -40,6 +42,12 @@ pub shared type FakeGame {
   pub events_shown: Int = Int.max_value(),
   // The same, for just one server's history.
   pub events_shown_by: Map<Text, Int> = Map(),
+  // A history shows each event of the run only this long after it happened.
+  pub lag: Duration = 0s,
+  // The server of each such event, and when it's shown.
+  pub delayed: List<(Text, Moment)> = [],
+  // A bystander finds something just before each freeze, which gives that as its `last_event`.
+  pub is_busy: Bool = false,
   // The players get a few turns before each request, until these run out.
   pub turns_left: Int = 0,
   pub rng: random.Rng = random.new(1),
@@ -58,7 +66,7 @@ pub FakeGame is Peers {
         FakeResponse { status: 500 }
       }
       ["GET", "history"] =>
-        @history(request.peer, request.query["after"].to_int() else panic("after"))
+        @history(request.peer, request.query["after"].to_int() else panic("after"), request.at)
       ["PUT", "freezes", id] => @freeze(id, request)
       ["PUT", "freezes", id, "removal"] => @remove(id, request)
       ["DELETE", "freezes", _] if @failing_releases > 0 => {
@@ -67,7 +75,10 @@ pub FakeGame is Peers {
       }
       ["DELETE", "freezes", id] => {
         expect not (@leases.get(id) is some(lease) and lease.server != request.peer)
-        @released.add(id)
+        if @released.add(id) and @leases.get(id) is some(lease) {
+          @held_for.push(request.at - (lease.ends - game.freeze_limit))
+        }
+
         FakeResponse { status: 204 }
       }
       else => FakeResponse { status: 404 }
@@ -75,15 +86,22 @@ pub FakeGame is Peers {
   }
 }
 
+fn FakeGame.play(edit self, server: Str, action: history.Action, now: Moment) {
+  @world.play(server, action)
+  if @lag > 0s { @delayed.push((server, now + @lag)) }
+}
+
 fn FakeGame.take_turn(edit self, now: Moment) {
   @turns_left -= 1
   (server, action, _) = players.choose(@world, edit @rng, may_duplicate: false) else return
   frozen = @frozen_on(server, now)
-  if not holders_in(action).any(holder => frozen.has(holder)) { @world.play(server, action) }
+  if not holders_in(action).any(holder => frozen.has(holder)) { @play(server, action, now) }
 }
 
-fn FakeGame.history(self, server: Str, after: Int) -> FakeResponse {
-  shown = @events_shown_by.get(server) else @events_shown
+fn FakeGame.history(self, server: Str, after: Int, now: Moment) -> FakeResponse {
+  hidden = @delayed.count(((home, due)) => home == server and due > now)
+  limit = @events_shown_by.get(server) else @events_shown
+  shown = min(limit, (@world.histories.get(server)?.size else 0) - hidden)
   actions = copy @world.history(server).first_items(shown)
   page = events.page(server, actions[after..].first_items(page_size), after)
   FakeResponse { body: json.encode(Page { ..page, head: actions.size }) }
@@ -113,7 +131,11 @@ fn FakeGame.freeze(edit self, id: Str, request: PeerRequest) -> FakeResponse {
 
   server = request.peer
   if not @leases.has(id) and not @frozen_on(server, request.at).has(asked.holder) {
-    if not @dodges.is_empty() { @world.play(server, @dodges.remove(0)) }
+    if not @dodges.is_empty() { @play(server, @dodges.remove(0), request.at) }
+    if @is_busy {
+      @play(server, events.gain("bystander/a", 1, "sand"), request.at)
+    }
+
     if not @false_entries.is_empty() { @world.histories[server].push(@false_entries.remove(0)) }
     @leases[id] = Lease { server, holder: asked.holder, ends: request.at + 1s * asked.seconds }
     @most_frozen = max(@most_frozen, @frozen_on(server, request.at).size)
@@ -128,8 +150,9 @@ fn FakeGame.freeze(edit self, id: Str, request: PeerRequest) -> FakeResponse {
     }
   }
 
-  before =
-    @world.history(server).find_last_where(action => holders_in(action).has(asked.holder)) else -1
+  before = @world.history(server)
+      .find_last_where(action => @is_busy or holders_in(action).has(asked.holder))
+    else -1
   FakeResponse {
     body: json.encode(FrozenInventory { last_event: before + 1, stacks }),
     delay_ms: (@delays.get(asked.holder) else 0s).ms(),
@@ -146,7 +169,7 @@ fn FakeGame.remove(edit self, id: Str, request: PeerRequest) -> FakeResponse {
   for step in asked.steps {
     expect step is :remove(_) | :dismantle(_)
     expect holders_in(step).all(holder => holder == lease.holder)
-    @world.play(request.peer, step)
+    @play(request.peer, step, request.at)
   }
 
   @leases[id].has_removed = true

@@ -842,6 +842,31 @@ test "unanswered freezes are still reported when the releases fail too" {
   })
 }
 
+// Fifty players on a busy server have a copy each, which its history shows.
+fn lagging_by(lag: Duration) -> World {
+  var game = World {}
+  add_players(edit game, List.filled(50, none))
+  (Peers.lag, Peers.is_busy) = (lag, true)
+  game
+}
+
+test "a busy server's copies are removed though its history lags" {
+  with_game(lagging_by(each(100ms, 1s, 2s)), () => {
+    account = run_recall()
+    expect account.totals() == (50, 0, 0) and account.server_problems.is_empty()
+    expect is_everyone_released()
+  })
+}
+
+test "a history that's too far behind gets three short freezes, and is reported" {
+  with_game(lagging_by(each(2100ms, 60s)), () => {
+    account = run_recall("--at-once 1 --rounds 1")
+    expect account.server_problems == Map.of_pairs([("us", "its history lags")])
+    expect Peers.held_for.size == 3 and Peers.held_for.all(time => 2s <= time < 2100ms)
+    expect Peers.world.removed == 0 and is_every_freeze_released()
+  })
+}
+
 // Up to 30 players, of whom a few, most or all have freezes that hang, or else are refused.
 fn drawn_faults(edit rng: random.Rng) -> List<Fault?> {
   percent = [20, 50, 80, 100][rng.below(4)]
