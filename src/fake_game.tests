@@ -14,8 +14,9 @@ const page_size = 4
 
 pub data Lease { server: Text, holder: Name, ends: Moment, has_removed: Bool = false }
 
-// What a server does in place of a freeze.
-pub type Fault = hang | status(Int)
+// What a server does in place of a sound freeze. With `ahead`, it gives a `last_event` that its
+// history never reaches.
+pub type Fault = hang | ahead | status(Int)
 
 pub shared type FakeGame {
   pub world: World = World {},
@@ -126,7 +127,7 @@ fn FakeGame.freeze(edit self, id: Str, request: PeerRequest) -> FakeResponse {
   match @faults.get(asked.holder) {
     some(:hang) => return FakeResponse { status: 0, delay_ms: 1h.ms() }
     some(:status(status)) => return FakeResponse { status }
-    none => {}
+    some(:ahead) | none => {}
   }
 
   server = request.peer
@@ -153,8 +154,9 @@ fn FakeGame.freeze(edit self, id: Str, request: PeerRequest) -> FakeResponse {
   before = @world.history(server)
       .find_last_where(action => @is_busy or holders_in(action).has(asked.holder))
     else -1
+  last_event = if @faults.get(asked.holder) is some(:ahead) { 1_000_000 } else { before + 1 }
   FakeResponse {
-    body: json.encode(FrozenInventory { last_event: before + 1, stacks }),
+    body: json.encode(FrozenInventory { last_event, stacks }),
     delay_ms: (@delays.get(asked.holder) else 0s).ms(),
   }
 }

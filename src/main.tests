@@ -867,13 +867,36 @@ test "a history that's too far behind gets three short freezes, and is reported"
   })
 }
 
-// Up to 30 players, of whom a few, most or all have freezes that hang, or else are refused.
+// The fake fails the test if a removal takes an honest unit, as one judged too early would.
+test "whatever the lag, a freeze is short, and up to 2 s of it keeps no copy in play" (seed: u64) {
+  set_time_limit(120s)
+  with_game(players.played_world(seed, 40), () => {
+    Peers.rng = random.new(seed ^ 1)
+    (Peers.lag, Peers.is_busy) = (1ms * Peers.rng.below(3000), Peers.rng.below(2) == 0)
+    Peers.turns_left = 60
+    _ = run_recall("--rounds 2")
+
+    Peers.turns_left = 0
+    _ = tasks.sleep(Peers.lag)
+    account = run_recall("--rounds 2")
+    expect is_everyone_released() and Peers.held_for.all(time => time < 2500ms)
+    if Peers.lag <= 2s {
+      expect Peers.world.stacks.all((_, units) => world.traced_among(units) == 0)
+      expect account.server_problems.is_empty()
+    }
+  })
+}
+
+fn times_out(fault: Fault?) -> Bool { fault is some(:hang | :ahead) }
+
+// Up to 30 players, of whom a few, most or all have freezes that time out, or else are refused.
 fn drawn_faults(edit rng: random.Rng) -> List<Fault?> {
   percent = [20, 50, 80, 100][rng.below(4)]
   var faults = List<Fault?>()
   for _ in 0..=rng.below(30) {
     others: List<Fault?> = [none, none, some(:status(404)), some(:status(504))]
-    faults.push(if rng.below(100) < percent { some(:hang) } else { others[rng.below(4)] })
+    timeout: Fault = if rng.below(2) == 0 { :hang } else { :ahead }
+    faults.push(if rng.below(100) < percent { some(timeout) } else { others[rng.below(4)] })
   }
 
   faults
@@ -888,13 +911,9 @@ test "one at a time, each round tries the least timed out first, until three in 
   var left = List.filled_by(faults.size, i => i), tried = List<Int>(), in_a_row = 0
   for _ in 0..rounds {
     in_a_row = 0
-    for i in left.sorted_by(i => if faults[i] is some(:hang) {
-      tried.count(j => j == i)
-    } else {
-      0
-    }) {
+    for i in left.sorted_by(i => if times_out(faults[i]) { tried.count(j => j == i) } else { 0 }) {
       tried.push(i)
-      in_a_row = if faults[i] is some(:hang) { in_a_row + 1 } else { 0 }
+      in_a_row = if times_out(faults[i]) { in_a_row + 1 } else { 0 }
       if faults[i] is none { left.retain(j => j != i) }
       if in_a_row == 3 { break }
     }
@@ -905,6 +924,14 @@ test "one at a time, each round tries the least timed out first, until three in 
     expect Peers.asked.values() == tried.map(player) and is_every_freeze_released()
     expect account.outstanding_copies() == left.size
     expect account.server_problems.has("us") == (in_a_row == 3)
+    if in_a_row == 3 {
+      expect account.server_problems["us"]
+        == if faults[tried[tried.size - 1]] is some(:ahead) {
+          "its history lags"
+        } else {
+          "its freezes aren't being answered"
+        }
+    }
   })
 }
 
@@ -913,7 +940,7 @@ test "whoever hangs, a round is short if all do, and they never shield the rest"
   var rng = random.new(seed), game = World {}
   (faults, at_once) = (drawn_faults(edit rng), 1 + rng.below(9))
   add_players(edit game, faults)
-  hanging = faults.count(fault => fault is some(:hang))
+  hanging = faults.count(times_out)
   rounds = 1 + hanging / 3
 
   with_game(game, () => {
