@@ -108,6 +108,8 @@ fn refunds_for(piece: Lot, holder: Name, prefix: Str) -> List<Refund> {
 
   var refunds = List<Refund>()
   for at, part in piece.ingredients {
+    invariant every refund in refunds { refund.ingredient < at }
+
     count = if part.is_equipment() { 1 } else { part.count - part.traced }
     if count > 0 {
       refunds.push(Refund {
