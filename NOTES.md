@@ -17,6 +17,7 @@
 11. **Each column of the table by holder adds up exactly to its total.**
 12. **`--by-holder` never changes who is frozen or what is taken.**
 13. **I'm never frozen, and never lose anything, in place of someone with another name.**
+14. **Waiting for a history never weakens the check before a removal.**
 
 ## Other rules
 - A buyer isn't paid back. Traced units are taken from whoever holds them, and neither trades nor refining are undone. The report says who lost what.
@@ -32,8 +33,10 @@
 - If two histories disagree about a transfer, it's the one with the arrival that counts as impossible. If real transfers wait for each other in a circle, one server in that circle is blamed, as there's no telling which is wrong.
 - After a release fails, that server gets no more freezes in that round. The release is tried again at the start of each later round, and before the command stops. So freezes there only resume once all of its releases are confirmed.
 - A freeze has timed out if the last of its tries ran out of time, even partway through the answer. A status such as 504 is an answer. A connection that's refused or broken isn't a timeout, and starts the count again, as an answer does.
-- A round that's been given up stays so, even if a freeze that was under way is then answered.
-- A round in which nobody on a server could be picked, as when a release is unconfirmed, doesn't count as that server's latest. So the report still says that its freezes aren't being answered.
+- A history's 2 seconds run from the freeze's answer, and it's asked every 100 ms. It has reached `last_event` once its `head` has, even if the pages take longer to read, and a read that's under way after 2 seconds may finish. A read that fails isn't lag: the history is unreadable, and the count of timeouts starts again.
+- A holder whose removal isn't in a lagging history by the next round may be frozen again, and nothing more is taken.
+- A round that's been given up stays so, and for the same reason, whatever comes of the freezes that were under way.
+- A round in which nobody on a server could be picked, as when a release is unconfirmed, doesn't count as that server's latest. So the report still says that its freezes aren't being answered, or that its history lags.
 - A freeze whose release wasn't confirmed is named even if it may never have begun, or has run out.
 - A copy counts as removed only once a history shows it. Until then it's outstanding, and the report says that a removal was sent, even if the history lags or a later visit fails.
 - If an arrival has been read but its `send` on a listed server hasn't, as when it was made during the run, those units are in doubt, and so is every stack that they're mixed or refined into. A removal of such units isn't called unexplained. Every other removal is judged as usual.

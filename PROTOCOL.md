@@ -29,6 +29,8 @@ A transfer is followed to wherever it arrives, even if that isn't the `server` t
 ### `GET /history?after=N`
 Responds with `{"server": "eu", "head": 120, "events": […]}`. `head` is the number of the latest event, or 0. `events` begins at N + 1, and may stop short of `head`, but has at least one event if there is one. A response may be up to 16 MiB.
 
+A history may lag behind the game. `head` and `events` then go by what it can show so far, and `head` never goes down. It has to show the events in the list of copies before the command is run. While a holder is frozen, it has 2 seconds to reach that freeze's `last_event`, or they're released with nothing taken.
+
 ## Freezes
 The command makes up a new id for each freeze. Any of these requests may be sent twice, or arrive late, so a server has to remember the ids that it has seen.
 

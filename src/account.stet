@@ -42,6 +42,12 @@ pub type Visit = sent(Removal) | differs | unchecked(reason: Text)
 // a `problem` if the server didn't confirm it.
 pub data Removal { after: Amount, steps: Amount, problem: Text? = none }
 
+// The ways in which a freeze can time out, and the problem of a server that's given up on for one.
+pub table Timeout | problem: Str {
+  unanswered      | "its freezes aren't being answered"
+  lagging         | "its history lags"
+}
+
 // What got in a run's way.
 pub data Setbacks {
   // The servers whose history couldn't be read at the last try, and why.
@@ -49,17 +55,16 @@ pub data Setbacks {
   visits: Map<Holder, Visit> = Map(),
   // Each freeze is listed from before it's asked for until its release is confirmed.
   still_frozen: List<Freeze> = [],
-  // For each server, how many freezes in a row have timed out in its latest round. Once that round
-  // has been given up, the count stays as it is.
+  // For each server, how many freezes in a row have timed out in its latest round.
   timeouts_in_a_row: Map<Text, Amount> = Map(),
+  // The servers whose latest round was given up, and how the third of those freezes timed out.
+  given_up: Map<Text, Timeout> = Map(),
   // How often each holder's freezes have timed out in this run.
   timeouts: Map<Holder, Amount> = Map(),
 }
 
-// Whether the server gets no more freezes in its latest round, as they aren't being answered.
-pub fn Setbacks.has_given_up_on(self, server: Str) -> Bool {
-  (@timeouts_in_a_row.get(server) else 0) >= 3
-}
+// Whether the server gets no more freezes in its latest round, as they keep timing out.
+pub fn Setbacks.has_given_up_on(self, server: Str) -> Bool { @given_up.has(server) }
 
 // With complete histories, it names exactly the removals that the trace couldn't explain. Otherwise
 // it names none.
@@ -87,10 +92,10 @@ pub fn Account.of(trail: Trail, setbacks: Setbacks) -> Account {
 
   var server_problems = history_problems
   for holder, bag in trail.ledger.inventories {
-    if setbacks.has_given_up_on(holder.server)
+    if setbacks.given_up.get(holder.server) is some(timeout)
         and not server_problems.has(holder.server)
         and bag.has_traced_units() {
-      server_problems[holder.server] = "its freezes aren't being answered"
+      server_problems[holder.server] = timeout.problem
     }
   }
 

@@ -867,6 +867,35 @@ test "a history that's too far behind gets three short freezes, and is reported"
   })
 }
 
+test "a holder who moved while the history lagged loses only what's still there" {
+  Peers.lag = 1s
+  Peers.dodges = [move("ann/a", 7, "bob/b")]
+  with_game(one_holder(), () => {
+    _ = run_recall("--rounds 1")
+    expect Peers.world.removed == 3 and belongings("eu", "ann").is_empty()
+  })
+}
+
+test "a history that doesn't lag may take more than 2 s to read during a freeze" {
+  with_game(one_holder(), () => {
+    set_peer("eu", :slow(1s))
+    process = start_command("servers copies --rounds 1")
+    _ = tasks.sleep(1500ms)  // The history has been read by now, and the freeze is on its way.
+    for _ in 0..16 { Peers.world.play("eu", gain("ann/g", 1, "gem")) }
+    expect process.wait_for_exit(5m) == 0
+  })
+}
+
+test "a signal ends the wait for a history, and isn't taken for lag" {
+  with_game(lagging_by(60s), () => {
+    process = start_command("servers copies --json")
+    _ = tasks.sleep(1s)
+    process.signal(:int)
+    expect process.wait_for_exit(500ms) == 130 and is_every_freeze_released()
+    expect json.decode<Account>(process.stdout()).server_problems.is_empty()
+  })
+}
+
 // The fake fails the test if a removal takes an honest unit, as one judged too early would.
 test "whatever the lag, a freeze is short, and up to 2 s of it keeps no copy in play" (seed: u64) {
   set_time_limit(120s)

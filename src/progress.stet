@@ -1,5 +1,5 @@
 // All that a run's tasks share.
-import ./account { Account, Setbacks, Visit }
+import ./account { Account, Setbacks, Timeout, Visit }
 import ./game { Freeze, FrozenInventory }
 import ./history { Action, Page }
 import ./ledger { Holder, KnownCopies, duplicated }
@@ -133,6 +133,7 @@ fn Progress.begin_round(edit self, server: Str) {
   claim not @setbacks.has_given_up_on(server)
 
   @setbacks.timeouts_in_a_row[server] = 0
+  @setbacks.given_up.swap_remove(server)
 }
 
 // Lists a freeze that's about to be asked for. Returns false, and doesn't, if its server's history
@@ -154,22 +155,22 @@ fn Progress.admit_freeze(edit self, freeze: Freeze) -> Bool {
   true
 }
 
-fn Progress.note_freeze_result(edit self, freeze: Freeze, has_timed_out: Bool) {
-  // Nothing but its own third timeout in a row ends a server's round.
+fn Progress.note_freeze_result(edit self, freeze: Freeze, timeout: Timeout?) {
+  // Nothing but its own third timeout in a row ends a server's round, and that one gives the
+  // reason.
   claim every server: Text {
-    @setbacks.has_given_up_on(server)
-      == ((old @setbacks).has_given_up_on(server)
-        or (server == freeze.server
-          and has_timed_out
-          and (old @setbacks.timeouts_in_a_row).get(server) == 2))
+    earlier = (old @setbacks.given_up).get(server)
+    is_third = server == freeze.server and (old @setbacks.timeouts_in_a_row).get(server) == 2
+    @setbacks.given_up.get(server) == if earlier is none and is_third { timeout } else { earlier }
   }
 
   holder = Holder { server: freeze.server, name: freeze.holder }
-  if has_timed_out { @setbacks.timeouts.get_or_insert(holder, 0) += 1 }
+  if timeout is not none { @setbacks.timeouts.get_or_insert(holder, 0) += 1 }
 
   if @setbacks.has_given_up_on(freeze.server) { return }
   edit in_a_row = @setbacks.timeouts_in_a_row.get_or_insert(freeze.server, 0)
-  in_a_row = if has_timed_out { in_a_row + 1 } else { 0 }
+  in_a_row = if timeout is none { 0 } else { in_a_row + 1 }
+  if in_a_row == 3 and timeout is some(third) { @setbacks.given_up[freeze.server] = third }
 }
 
 fn Progress.note_release(edit self, freeze: Freeze) {

@@ -6,6 +6,10 @@ import ./progress { Desk }
 // The time limit for one attempt at a page, when no frozen player is waiting for it.
 const unhurried = 10s
 
+// How long a frozen player waits for a history that lags, and how often it's asked meanwhile.
+const max_lag = 2s
+const poll_interval = 100ms
+
 // Reads every history to its end, and works out where the copies are.
 pub fn survey(servers: [Server]) {
   _ = tasks.map(servers, server => catch_up(server))
@@ -20,8 +24,21 @@ pub fn catch_up(server: Server) -> Bool {
   true
 }
 
+// Reads as far as the event while a player is frozen. Returns false if the history still ends
+// before it after `max_lag`. One that has the event may take longer than that to read.
+pub fn wait_for(server: Server, event: Int) -> Bool {
+  deadline = Clock.monotonic() + max_lag
+  loop {
+    read_as_far_as(server, event, game.hurried)
+    if Desk.events_read(server.name) >= event or Desk.is_flawed(server.name) { return true }
+
+    left = deadline - Clock.monotonic()
+    if left <= 0s or tasks.sleep(min(left, poll_interval)) is :timed_out { return false }
+  }
+}
+
 // Stops short if the history is flawed, or ends before that event.
-pub fn read_as_far_as(server: Server, event: Int, timeout: Duration) {
+fn read_as_far_as(server: Server, event: Int, timeout: Duration) {
   while Desk.events_read(server.name) < event and not Desk.is_flawed(server.name) {
     if read_page(server, timeout) < event { return }
   }

@@ -1,10 +1,9 @@
 import json
-import ./account { Setbacks, Visit }
+import ./account { Setbacks, Timeout, Visit }
 import ./events { craft, dismantle, gain, move, page, refund, remove, send, use_up }
 import ./game { Freeze }
 import ./history { EventId }
 import ./ledger { Duplication, Holder }
-import ./lots
 import ./names { Name }
 import ./trail { Trail }
 
@@ -72,7 +71,7 @@ test "by holder, one table takes the place of the lines, and the other sections 
   trail.add("us", 0, page("us", List.filled(6, gain("cy/c", 1, "ore")) + [gain("cy/g", 5, "gem")]))
   trail.follow()
   var setbacks = Setbacks { still_frozen: [Freeze { server: "eu", holder: "bob", id: "f1" }] }
-  setbacks.timeouts_in_a_row["eu"] = 3
+  setbacks.given_up["eu"] = :unanswered
 
   expect by_holder(Account.of(trail, setbacks)) == """
     Duplicated   15
@@ -174,14 +173,13 @@ test "unexplained removals are sorted by server and then event, in the text and 
 }
 
 test "a round that was given up is a problem where copies are left and the history is sound" {
-  timeouts_in_a_row = Map<Text, lots.Amount>.of_pairs([("eu", 3), ("us", 3)])
+  given_up = Map<Text, Timeout>.of_pairs([("eu", :unanswered), ("us", :lagging)])
   expect lines_under("Servers with problems", text(Account.of(traced("bob"), Setbacks {
-    timeouts_in_a_row,
+    given_up,
   }))) == ["eu its freezes aren't being answered"]
 
   outages: Map<Text, Text> = Map.of_pairs([("eu", "it's down")])
-  expect Account.of(traced("bob"), Setbacks { outages, timeouts_in_a_row }).server_problems
-    == outages
+  expect Account.of(traced("bob"), Setbacks { outages, given_up }).server_problems == outages
 }
 
 test "unanswered freezes don't hide an unexplained removal, which is listed just before them" {
@@ -193,7 +191,7 @@ test "unanswered freezes don't hide an unexplained removal, which is listed just
   ]))
   trail.follow()
   var setbacks = Setbacks {}
-  setbacks.timeouts_in_a_row["eu"] = 3
+  setbacks.given_up["eu"] = :unanswered
 
   expect text(Account.of(trail, setbacks)).ends_with("""
     1       1      ore  eu      ann     not yet recalled

@@ -38,10 +38,16 @@ pub fn freeze_and_remove(server: Server, freeze: Freeze) -> Visit? {
 
   claim Server.freeze(_, freeze) called
 
-  // However the freeze ends, that's counted.
-  claim after Server.freeze returned _ { Desk.note_freeze_result(freeze, false) called }
+  // However the freeze ends, that's counted, and only once.
+  claim Desk.note_freeze_result.calls.size == 1
   claim after Server.freeze failed failure {
-    Desk.note_freeze_result(freeze, failure.has_timed_out) called
+    Desk.note_freeze_result(freeze, if failure.has_timed_out { :unanswered } else { none }) called
+  }
+
+  claim after Server.freeze returned shown { reading.wait_for(_, shown.last_event) called }
+  claim after reading.wait_for failed _ { Desk.note_freeze_result(freeze, none) called }
+  claim after reading.wait_for returned is_in_time {
+    Desk.note_freeze_result(freeze, if is_in_time { none } else { :lagging }) called
   }
 
   // A removal is sent only under a freeze, and only as judged from what that freeze showed.
@@ -53,22 +59,23 @@ pub fn freeze_and_remove(server: Server, freeze: Freeze) -> Visit? {
 
   // A holder who's frozen is judged, unless the history can't be read. What's judged is sent, and
   // only once.
-  claim after Server.freeze returned _ { Desk.judge called or reading.read_as_far_as failed _ }
+  claim after Server.freeze returned _ { Desk.judge called or reading.wait_for failed _ }
   claim after Desk.judge returned :remove(_) { Server.remove called }
   claim Server.remove.calls.size <= 1
 
   frozen = server.freeze(freeze) catch e {
-    Desk.note_freeze_result(freeze, e.has_timed_out)
+    Desk.note_freeze_result(freeze, if e.has_timed_out { :unanswered } else { none })
     return :unchecked("couldn't be frozen: {e.reason}")
   }
 
-  Desk.note_freeze_result(freeze, has_timed_out: false)
-
   // If the holder has done anything since the trace, follow that now. Trying again later would
   // never catch someone who's always busy.
-  reading.read_as_far_as(server, frozen.last_event, game.hurried) catch e {
+  is_in_time = reading.wait_for(server, frozen.last_event) catch e {
+    Desk.note_freeze_result(freeze, none)
     return :unchecked("the holder's latest moves couldn't be read: {e.operator_message()}")
   }
+
+  Desk.note_freeze_result(freeze, if is_in_time { none } else { :lagging })
 
   match Desk.judge(freeze, frozen) {
     :slipped_away => none
