@@ -1270,6 +1270,56 @@ test "by holder, a server's copies that were never reached share a row" {
   })
 }
 
+// Bob gains two copies on eu.
+fn bobs_copies() -> World {
+  var game = World {}
+  game.play("eu", gain("bob/b", 2, "ore"), copies: 2)
+  game
+}
+
+test "by holder, someone who has received copies from a server that's down is unsure" {
+  var game = bobs_copies()
+  game.play("us", gain("cy/c", 5, "ore"), copies: 5)
+  game.play("us", send("cy/c", 5, "eu"))
+  game.play("eu", receive("bob/b", 5, "ore", "us", 2))
+  with_game(game, () => {
+    set_peer("us", :down)
+    expect run_by_holder() == Summary {
+      rows: ["us ? 0 0 5 pending", "eu bob 2 0 0 unsure"],
+      is_finished: false,
+      exit_code: 1,
+    }
+
+    expect belongings("eu", "bob") == ["5 ore"]
+  })
+}
+
+test "by holder, a server that's down leaves no doubt once nothing is outstanding" {
+  with_game(bobs_copies(), () => {
+    set_peer("us", :down)
+    expect run_by_holder()
+      == Summary { rows: ["eu bob 2 0 0 clear"], is_finished: true, exit_code: 0 }
+  })
+}
+
+test "by holder, copies that went to a server that isn't listed raise doubt once units come back" {
+  var game = World {}
+  game.play("eu", gain("ann/a", 5, "ore"), copies: 5)
+  game.play("eu", send("ann/a", 3, "old"))
+  game.play("old", receive("ann/a", 3, "ore", "eu", 2))
+  game.play("old", send("ann/a", 3, "eu"))
+  (has_arrived, status) = each((true, "unsure"), (false, "clear"))
+  if has_arrived { game.play("eu", receive("bob/b", 3, "ore", "old", 2)) }
+  game.play("eu", gain("bob/b", 1, "ore"), copies: 1)
+  with_game(game, () => {
+    expect run_by_holder() == Summary {
+      rows: ["eu ann 2 0 3 pending", "eu bob 1 0 0 {status}"],
+      is_finished: false,
+      exit_code: 1,
+    }
+  })
+}
+
 test "by holder, nested equipment counts once, and an honest player has no row" {
   var game = World {}
   game.play("eu", gain("cy/a", 3, "ore"), copies: 3)
