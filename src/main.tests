@@ -1463,6 +1463,36 @@ test "--by-holder freezes and takes the same, and its table adds up the same acc
   })
 }
 
+test "whichever history is missing, nobody who has a traced unit is called clear" (seed: u64) {
+  set_time_limit(120s)
+  var rng = random.new(seed), game = World {}
+  (missed, how) = (players.servers[rng.below(3)], each("down", "impossible", "unlisted"))
+  for _ in 0..150 {
+    (server, action, copies) = players.choose(game, edit rng, may_duplicate: true) else continue
+    game.play(server, action, if how == "unlisted" and server == missed { 0 } else { copies })
+  }
+
+  with_game(game, () => {
+    match how {
+      "down" => set_peer(missed, :down)
+      "impossible" => {
+        at = rng.below(game.history(missed).size + 1)
+        Peers.world.histories.get_or_insert(missed, []).insert(at, use_up("nobody/a", 1))
+      }
+      else => {
+        others = players.servers.filter(name => name != missed)
+        write_file("servers", json.encode(Map.of(others, name => (name, peer_address(name)))))
+      }
+    }
+
+    rows = run_by_holder("--rounds 1").rows
+    for (server, slot), units in Peers.world.stacks {
+      row = rows.first_where(row => row.starts_with("{server} {slot.holder} ")) else continue
+      expect not (row.ends_with(" clear") and world.traced_among(units) > 0)
+    }
+  })
+}
+
 test "--by-holder with --json is refused before any server is asked" {
   with_game(incident(), () => {
     run = run_command("servers copies {each("--by-holder --json", "--json --dry-run --by-holder")}")
