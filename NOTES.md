@@ -2,6 +2,7 @@
 
 ## Open questions
 1. **How should copies of an item whose name has half an emoji be listed?** For now they can't be. The list of copies is read as before, so a half there is bad input, and U+FFFD in its place names another item, which contradicts the history. Such items are traced and recalled as usual if they were crafted or refined from listed copies.
+2. **Is a history that lags a missing one, under rule 15?** For now it isn't, as the ticket gives `unsure` only for histories that are unreadable, impossible or unlisted. So a `clear` player may have traced units that reached them after the last event that their server, or the sender's, showed. Those units are outstanding for whoever had them before.
 
 ## Rules that always hold
 1. **Every copy is accounted for.** Removed, consumed and outstanding copies add up exactly to the number duplicated.
@@ -18,6 +19,7 @@
 12. **`--by-holder` never changes who is frozen or what is taken.**
 13. **I'm never frozen, and never lose anything, in place of someone with another name.**
 14. **Waiting for a history never weakens the check before a removal.**
+15. **Nobody is called `clear` while a missing history could be hiding their traced units.**
 
 ## Other rules
 - A buyer isn't paid back. Traced units are taken from whoever holds them, and neither trades nor refining are undone. The report says who lost what.

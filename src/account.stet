@@ -16,13 +16,15 @@ pub type Account {
   pub readonly still_frozen: List<Freeze>,
   pub readonly server_problems: Map<Text, Text>,
   pub readonly unexplained: List<Unexplained>,
+  // Whether a history is unreadable or impossible, or units have come from one that isn't listed.
+  pub readonly lacks_a_history: Bool = false,
 }
   claim @removed.sum(line => line.copies)
       + @consumed.sum(line => line.copies)
       + @outstanding.sum(line => line.copies)
     == @duplicated
 
-pub Account is Json
+pub Account is Json { skip lacks_a_history }
 
 // Traced units that are still in the game, and where they were last seen.
 pub data Outstanding {
@@ -66,10 +68,14 @@ pub data Setbacks {
 // Whether the server gets no more freezes in its latest round, as they keep timing out.
 pub fn Setbacks.has_given_up_on(self, server: Str) -> Bool { @given_up.has(server) }
 
+pub spec fn has_complete_histories(trail: Trail, setbacks: Setbacks) -> Bool {
+  setbacks.outages.is_empty() and trail.flaws.is_empty() and not trail.has_unlisted_origin()
+}
+
 // With complete histories, it names exactly the removals that the trace couldn't explain. Otherwise
 // it names none.
 pub spec fn Account.names_the_unexplained(self, trail: Trail, setbacks: Setbacks) -> Bool {
-  if setbacks.outages.is_empty() and trail.flaws.is_empty() and not trail.has_unlisted_origin() {
+  if has_complete_histories(trail, setbacks) {
     is_permutation(@unexplained, trail.ledger.unexplained)
   } else {
     @unexplained.is_empty()
@@ -81,6 +87,7 @@ pub fn Account.of(trail: Trail, setbacks: Setbacks) -> Account {
   claim result.removed == trail.ledger.removed and result.consumed == trail.ledger.consumed
   claim result.still_frozen == setbacks.still_frozen
   claim result.names_the_unexplained(trail, setbacks)
+  claim result.lacks_a_history == not has_complete_histories(trail, setbacks)
 
   // Something is outstanding for as long as a traced unit remains, whatever it stands for.
   claim result.outstanding.is_empty() == not trail.ledger.has_traced_units()
@@ -99,6 +106,16 @@ pub fn Account.of(trail: Trail, setbacks: Setbacks) -> Account {
     }
   }
 
+  lacks_a_history =
+    not setbacks.outages.is_empty() or not trail.flaws.is_empty() or trail.has_unlisted_origin()
+
+  // A missing history can make a sound removal look unexplained, so then none is named.
+  unexplained = if lacks_a_history {
+    List<Unexplained>()
+  } else {
+    trail.ledger.unexplained.sorted_by(line => (line.server[..], line.event))
+  }
+
   Account {
     duplicated: trail.known.values().sum(each => each.copies),
     removed: trail.ledger.removed,
@@ -108,15 +125,9 @@ pub fn Account.of(trail: Trail, setbacks: Setbacks) -> Account {
       + unseen(trail.ledger),
     still_frozen: setbacks.still_frozen,
     server_problems,
-    unexplained: unexplained(trail, setbacks),
+    unexplained,
+    lacks_a_history,
   }
-}
-
-// A missing history can make a sound removal look unexplained, so then none is named.
-fn unexplained(trail: Trail, setbacks: Setbacks) -> List<Unexplained> {
-  if not setbacks.outages.is_empty() or not trail.flaws.is_empty() { return [] }
-  if trail.has_unlisted_origin() { return [] }
-  trail.ledger.unexplained.sorted_by(line => (line.server[..], line.event))
 }
 
 pub fn Account.removed_copies(self) -> Int { @removed.sum(line => line.copies) }

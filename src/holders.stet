@@ -20,6 +20,19 @@ type Rows = Map<(Text, Name?), Row>
 
 fn Row.copies(self) -> Int { @removed + @consumed + @outstanding }
 
+pub type Status = pending | unsure | clear
+
+// Units that came by way of a missing history count as honest, so then anyone may have some of
+// those that are outstanding.
+pub fn Row.status(self, account: Account) -> Status {
+  claim (result is :pending) == @is_pending
+  claim (result is :clear)
+    == (not @is_pending and (account.outstanding.is_empty() or not account.lacks_a_history))
+
+  if @is_pending { return :pending }
+  if account.lacks_a_history and not account.outstanding.is_empty() { :unsure } else { :clear }
+}
+
 spec fn adds_up(
   rows: [Row],
   removed: [Ending],

@@ -1261,12 +1261,12 @@ test "by holder, a server's copies that were never reached share a row" {
     set_peer("us", :down)
     run = run_command("servers copies --by-holder")
     expect summary_of(run) == Summary {
-      rows: ["us ? 0 0 4 pending", "eu bob 2 0 0 clear"],
+      rows: ["us ? 0 0 4 pending", "eu bob 2 0 0 unsure"],
       is_finished: false,
       exit_code: 1,
     }
 
-    expect run.stdout.contains("clear\n\nServers with problems\nserver  problem\nus ")
+    expect run.stdout.contains("unsure\n\nServers with problems\nserver  problem\nus ")
   })
 }
 
@@ -1317,6 +1317,16 @@ test "by holder, copies that went to a server that isn't listed raise doubt once
       is_finished: false,
       exit_code: 1,
     }
+  })
+}
+
+test "by holder, a server whose freezes time out raises no doubt about the others" {
+  var game = bobs_copies()
+  add_players(edit game, List.filled(3, some(each(Fault.hang, :ahead))))
+  with_game(game, () => {
+    run = run_command("servers copies --by-holder --rounds 1")
+    expect run.stdout.contains("Servers with problems")
+    expect summary_of(run).rows[0] == "eu bob 2 0 0 clear"
   })
 }
 
@@ -1403,7 +1413,7 @@ test "by holder, an empty list has no table" {
 }
 
 // The table's rows, added up by hand from the account's lines.
-fn rows_by_hand(account: Account) -> List<Text> {
+fn rows_by_hand(account: Account, has_server_down: Bool) -> List<Text> {
   var rows = List<(Int, Text)>()
   for server in players.servers.sorted() {
     for holder in ["ann", "bob", "cy", "?"].map(names.of) {
@@ -1419,7 +1429,8 @@ fn rows_by_hand(account: Account) -> List<Text> {
       ]
       if sums.sum() == 0 and left.is_empty() { continue }
 
-      status = if left.is_empty() { "clear" } else { "pending" }
+      is_unsure = has_server_down and not account.outstanding.is_empty()
+      status = if not left.is_empty() { "pending" } else if is_unsure { "unsure" } else { "clear" }
       rows.push((sums.sum(), "{server} {holder} {sums[0]} {sums[1]} {sums[2]} {status}"))
     }
   }
@@ -1441,7 +1452,8 @@ test "--by-holder freezes and takes the same, and its table adds up the same acc
   game = players.played_world(seed, 60)
   with_game(game, () => {
     var rng = random.new(seed ^ 1)
-    if rng.below(3) == 0 {
+    has_server_down = rng.below(3) == 0
+    if has_server_down {
       set_peer(players.servers[rng.below(3)], :down, optional: true)
     }
 
@@ -1454,7 +1466,7 @@ test "--by-holder freezes and takes the same, and its table adds up the same acc
     Peers.asked.clear()
     is_finished = account.outstanding.is_empty()
     expect run_by_holder(options) == Summary {
-      rows: rows_by_hand(account),
+      rows: rows_by_hand(account, has_server_down),
       is_finished,
       exit_code: if is_finished { 0 } else { 1 },
     }

@@ -1,5 +1,5 @@
 // All that a run's tasks share.
-import ./account { Account, Setbacks, Timeout, Visit }
+import ./account { Account, Setbacks, Timeout, Visit, has_complete_histories }
 import ./game { Freeze, FrozenInventory }
 import ./history { Action, Page }
 import ./ledger { Holder, KnownCopies, duplicated }
@@ -255,6 +255,7 @@ fn Progress.account(self) -> Account {
   claim result.removed == @trail.ledger.removed and result.consumed == @trail.ledger.consumed
   claim result.still_frozen == @setbacks.still_frozen
   claim result.names_the_unexplained(@trail, @setbacks)
+  claim result.lacks_a_history == not has_complete_histories(@trail, @setbacks)
   claim result.outstanding.is_empty() == not @trail.ledger.has_traced_units()
 
   Account.of(@trail, @setbacks)

@@ -14,7 +14,7 @@ pub fn by_holder(account: Account) -> Text {
     + section(
       "By holder",
       ["server", "holder", "removed", "consumed", "outstanding", "status"],
-      holders.rows(account).map(holder_row),
+      holders.rows(account).map(sums => holder_row(sums, account)),
     )
     + warnings(account)
     + verdict(account)
@@ -108,14 +108,14 @@ fn ending_row(ending: Ending) -> List<Text> {
   cells
 }
 
-fn holder_row(sums: holders.Row) -> List<Text> {
+fn holder_row(sums: holders.Row, account: Account) -> List<Text> {
   row([
     sums.server,
     sums.holder?.shown() else "?",
     "{sums.removed}",
     "{sums.consumed}",
     "{sums.outstanding}",
-    if sums.is_pending { "pending" } else { "clear" },
+    sums.status(account).name,
   ])
 }
 
