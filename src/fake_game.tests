@@ -49,6 +49,8 @@ pub shared type FakeGame {
   pub delayed: List<(Text, Moment)> = [],
   // A bystander finds something just before each freeze, which gives that as its `last_event`.
   pub is_busy: Bool = false,
+  // Each page ends with this many spaces.
+  pub padding: Int = 0,
   // The players get a few turns before each request, until these run out.
   pub turns_left: Int = 0,
   pub rng: random.Rng = random.new(1),
@@ -105,7 +107,7 @@ fn FakeGame.history(self, server: Str, after: Int, now: Moment) -> FakeResponse 
   shown = min(limit, (@world.histories.get(server)?.size else 0) - hidden)
   actions = copy @world.history(server).first_items(shown)
   page = events.page(server, actions[after..].first_items(page_size), after)
-  FakeResponse { body: json.encode(Page { ..page, head: actions.size }) }
+  FakeResponse { body: json.encode(Page { ..page, head: actions.size }) + " ".repeat(@padding) }
 }
 
 fn FakeGame.is_in_force(self, id: Str, now: Moment) -> Bool {

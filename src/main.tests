@@ -274,6 +274,19 @@ test "a visit ends with its freeze, however much history is left to read" {
   })
 }
 
+// Gives eu's pages about this size, and has each arrive bit by bit over that time.
+fn slow_down_pages(bytes: Int, send_duration: Duration) {
+  Peers.padding = bytes
+  scenarios.set_peer_behavior("eu", scenarios.Behavior { path: "/history", send_duration })
+}
+
+test "a large page is read to its end over a slow link" {
+  with_game(one_holder(), () => {
+    slow_down_pages(1_500_000, 15s)
+    expect run_recall("--rounds 1").totals() == (6, 0, 0)
+  })
+}
+
 test "someone who's been seen to pass their copies on isn't frozen" {
   var game = one_holder()
   game.play("eu", gain("bob/b", 3, "ore"), copies: 3)
