@@ -287,6 +287,48 @@ test "a large page is read to its end over a slow link" {
   })
 }
 
+type Kilobytes = Int where 0 <= it <= 600
+type Seconds = Int where 1 <= it <= 90
+
+test "a page is read just if it takes under 10 s, or 100 KB come in each" (
+  size: Kilobytes,
+  time: Seconds,
+) {
+  set_time_limit(120s)
+  with_game(one_holder(), () => {
+    slow_down_pages(1000 * size, 1s * time)
+    began = Clock.now()
+    problems = run_recall("--dry-run").server_problems
+
+    // The fake sends a page in steps, so a pace that's near the limit may go either way.
+    if time < 10 or size >= 12 * time { expect problems.is_empty() }
+    if time > 10 and size < 10 * time {
+      expect problems["eu"].ends_with("the call's timeout (10 s by default) ran out")
+      expect 30s <= Clock.now() - began < 31s
+    }
+  })
+}
+
+test "a frozen player doesn't wait for a slow page" {
+  Peers.dodges = [gain("ann/g", 1, "gem")]
+  with_game(one_holder(), () => {
+    slow_down_pages(1_500_000, 15s)
+    expect run_recall("--rounds 1").totals() == (0, 0, 6)
+    expect Peers.held_for.size == 1 and 6s <= Peers.held_for[0] < 7s
+  })
+}
+
+test "a signal gets a report while a slow page is arriving, before or after a round" {
+  with_game(one_holder(), () => {
+    slow_down_pages(1_500_000, 100s)
+    process = start_command("servers copies --json")
+    _ = tasks.sleep(each(15s, 115s))
+    process.signal(:int)
+    expect process.wait_for_exit(11s) == 130 and is_everyone_released()
+    expect json.decode<Account>(process.stdout()).server_problems.keys() == ["eu"]
+  })
+}
+
 test "someone who's been seen to pass their copies on isn't frozen" {
   var game = one_holder()
   game.play("eu", gain("bob/b", 3, "ore"), copies: 3)
