@@ -1,5 +1,6 @@
 // Calls to one game server, as PROTOCOL.md describes them. Each is safe to repeat.
 import json { Json }
+import tasks
 import web
 import ./history { Action, Page }
 import ./lots { Amount }
@@ -10,7 +11,17 @@ import ./removal { Stack }
 pub const freeze_limit = 10s
 
 // The time limit for one attempt at a call that a frozen player is waiting for.
-pub const hurried = 2s
+const hurried = 2s
+
+// Any other attempt at a page goes on for as long as this many more bytes come within each period.
+const min_progress = 100_000
+const progress_period = 10s
+
+const retry = web.Retry {
+  max_attempts: 3,
+  statuses: [429, 500, 502, 503, 504],
+  keep_last_response: true,
+}
 
 pub type Server { pub readonly name: Text, api: web.Client }
 
@@ -24,20 +35,57 @@ pub data FreezeFailure { reason: Text, has_timed_out: Bool }
 
 pub fn Server.new(name: Str, url: Url) -> Server {
   auth = web.bearer_from_env("RECALL_TOKEN", url)
-  retry = web.Retry {
-    max_attempts: 3,
-    statuses: [429, 500, 502, 503, 504],
-    keep_last_response: true,
-  }
-
   Server { name, api: web.Client { site: web.site(url), auth, retry, timeout: hurried } }
 }
 
-pub fn Server.history(self, after: Int, timeout: Duration) -> Page {
-  @api.request("/history?after={after}", web.Request {
-    timeout,
-    decompress: true,
-  }).parse_json<Page>()
+// Repeats an attempt of our own as the client would repeat one of its. That includes a 429 or a 503
+// whose body is unusable, which `with_retries` would otherwise give up on.
+fn retrying(request: web.Request, attempt: fn() -> web.SendResult) -> web.SendResult {
+  web.with_retries(request, web.Retry { ..retry, retry_truncated: true }, () => match attempt() {
+    :truncated(status, _) | :too_large(status, _) if status is 429 | 503 =>
+      :response(web.Response { status })
+    outcome => outcome
+  })
+}
+
+// A read is `hurried` if a frozen player is waiting for it.
+pub type Pace = hurried | patient
+
+pub fn Server.history(self, after: Int, pace: Pace) -> Page {
+  path: Url = "/history?after={after}"
+  request = web.Request { decompress: true }
+  outcome = match pace {
+    :hurried => @api.send(path, request)
+    :patient => retrying(request, () => @get_patiently(path, request))
+  }
+
+  outcome.require_success(request).parse_json<Page>()
+}
+
+// Makes one attempt, which has no time limit while the response keeps coming.
+fn Server.get_patiently(self, path: Url, request: web.Request) -> web.SendResult {
+  var deadline = Clock.monotonic() + progress_period
+  api = web.Client { ..@api, retry: none, timeout: progress_period }
+  var call = tasks.limit_waits(progress_period, () => api.open(path, request)) catch failure {
+    return failure
+  }
+
+  var body = List<u8>(), piece = List<u8>(), needed = min_progress
+  loop {
+    has_more = tasks.limit_waits(
+      deadline - Clock.monotonic(),
+      () => call.next(edit piece),
+    ) catch failure {
+      is_late = Clock.monotonic() >= deadline
+      return if is_late { :truncated(call.response.status, :timed_out) } else { failure }
+    }
+
+    if not has_more { return :response(web.Response { ..call.response, body }) }
+    body.extend(piece)
+    if body.size >= needed {
+      (deadline, needed) = (Clock.monotonic() + progress_period, body.size + min_progress)
+    }
+  }
 }
 
 pub fn Server.freeze(self, freeze: Freeze) -> FrozenInventory {

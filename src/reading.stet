@@ -1,10 +1,7 @@
 // Reads the servers' histories.
 import tasks
-import ./game { Server }
+import ./game { Pace, Server }
 import ./progress { Desk }
-
-// The time limit for one attempt at a page, when no frozen player is waiting for it.
-const unhurried = 10s
 
 // How long a frozen player waits for a history that lags, and how often it's asked meanwhile.
 const max_lag = 2s
@@ -19,7 +16,7 @@ pub fn survey(servers: [Server]) {
 // Reads as far as the history reached when this was called, since a busy server's never ends.
 // Returns false if it couldn't be read.
 pub fn catch_up(server: Server) -> Bool {
-  read_as_far_as(server, read_page(server, unhurried), unhurried) catch _ { return false }
+  read_as_far_as(server, read_page(server, :patient), :patient) catch _ { return false }
   Desk.note_caught_up(server.name)
   true
 }
@@ -29,7 +26,7 @@ pub fn catch_up(server: Server) -> Bool {
 pub fn wait_for(server: Server, event: Int) -> Bool {
   deadline = Clock.monotonic() + max_lag
   loop {
-    read_as_far_as(server, event, game.hurried)
+    read_as_far_as(server, event, :hurried)
     if Desk.events_read(server.name) >= event or Desk.is_flawed(server.name) { return true }
 
     left = deadline - Clock.monotonic()
@@ -38,19 +35,19 @@ pub fn wait_for(server: Server, event: Int) -> Bool {
 }
 
 // Stops short if the history is flawed, or ends before that event.
-fn read_as_far_as(server: Server, event: Int, timeout: Duration) {
+fn read_as_far_as(server: Server, event: Int, pace: Pace) {
   while Desk.events_read(server.name) < event and not Desk.is_flawed(server.name) {
-    if read_page(server, timeout) < event { return }
+    if read_page(server, pace) < event { return }
   }
 }
 
 // Returns the number of the server's latest event.
-fn read_page(server: Server, timeout: Duration) -> Int {
+fn read_page(server: Server, pace: Pace) -> Int {
   // Whoever wanted the page, the whole run learns that the history couldn't be read.
   claim if fails { Desk.note_outage(server.name, _) called }
 
   after = Desk.events_read(server.name)
-  page = server.history(after, timeout) catch e {
+  page = server.history(after, pace) catch e {
     Desk.note_outage(server.name, e.operator_message())
     fail e
   }
