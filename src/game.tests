@@ -15,3 +15,21 @@ test "a page is asked for again after a broken answer" {
 
   with Http = edit http { expect test_server().history(7, :patient).head == 7 }
 }
+
+// Whether a freeze whose tries end like this counts as timed out.
+fn has_timed_out(tries: [web.SendResult]) -> Bool {
+  server = test_server()
+  var http = web.FakeHttp { replies: copy tries }
+  with Http = edit http {
+    _ = server.freeze(Freeze { server: "eu", holder: "ann", id: "f" }) catch failure {
+      expect Http.replies.is_empty()
+      return failure.has_timed_out
+    }
+  }
+
+  panic("none of these tries succeeds")
+}
+
+test "a freeze has timed out if its first try waited in vain, and its last couldn't connect" {
+  expect has_timed_out([:timed_out, :not_sent(:timed_out), :not_sent(:timed_out)])
+}
