@@ -33,3 +33,22 @@ fn has_timed_out(tries: [web.SendResult]) -> Bool {
 test "a freeze has timed out if its first try waited in vain, and its last couldn't connect" {
   expect has_timed_out([:timed_out, :not_sent(:timed_out), :not_sent(:timed_out)])
 }
+
+test "whatever its other tries did, a freeze has timed out just if the last ran out of time" {
+  waits: List<web.SendResult> = [:timed_out, :not_sent(:timed_out)]
+  others: List<web.SendResult> = [
+    :not_sent(:refused(:not_listening)),
+    :lost(:no_response),
+    web.reply(429),
+    web.reply(500),
+    web.reply(504),
+  ]
+
+  // These aren't followed by another try.
+  late_ends: List<web.SendResult> = [:truncated(200, :timed_out), :truncated(200, :stalled)]
+  other_ends: List<web.SendResult> = [:truncated(200, :ended_early), web.reply(409)]
+
+  earlier = [each(waits + others), each(waits + others)]
+  for last in waits + late_ends { expect has_timed_out(earlier + [last]) }
+  for last in others + other_ends { expect not has_timed_out(earlier + [last]) }
+}
