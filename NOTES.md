@@ -35,7 +35,7 @@
 - If two histories disagree about a transfer, it's the one with the arrival that counts as impossible. If real transfers wait for each other in a circle, one server in that circle is blamed, as there's no telling which is wrong.
 - After a release fails, that server gets no more freezes in that round. The release is tried again at the start of each later round, and before the command stops. So freezes there only resume once all of its releases are confirmed.
 - A page's 10 seconds start again each time that another 100,000 bytes of it have come, counted once any gzip is undone.
-- A freeze has timed out if the last of its tries ran out of time, even partway through the answer. A status such as 504 is an answer. A connection that's refused or broken isn't a timeout, and starts the count again, as an answer does.
+- A freeze has timed out if the last of its tries ran out of time, whether connecting, waiting or partway through the answer. The earlier tries don't matter. A status such as 504 is an answer. A connection that's refused or broken isn't a timeout, and starts the count again, as an answer does.
 - A history's 2 seconds run from the freeze's answer, and it's asked every 100 ms. It has reached `last_event` once its `head` has, even if the pages take longer to read, and a read that's under way after 2 seconds may finish. A read that fails isn't lag: the history is unreadable, and the count of timeouts starts again.
 - A holder whose removal isn't in a lagging history by the next round may be frozen again, and nothing more is taken.
 - A round that's been given up stays so, and for the same reason, whatever comes of the freezes that were under way.

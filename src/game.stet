@@ -93,8 +93,16 @@ pub fn Server.freeze(self, freeze: Freeze) -> FrozenInventory {
 
   body = json.encode(FreezeRequest { holder: freeze.holder, seconds: freeze_limit.seconds() })
   request = web.Request { method: "PUT", body: :json(body) }
-  outcome = @api.send("/freezes/{freeze.id}", request)
-  has_timed_out = is_timeout(outcome)
+
+  // The call's result speaks for all of its tries, so it may not say how the last one ended.
+  api = web.Client { ..@api, retry: none }
+  var has_timed_out = false
+  outcome = retrying(request, () => {
+    attempt = api.send("/freezes/{freeze.id}", request)
+    has_timed_out = is_timeout(attempt)
+    attempt
+  })
+
   outcome.require_success(request).parse_json<FrozenInventory>() catch e {
     fail FreezeFailure { reason: e.operator_message(), has_timed_out }
   }
