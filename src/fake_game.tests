@@ -14,9 +14,20 @@ const page_size = 4
 
 pub data Lease { server: Text, holder: Name, ends: Moment, has_removed: Bool = false }
 
-// What a server does in place of a sound freeze. With `ahead`, it gives a `last_event` that its
-// history never reaches.
-pub type Fault = hang | ahead | status(Int)
+// What a server does in place of a sound freeze.
+pub type Fault =
+  | hang         // It never answers.
+  | disconnect   // It closes the connection at once, with no answer.
+  | status(Int)  // It refuses, with this status.
+  | ahead        // It freezes the holder, but gives a `last_event` that its history never reaches.
+
+// How a history falls behind its game, as a replica would.
+pub type Holdback =
+  | stuck_at(Int)  // It shows no more than this many events.
+  | lag(Duration)  // It shows each event of the run only this long after it happened.
+
+// A `FakeResponse` with this status ends the call without a response.
+const no_response = 0
 
 pub shared type FakeGame {
   pub world: World = World {},
@@ -39,14 +50,10 @@ pub shared type FakeGame {
   pub dodges: List<history.Action> = [],
   // The same, but these only go into the history, and never really happen.
   pub false_entries: List<history.Action> = [],
-  // A history shows no more than this many events, as a replica that has fallen behind would.
-  pub events_shown: Int = Int.max_value(),
-  // The same, for just one server's history.
-  pub events_shown_by: Map<Text, Int> = Map(),
-  // A history shows each event of the run only this long after it happened.
-  pub lag: Duration = 0s,
-  // The server of each such event, and when it's shown.
-  pub delayed: List<(Text, Moment)> = [],
+  // These servers' histories are behind.
+  pub holdbacks: Map<Text, Holdback> = Map(),
+  // The server of each event of the run, and when it happened.
+  pub played_at: List<(Text, Moment)> = [],
   // A bystander finds something just before each freeze, which gives that as its `last_event`.
   pub is_busy: Bool = false,
   // Each page ends with this many spaces.
@@ -91,7 +98,7 @@ pub FakeGame is Peers {
 
 fn FakeGame.play(edit self, server: Str, action: history.Action, now: Moment) {
   @world.play(server, action)
-  if @lag > 0s { @delayed.push((server, now + @lag)) }
+  @played_at.push((server, now))
 }
 
 fn FakeGame.take_turn(edit self, now: Moment) {
@@ -101,11 +108,17 @@ fn FakeGame.take_turn(edit self, now: Moment) {
   if not holders_in(action).any(holder => frozen.has(holder)) { @play(server, action, now) }
 }
 
+fn FakeGame.events_shown(self, server: Str, now: Moment) -> Int {
+  all = @world.histories.get(server)?.size else 0
+  match @holdbacks.get(server) {
+    none => all
+    some(:stuck_at(limit)) => min(limit, all)
+    some(:lag(lag)) => all - @played_at.count(((home, at)) => home == server and at + lag > now)
+  }
+}
+
 fn FakeGame.history(self, server: Str, after: Int, now: Moment) -> FakeResponse {
-  hidden = @delayed.count(((home, due)) => home == server and due > now)
-  limit = @events_shown_by.get(server) else @events_shown
-  shown = min(limit, (@world.histories.get(server)?.size else 0) - hidden)
-  actions = copy @world.history(server).first_items(shown)
+  actions = copy @world.history(server).first_items(@events_shown(server, now))
   page = events.page(server, actions[after..].first_items(page_size), after)
   FakeResponse { body: json.encode(Page { ..page, head: actions.size }) + " ".repeat(@padding) }
 }
@@ -127,7 +140,8 @@ fn FakeGame.freeze(edit self, id: Str, request: PeerRequest) -> FakeResponse {
   expect asked.seconds <= 10  // README.md promises this, even if the command is killed.
   @asked[id] = asked.holder
   match @faults.get(asked.holder) {
-    some(:hang) => return FakeResponse { status: 0, delay_ms: 1h.ms() }
+    some(:hang) => return FakeResponse { status: no_response, delay_ms: 1h.ms() }
+    some(:disconnect) => return FakeResponse { status: no_response }
     some(:status(status)) => return FakeResponse { status }
     some(:ahead) | none => {}
   }

@@ -214,7 +214,7 @@ fn swapped() -> World {
 }
 
 test "nothing is taken while the history is behind the inventory, even if the stacks match" {
-  Peers.events_shown = 1
+  Peers.holdbacks["eu"] = :stuck_at(1)
   with_game(swapped(), () => {
     account = run_recall()
     expect account.totals() == (0, 0, 6) and belongings("eu", "ann") == ["10 ore"]
@@ -479,7 +479,7 @@ test "a transfer that's only seen to arrive neither hides a removal nor raises a
   game.play("us", gain("cy/c", 4, "star"), copies: 4)
 
   // These come after the last read of us, and the removal is another run's.
-  Peers.events_shown_by["us"] = 1
+  Peers.holdbacks["us"] = :stuck_at(1)
   game.play("us", send("cy/c", 4, "eu"))
   game.play("eu", receive("bob/b", 4, "star", "us", 2))
   game.play("eu", events.remove("bob/b", 4))
@@ -774,7 +774,7 @@ test "the report says that a removal was sent, if an impossible event comes befo
 }
 
 test "the report says that a removal was sent, while the history lags behind it" {
-  Peers.events_shown = 1
+  Peers.holdbacks["eu"] = :stuck_at(1)
   with_game(one_holder(), () => {
     account = run_recall("--rounds {each(1, 3)}")
     expect account.totals() == (0, 0, 6) and belongings("eu", "ann") == ["4 ore"]
@@ -850,7 +850,8 @@ test "a server whose freezes hang doesn't hold up the chase on another" {
 
 test "a server that refuses every freeze has all its holders tried in each round" {
   var game = World {}
-  add_players(edit game, List.filled(80, some(Fault.status(each(404, 408, 504, 0)))))
+  refusal: Fault = each(:status(404), :status(408), :status(504), :disconnect)
+  add_players(edit game, List.filled(80, some(refusal)))
   with_game(game, () => {
     expect run_recall("--rounds 2").server_problems.is_empty()
     expect Peers.asked.size == 160 and is_every_freeze_released()
@@ -901,7 +902,8 @@ test "unanswered freezes are still reported when the releases fail too" {
 fn lagging_by(lag: Duration) -> World {
   var game = World {}
   add_players(edit game, List.filled(50, none))
-  (Peers.lag, Peers.is_busy) = (lag, true)
+  Peers.holdbacks["us"] = :lag(lag)
+  Peers.is_busy = true
   game
 }
 
@@ -923,7 +925,7 @@ test "a history that's too far behind gets three short freezes, and is reported"
 }
 
 test "a holder who moved while the history lagged loses only what's still there" {
-  Peers.lag = 1s
+  Peers.holdbacks["eu"] = :lag(1s)
   Peers.dodges = [move("ann/a", 7, "bob/b")]
   with_game(one_holder(), () => {
     _ = run_recall("--rounds 1")
@@ -956,15 +958,16 @@ test "whatever the lag, a freeze is short, and up to 2 s of it keeps no copy in 
   set_time_limit(120s)
   with_game(players.played_world(seed, 40), () => {
     Peers.rng = random.new(seed ^ 1)
-    (Peers.lag, Peers.is_busy) = (1ms * Peers.rng.below(3000), Peers.rng.below(2) == 0)
-    Peers.turns_left = 60
+    lag = 1ms * Peers.rng.below(3000)
+    for server in players.servers { Peers.holdbacks[server] = :lag(lag) }
+    (Peers.is_busy, Peers.turns_left) = (Peers.rng.below(2) == 0, 60)
     _ = run_recall("--rounds 2")
 
     Peers.turns_left = 0
-    _ = tasks.sleep(Peers.lag)
+    _ = tasks.sleep(lag)
     account = run_recall("--rounds 2")
     expect is_everyone_released() and Peers.held_for.all(time => time < 2500ms)
-    if Peers.lag <= 2s {
+    if lag <= 2s {
       expect Peers.world.stacks.all((_, units) => world.traced_among(units) == 0)
       expect account.server_problems.is_empty()
     }
@@ -1176,7 +1179,9 @@ test "whatever the histories fail to show, the report tells of every removal" (s
   with_game(players.played_world(seed, 40), () => {
     Peers.rng = random.new(seed ^ 1)
     longest = Peers.world.histories.values().map(actions => actions.size).max() else 0
-    (Peers.events_shown, Peers.turns_left) = (longest + Peers.rng.below(5), Peers.rng.below(40))
+    shown = longest + Peers.rng.below(5)
+    for server in players.servers { Peers.holdbacks[server] = :stuck_at(shown) }
+    Peers.turns_left = Peers.rng.below(40)
     percent = 30 * Peers.rng.below(2)
     for server in players.servers { set_peer(server, :flaky(percent), optional: true) }
     account = run_recall("--rounds {1 + Peers.rng.below(3)}")
