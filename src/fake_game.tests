@@ -3,7 +3,7 @@ import json
 import random
 import server/scenarios { FakeResponse, PeerRequest, Peers }
 import ./events
-import ./game { FreezeRequest, FrozenInventory, RemovalRequest }
+import ./game { Freeze, FreezeRequest, FrozenInventory, RemovalRequest }
 import ./history { Page }
 import ./names { Name }
 import ./players
@@ -33,8 +33,8 @@ pub shared type FakeGame {
   pub world: World = World {},
   pub leases: Map<Text, Lease> = Map(),
   pub released: Set<Text> = Set(),
-  // The holder of every freeze that was asked for, by its id, whatever came of it.
-  pub asked: Map<Text, Name> = Map(),
+  // Every freeze that was asked for, whatever came of it.
+  pub asked: List<Freeze> = [],
   // These holders' freezes never work.
   pub faults: Map<Name, Fault> = Map(),
   // These holders' freezes work, but each answer takes this long.
@@ -138,7 +138,7 @@ fn FakeGame.frozen_on(self, server: Str, now: Moment) -> List<Name> {
 fn FakeGame.freeze(edit self, id: Str, request: PeerRequest) -> FakeResponse {
   asked = json.try_decode<FreezeRequest>(request.body) else panic("a freeze is well formed")
   expect asked.seconds <= 10  // README.md promises this, even if the command is killed.
-  @asked[id] = asked.holder
+  @asked.push_unique(Freeze { server: request.peer, holder: asked.holder, id })
   match @faults.get(asked.holder) {
     some(:hang) => return FakeResponse { status: no_response, delay_ms: 1h.ms() }
     some(:disconnect) => return FakeResponse { status: no_response }

@@ -126,7 +126,10 @@ fn belongings(server: Str, holder: Name) -> List<Text> {
     .sorted()
 }
 
-fn is_everyone_released() -> Bool { Peers.leases.all((id, _) => Peers.released.has(id)) }
+// Whether every freeze that was asked for has been released, even one that never took effect.
+fn is_everyone_released(except: [Freeze] = []) -> Bool {
+  Peers.asked.all(freeze => Peers.released.has(freeze.id) or except.has(freeze))
+}
 
 test "the copies are removed, and honest units are kept or returned" {
   with_game(incident(), () => {
@@ -141,14 +144,21 @@ test "the copies are removed, and honest units are kept or returned" {
   })
 }
 
-fn crowd() -> World {
+fn player(number: Int) -> Name { names.of("player{number}") }
+
+// Each of these many players has one copy, and their freezes have the fault, if there is one.
+fn crowd(server: Str, size: Int, fault: Fault? = none) -> World {
   var game = World {}
-  for i in 0..7 { game.play("eu", gain("player{i}/a", 1, "ore"), copies: 1) }
+  for i in 0..size {
+    game.play(server, gain("{player(i)}/a", 1, "ore"), copies: 1)
+    if fault is some(kind) { Peers.faults[player(i)] = kind }
+  }
+
   game
 }
 
 test "holders are visited together, up to the limit" {
-  with_game(crowd(), () => {
+  with_game(crowd("eu", 7), () => {
     set_peer("eu", :slow(100ms))
     expect run_recall("--at-once 3").totals() == (7, 0, 0) and Peers.most_frozen == 3
   })
@@ -235,7 +245,7 @@ test "nothing is taken from a holder whose latest move is impossible" {
 
 test "nobody else is frozen once a visit finds the history impossible" {
   Peers.false_entries = [use_up("player0/a", 2)]
-  with_game(crowd(), () => {
+  with_game(crowd("eu", 7), () => {
     expect run_recall("--at-once 1").totals() == (0, 0, 7) and Peers.leases.size == 1
   })
 }
@@ -248,7 +258,7 @@ fn keep_crowd_busy() {
 test "nobody else is frozen once a visit finds that the history can't be read" {
   keep_crowd_busy()
   Peers.failing_reads = 1000
-  with_game(crowd(), () => {
+  with_game(crowd("eu", 7), () => {
     expect run_recall("--at-once 1").totals() == (0, 0, 7) and Peers.leases.size == 1
   })
 }
@@ -256,7 +266,7 @@ test "nobody else is frozen once a visit finds that the history can't be read" {
 test "the round carries on if the history can be read again" {
   keep_crowd_busy()
   Peers.failing_reads = 3  // These are all the tries of the first visit.
-  with_game(crowd(), () => {
+  with_game(crowd("eu", 7), () => {
     expect run_recall("--rounds 1 --at-once 1").totals() == (6, 0, 1) and is_everyone_released()
   })
 }
@@ -685,17 +695,6 @@ test "while players keep playing, the account matches what really happened" (see
   })
 }
 
-fn is_everyone_released_or_named(account: Account) -> Bool {
-  is_everyone_released_or_among(account.still_frozen)
-}
-
-fn is_everyone_released_or_among(named: [Freeze]) -> Bool {
-  Peers.leases.all(
-    (id, lease) => Peers.released.has(id)
-      or named.has(Freeze { server: lease.server, holder: lease.holder, id })
-  )
-}
-
 test "a release that fails is tried again before the command stops" {
   Peers.failing_releases = 3
   with_game(one_holder(), () => { expect run_recall().is_settled() and is_everyone_released() })
@@ -703,10 +702,10 @@ test "a release that fails is tried again before the command stops" {
 
 test "a server that won't release gets no more freezes that round, and the frozen are named" {
   Peers.failing_releases = 1000
-  with_game(crowd(), () => {
+  with_game(crowd("eu", 7), () => {
     account = run_recall("--rounds 1 --at-once 2")
     expect account.still_frozen.map(freeze => freeze.holder) == ["player0", "player1"]
-    expect Peers.leases.size == 2 and is_everyone_released_or_named(account)
+    expect Peers.leases.size == 2 and is_everyone_released(except: account.still_frozen)
   })
 }
 
@@ -721,10 +720,10 @@ test "the command doesn't succeed while anyone may be frozen, even with every co
 
 test "a server gets no more freezes in later rounds while it still won't release" {
   Peers.failing_releases = 1000
-  with_game(crowd(), () => {
+  with_game(crowd("eu", 7), () => {
     account = run_recall("--at-once 2")
     expect account.totals() == (2, 0, 5) and Peers.leases.size == 2
-    expect is_everyone_released_or_named(account)
+    expect is_everyone_released(except: account.still_frozen)
   })
 }
 
@@ -741,7 +740,7 @@ test "a holder who still has copies isn't frozen again until their release is co
 
 test "the recall carries on once a failed release goes through" {
   Peers.failing_releases = 6  // Each try makes three requests, so this lasts for two rounds.
-  with_game(crowd(), () => {
+  with_game(crowd("eu", 7), () => {
     expect run_recall("--rounds 3 --at-once 1").is_settled() and is_everyone_released()
   })
 }
@@ -817,22 +816,9 @@ test "a holder who's under someone else's freeze is recalled once it ends" {
   })
 }
 
-fn player(number: Int) -> Name { names.of("player{number}") }
-
-// Gives each of these many players on us a copy, and their freezes the fault, if there is one.
-fn add_players(edit game: World, faults: [Fault?]) {
-  for i, fault in faults {
-    game.play("us", gain("player{i}/a", 1, "ore"), copies: 1)
-    if fault is some(kind) { Peers.faults[player(i)] = kind }
-  }
-}
-
-fn is_every_freeze_released() -> Bool { Peers.asked.all((id, _) => Peers.released.has(id)) }
-
 test "a server whose freezes hang doesn't hold up the chase on another" {
-  var game = World {}
+  var game = crowd("us", 80, :hang)
   game.play("eu", gain("ann/a", 4, "ore"), copies: 4)
-  add_players(edit game, List.filled(80, some(Fault.hang)))
   Peers.dodges = [move("ann/a", 4, "bob/b")]
   with_game(game, () => {
     (account, _) = tasks.all(
@@ -841,41 +827,39 @@ test "a server whose freezes hang doesn't hold up the chase on another" {
         expect scenarios.becomes_true(30s, () => Peers.world.removed == 4)
       },
     )
-    tried = Peers.asked.values().filter(holder => holder.shown().starts_with("player"))
-    expect tried.size <= 20 and Set.of(tried).size == tried.size and is_every_freeze_released()
+    tried = Peers.asked
+      .map(freeze => freeze.holder)
+      .filter(holder => holder.shown().starts_with("player"))
+    expect tried.size <= 20 and Set.of(tried).size == tried.size and is_everyone_released()
     expect account.totals() == (4, 0, 80) and account.still_frozen.is_empty()
     expect account.server_problems == Map.of_pairs([("us", "its freezes aren't being answered")])
   })
 }
 
 test "a server that refuses every freeze has all its holders tried in each round" {
-  var game = World {}
   refusal: Fault = each(:status(404), :status(408), :status(504), :disconnect)
-  add_players(edit game, List.filled(80, some(refusal)))
-  with_game(game, () => {
+  with_game(crowd("us", 80, refusal), () => {
     expect run_recall("--rounds 2").server_problems.is_empty()
-    expect Peers.asked.size == 160 and is_every_freeze_released()
+    expect Peers.asked.size == 160 and is_everyone_released()
   })
 }
 
 test "a freeze that's under way when the round is given up finishes, and doesn't revive it" {
-  var game = World {}
-  add_players(edit game, List.filled(3, some(Fault.hang)) + List.filled(20, none))
+  for i in 0..3 { Peers.faults[player(i)] = :hang }
   for i in 3..23 { Peers.delays[player(i)] = 1800ms }
-  with_game(game, () => {
+  with_game(crowd("us", 23), () => {
     // The three time out during the fourth of the slow visits, and the first two may each be
     // followed by another.
     account = run_recall("--rounds 1 --at-once 4")
     expect 4 <= account.removed_copies() <= 6 and Peers.asked.size == 3 + account.removed_copies()
-    expect is_every_freeze_released() and account.server_problems.has("us")
+    expect is_everyone_released() and account.server_problems.has("us")
     expect account.outstanding.last()?.reason == "not yet recalled"
   })
 }
 
 test "a server whose freezes come back has no problem in the report" {
-  var game = World {}
-  add_players(edit game, List.filled(3, some(Fault.hang)) + [some(Fault.status(404))])
-  with_game(game, () => {
+  with_game(crowd("us", 4, :hang), () => {
+    Peers.faults[player(3)] = :status(404)
     (account, _) = tasks.all(
       () => run_recall("--rounds 2 --at-once 1"),
       () => {
@@ -888,10 +872,8 @@ test "a server whose freezes come back has no problem in the report" {
 }
 
 test "unanswered freezes are still reported when the releases fail too" {
-  var game = World {}
-  add_players(edit game, List.filled(8, some(Fault.hang)))
   Peers.failing_releases = 1000
-  with_game(game, () => {
+  with_game(crowd("us", 8, :hang), () => {
     account = run_recall("--rounds 2")
     expect account.still_frozen.size == 8 and Peers.asked.size == 8
     expect account.server_problems.has("us")
@@ -900,11 +882,9 @@ test "unanswered freezes are still reported when the releases fail too" {
 
 // Fifty players on a busy server have a copy each, which its history shows.
 fn lagging_by(lag: Duration) -> World {
-  var game = World {}
-  add_players(edit game, List.filled(50, none))
   Peers.holdbacks["us"] = :lag(lag)
   Peers.is_busy = true
-  game
+  crowd("us", 50)
 }
 
 test "a busy server's copies are removed though its history lags" {
@@ -920,7 +900,7 @@ test "a history that's too far behind gets three short freezes, and is reported"
     account = run_recall("--at-once 1 --rounds 1")
     expect account.server_problems == Map.of_pairs([("us", "its history lags")])
     expect Peers.held_for.size == 3 and Peers.held_for.all(time => 2s <= time < 2100ms)
-    expect Peers.world.removed == 0 and is_every_freeze_released()
+    expect Peers.world.removed == 0 and is_everyone_released()
   })
 }
 
@@ -948,7 +928,7 @@ test "a signal ends the wait for a history, and isn't taken for lag" {
     process = start_command("servers copies --json")
     _ = tasks.sleep(1s)
     process.signal(:int)
-    expect process.wait_for_exit(500ms) == 130 and is_every_freeze_released()
+    expect process.wait_for_exit(500ms) == 130 and is_everyone_released()
     expect json.decode<Account>(process.stdout()).server_problems.is_empty()
   })
 }
@@ -976,14 +956,16 @@ test "whatever the lag, a freeze is short, and up to 2 s of it keeps no copy in 
 
 fn times_out(fault: Fault?) -> Bool { fault is some(:hang | :ahead) }
 
-// Up to 30 players, of whom a few, most or all have freezes that time out, or else are refused.
-fn drawn_faults(edit rng: random.Rng) -> List<Fault?> {
+// Returns the faults of up to 30 players, and gives them to the fake. A few, most or all of them
+// have freezes that time out, and the others' work or are refused.
+fn draw_faults(edit rng: random.Rng) -> List<Fault?> {
   percent = [20, 50, 80, 100][rng.below(4)]
   var faults = List<Fault?>()
-  for _ in 0..=rng.below(30) {
+  for i in 0..=rng.below(30) {
     others: List<Fault?> = [none, none, some(:status(404)), some(:status(504))]
     timeout: Fault = if rng.below(2) == 0 { :hang } else { :ahead }
     faults.push(if rng.below(100) < percent { some(timeout) } else { others[rng.below(4)] })
+    if faults[i] is some(fault) { Peers.faults[player(i)] = fault }
   }
 
   faults
@@ -991,9 +973,8 @@ fn drawn_faults(edit rng: random.Rng) -> List<Fault?> {
 
 test "one at a time, each round tries the least timed out first, until three in a row" (seed: u64) {
   set_time_limit(120s)
-  var rng = random.new(seed), game = World {}
-  (faults, rounds) = (drawn_faults(edit rng), 1 + rng.below(4))
-  add_players(edit game, faults)
+  var rng = random.new(seed)
+  (faults, rounds) = (draw_faults(edit rng), 1 + rng.below(4))
 
   var left = List.filled_by(faults.size, i => i), tried = List<Int>(), in_a_row = 0
   for _ in 0..rounds {
@@ -1006,9 +987,9 @@ test "one at a time, each round tries the least timed out first, until three in 
     }
   }
 
-  with_game(game, () => {
+  with_game(crowd("us", faults.size), () => {
     account = run_recall("--at-once 1 --rounds {rounds}")
-    expect Peers.asked.values() == tried.map(player) and is_every_freeze_released()
+    expect Peers.asked.map(freeze => freeze.holder) == tried.map(player) and is_everyone_released()
     expect account.outstanding_copies() == left.size
     expect account.server_problems.has("us") == (in_a_row == 3)
     if in_a_row == 3 {
@@ -1024,16 +1005,15 @@ test "one at a time, each round tries the least timed out first, until three in 
 
 test "whoever hangs, a round is short if all do, and they never shield the rest" (seed: u64) {
   set_time_limit(120s)
-  var rng = random.new(seed), game = World {}
-  (faults, at_once) = (drawn_faults(edit rng), 1 + rng.below(9))
-  add_players(edit game, faults)
+  var rng = random.new(seed)
+  (faults, at_once) = (draw_faults(edit rng), 1 + rng.below(9))
   hanging = faults.count(times_out)
   rounds = 1 + hanging / 3
 
-  with_game(game, () => {
+  with_game(crowd("us", faults.size), () => {
     account = run_recall("--at-once {at_once} --rounds {rounds}")
     expect account.removed_copies() == faults.count(fault => fault is none)
-    expect account.still_frozen.is_empty() and is_every_freeze_released()
+    expect account.still_frozen.is_empty() and is_everyone_released()
     if hanging == faults.size { expect Peers.asked.size <= rounds * (at_once + 2) }
   })
 }
@@ -1075,7 +1055,7 @@ test "a signal at any moment leaves nobody frozen, and a true account" {
 }
 
 test "after a signal, nobody else is visited" {
-  with_game(crowd(), () => {
+  with_game(crowd("eu", 7), () => {
     set_peer("eu", :slow(500ms))
     process = start_command("servers copies --at-once 1")
     expect scenarios.becomes_true(5s, () => Peers.leases.size == 1)
@@ -1102,7 +1082,7 @@ test "after a signal, a release that fails gets a second try, on any server" {
 
 // The command's grace period has to outlast all of its time limits.
 test "after a signal, the frozen are named even if every server hangs" {
-  with_game(crowd(), () => {
+  with_game(crowd("eu", 7), () => {
     set_peer("eu", :slow(500ms))
     process = start_command("servers copies --json")
     expect scenarios.becomes_true(5s, () => Peers.leases.size == 7)
@@ -1111,7 +1091,7 @@ test "after a signal, the frozen are named even if every server hangs" {
     expect process.wait_for_exit(1m) == 143
 
     account = json.decode<Account>(process.stdout())
-    expect account.still_frozen.size == 7 and is_everyone_released_or_named(account)
+    expect account.still_frozen.size == 7 and is_everyone_released(except: account.still_frozen)
   })
 }
 
@@ -1120,7 +1100,7 @@ test "whatever fails, only copies are removed, and a second run finishes the job
   with_game(incident(), () => {
     run = simulate(() => run_command("servers copies --json --rounds 2"))
     if json.try_decode<Account>(run.stdout) is some(account) {
-      expect is_everyone_released_or_named(account)
+      expect is_everyone_released(except: account.still_frozen)
       expect account.removed_copies() <= Peers.world.removed
     } else {
       match run.exit_code {
@@ -1143,7 +1123,7 @@ test "two runs at once on flaky servers remove each copy once" (seed: u64) {
     (Peers.rng, Peers.turns_left) = (random.new(seed ^ 1), 60)
     for server in players.servers { set_peer(server, :flaky(40), optional: true) }
     accounts = tasks.map_index(2, _ => run_recall("--rounds 3"))
-    expect is_everyone_released_or_among(accounts.flat_map(account => account.still_frozen))
+    expect is_everyone_released(except: accounts.flat_map(account => account.still_frozen))
 
     for server in players.servers { set_peer(server, :ok) }
     _ = tasks.sleep(1m)
@@ -1381,8 +1361,8 @@ test "by holder, copies that went to a server that isn't listed raise doubt once
 }
 
 test "by holder, a server whose freezes time out raises no doubt about the others" {
-  var game = bobs_copies()
-  add_players(edit game, List.filled(3, some(each(Fault.hang, :ahead))))
+  var game = crowd("us", 3, each(Fault.hang, :ahead))
+  game.play("eu", gain("bob/b", 2, "ore"), copies: 2)
   with_game(game, () => {
     run = run_command("servers copies --by-holder --rounds 1")
     expect run.stdout.contains("Servers with problems")
@@ -1444,7 +1424,7 @@ test "by holder, someone who may be frozen is named above the verdict, and the r
     run = run_command("servers copies --by-holder")
     expect summary_of(run)
       == Summary { rows: ["eu ann 6 0 0 clear"], is_finished: true, exit_code: 1 }
-    expect run.stdout.contains("eu      ann     {Peers.asked.keys()[0]}\n\nThe recall")
+    expect run.stdout.contains("eu      ann     {Peers.asked[0].id}\n\nThe recall")
   })
 }
 
@@ -1504,7 +1484,7 @@ fn effects() -> (List<Name>, List<List<Text>>) {
   left = players.servers.flat_map(
     server => ["ann", "bob", "cy"].map(holder => belongings(server, names.of(holder)))
   )
-  (Peers.asked.values().sorted(), left)
+  (Peers.asked.map(freeze => freeze.holder).sorted(), left)
 }
 
 test "--by-holder freezes and takes the same, and its table adds up the same account" (seed: u64) {
