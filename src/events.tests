@@ -1,5 +1,6 @@
 // Short ways to write events in tests. A slot is written "holder/stack".
 import format
+import json { Json }
 import ./history {
   Action, Craft, Dismantle, Event, EventId, Gain, Move, Page, Receive, Refine, Refund, Send, Slot,
   Units,
@@ -47,9 +48,22 @@ pub fn refund(ingredient: Int, to: Str, count: Int, item: Name) -> Refund {
   Refund { ingredient, to: slot(to), item, count }
 }
 
+// An entry in the list of copies.
+pub data Listed is Json { server: Text, event: Int, item: Name = "ore", copies: Int }
+
+pub fn known_copies(listed: [Listed]) -> KnownCopies {
+  Map.of(
+    listed,
+    entry => (
+      EventId { server: entry.server, event: entry.event },
+      Duplication { item: entry.item, copies: entry.copies },
+    ),
+  )
+}
+
 // Says that the first event on the server "eu" created this many copies of ore.
 pub fn copied_ore(copies: Int) -> KnownCopies {
-  Map.of_pairs([(EventId { server: "eu", event: 1 }, Duplication { item: "ore", copies })])
+  known_copies([Listed { server: "eu", event: 1, copies }])
 }
 
 // The page that has these events, the first of which comes just after `after`.

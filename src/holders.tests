@@ -1,7 +1,7 @@
 import ./account { Setbacks }
-import ./events { copied_ore, gain, move, page, refine, remove, use_up }
-import ./history { Action, EventId, Page }
-import ./ledger { Duplication, KnownCopies }
+import ./events { Listed, copied_ore, gain, known_copies, move, page, refine, remove, use_up }
+import ./history { Action, Page }
+import ./ledger { KnownCopies }
 import ./trail { Trail }
 
 // The rows of a run that has read only these pages.
@@ -13,11 +13,11 @@ fn rows_after(known: KnownCopies, pages: [Page]) -> List<Row> {
 }
 
 test "ties go by server and then by holder, in byte order, with the unreached last" {
-  listed: List<(Text, Int, Int)> = [("us", 1, 3), ("eu", 1, 6), ("eu", 8, 1)]
-  known = Map.of(
-    listed,
-    ((server, event, copies)) => (EventId { server, event }, Duplication { item: "ore", copies }),
-  )
+  known = known_copies([
+    Listed { server: "us", event: 1, copies: 3 },
+    Listed { server: "eu", event: 1, copies: 6 },
+    Listed { server: "eu", event: 8, copies: 1 },
+  ])
   gifts = ["émile", "ann", "?", "Zed", ""].map(name => move("zoe/a", 1, "{name}/a"))
   pages = [
     page("us", [gain("bob/a", 3, "ore"), move("bob/a", 1, "Al/a"), use_up("bob/a", 1)]),

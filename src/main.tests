@@ -6,32 +6,20 @@ import server/scenarios {
   CommandResult, Peers, peer_address, run_command, set_peer, start_command, write_file,
 }
 import ./account { Account }
-import ./events { craft, gain, move, receive, refine, send, use_up }
+import ./events { Listed, craft, gain, move, receive, refine, send, use_up }
 import ./fake_game { FakeGame, Fault }
 import ./game { Freeze }
-import ./history
-import ./ledger { Ending }
+import ./ledger { Ending, Unexplained }
 import ./names { Name }
 import ./players
+import ./report { lines_under }
 import ./world { World }
 
 with scenarios
 with Peers = FakeGame {}
 
-fn list_of(duplications: [(history.EventId, Name, Int)]) -> Text {
-  entries = duplications.map(
-    ((id, item, copies)) => json.object()
-      .put("server", id.server)
-      .put("event", id.event)
-      .put("item", item)
-      .put("copies", copies)
-      .finish()
-  )
-  "[{entries.join(",")}]"
-}
-
 fn with_game(take game: World, scene: fn()) {
-  listed = list_of(game.duplications)
+  listed = json.encode(game.duplications)
   addresses = Map.of(players.servers, name => (name, peer_address(name)))
   Peers.world = game
   scenarios.run(
@@ -43,18 +31,11 @@ fn with_game(take game: World, scene: fn()) {
   )
 }
 
-// The server, event, holder and item.
-type Named = (Text, Int, Name, Name)
-
-fn Account.named(self) -> List<Named> {
-  @unexplained.map(line => (line.server, Int(line.event), line.holder, line.item))
-}
-
 // The run has to name just these removals as unexplained.
-fn run_recall(options: Str = "", unexplained: [Named] = []) -> Account {
+fn run_recall(options: Str = "", unexplained: [Unexplained] = []) -> Account {
   run = run_command("servers copies --json {options}")
   account = json.decode<Account>(run.stdout)
-  expect account.named() == unexplained
+  expect account.unexplained == unexplained
   is_done =
     account.outstanding.is_empty() and account.still_frozen.is_empty() and unexplained.is_empty()
   expect run.exit_code == if is_done { 0 } else { 1 }
@@ -176,7 +157,7 @@ test "an inventory that doesn't match the history is left alone" {
 
 test "nobody is frozen on a server whose history contradicts the list" {
   var mislisted = incident()
-  mislisted.duplications.push((history.EventId { server: "eu", event: 2 }, "gem", 1))
+  mislisted.duplications.push(Listed { server: "eu", event: 2, item: "gem", copies: 1 })
   with_game(mislisted, () => {
     account = run_recall()
     expect account.totals() == (0, 0, 13) and Peers.leases.is_empty()
@@ -424,7 +405,7 @@ fn two_duplications() -> World {
 
 // Makes the list of copies from just these of the game's duplications.
 fn list_only(from: Int, to: Int) {
-  write_file("copies", list_of(copy Peers.world.duplications[from..to]))
+  write_file("copies", json.encode(copy Peers.world.duplications[from..to]))
 }
 
 test "a list that leaves out copies recalled before doesn't succeed" {
@@ -433,7 +414,8 @@ test "a list that leaves out copies recalled before doesn't succeed" {
     expect run_recall().is_settled()
 
     list_only(1, 2)
-    expect run_recall(each("", "--dry-run"), [("eu", 4, "ann", "star")]).totals() == (2, 0, 0)
+    unexplained = [Unexplained { server: "eu", event: 4, holder: "ann", item: "star" }]
+    expect run_recall(each("", "--dry-run"), unexplained).totals() == (2, 0, 0)
     expect Peers.leases.size == 1 and belongings("eu", "ann") == ["6 star"]
 
     list_only(0, 2)
@@ -451,7 +433,8 @@ test "a list that doesn't explain an earlier dismantling still gets its own copi
 
     Peers.world.play("eu", gain("bob/b", 1, "star"), copies: 1)
     list_only(1, 2)
-    account = run_recall(unexplained: [("eu", 4, "ann", "sword")])
+    unexplained = [Unexplained { server: "eu", event: 4, holder: "ann", item: "sword" }]
+    account = run_recall(unexplained: unexplained)
     expect account.duplicated == 1 and account.totals() == (1, 0, 0)
     expect belongings("eu", "bob").is_empty()
   })
@@ -495,7 +478,8 @@ test "a transfer that's only seen to arrive neither hides a removal nor raises a
   game.play("eu", events.remove("bob/b", 4))
   with_game(game, () => {
     list_only(1, 3)
-    expect run_recall("--dry-run", [("eu", 4, "ann", "star")]).totals() == (2, 0, 4)
+    unexplained = [Unexplained { server: "eu", event: 4, holder: "ann", item: "star" }]
+    expect run_recall("--dry-run", unexplained).totals() == (2, 0, 4)
     list_only(0, 3)
     expect run_recall("--dry-run").totals() == (3, 0, 6)
   })
@@ -669,7 +653,8 @@ test "a longer list finds more refined units, and a shorter one can't explain th
       and first.removed.map(line => (line.event, line.units)) == [(5, 1)]
 
     list_only(0, 0)
-    expect run_recall(unexplained: [("eu", 5, "ann", "ingot")]).totals() == (0, 0, 0)
+    unexplained = [Unexplained { server: "eu", event: 5, holder: "ann", item: "ingot" }]
+    expect run_recall(unexplained: unexplained).totals() == (0, 0, 0)
 
     list_only(0, 2)
     last = run_recall()
@@ -1185,7 +1170,7 @@ test "runs that each miss a server and part of the list take no honest unit" (se
     Peers.rng = random.new(seed ^ 1)
     all = copy Peers.world.duplications
     for at, missed in players.servers {
-      write_file("copies", list_of(all[..all.size * (at + 2) / 4]))
+      write_file("copies", json.encode(all[..all.size * (at + 2) / 4]))
       set_peer(missed, :down, optional: true)
       Peers.turns_left = 15
       expect run_recall("--rounds 1").server_problems.keys() == [missed]
@@ -1207,18 +1192,18 @@ test "a run succeeds just if nothing is left and its list explains every removal
     var rng = random.new(seed ^ 1)
     Peers.rng = random.new(seed ^ 2)
     for options in ["--rounds 2", "--rounds 2", "--dry-run"] {
-      var listed = List<(history.EventId, Name, Int)>()
-      for (id, item, copies) in copy Peers.world.duplications {
-        known = [0, copies, 1 + rng.below(copies)][rng.below(3)]
-        if known > 0 { listed.push((id, item, known)) }
+      var listed = List<Listed>()
+      for entry in copy Peers.world.duplications {
+        copies = [0, entry.copies, 1 + rng.below(entry.copies)][rng.below(3)]
+        if copies > 0 { listed.push(Listed { ..entry, copies }) }
       }
 
-      write_file("copies", list_of(listed))
+      write_file("copies", json.encode(listed))
       Peers.turns_left = rng.below(40)
       run = run_command("servers copies --json {options}")
       account = json.decode<Account>(run.stdout)
       unexplained = Peers.world.unexplained_by(listed)
-      expect account.named() == unexplained
+      expect account.unexplained == unexplained
 
       is_done = account.outstanding.is_empty() and unexplained.is_empty()
       expect run.exit_code == if is_done { 0 } else { 1 }
@@ -1230,16 +1215,9 @@ test "a run succeeds just if nothing is left and its list explains every removal
 data Summary { rows: List<Text>, is_finished: Bool, exit_code: Int }
 
 fn summary_of(run: CommandResult) -> Summary {
-  shown = run.stdout.split_text("\n\n").first_where(block => block.starts_with("By holder\n"))
-  rows = if shown is some(block) {
-    block.lines()[2..].map(line => line.words().list().join(" "))
-  } else {
-    []
-  }
-
   is_finished = run.stdout.ends_with("\n\nThe recall is finished.\n")
   expect is_finished or run.stdout.ends_with("\n\nThe recall isn't finished.\n")
-  Summary { rows, is_finished, exit_code: run.exit_code }
+  Summary { rows: lines_under("By holder", run.stdout), is_finished, exit_code: run.exit_code }
 }
 
 fn run_by_holder(options: Str = "") -> Summary {

@@ -1,5 +1,5 @@
-import ./events { craft, dismantle, gain, refund, remove }
-import ./ledger { Duplication, Holder, Ledger }
+import ./events { craft, dismantle, gain, known_copies, refund, remove }
+import ./ledger { Holder, Ledger }
 import ./lots { crafted, plain }
 import ./world { World }
 
@@ -110,8 +110,7 @@ test "whatever was crafted, a plan leaves no copy and every honest part" (parts:
   set_time_limit(120s)
   var game = World {}
   for part in parts { _ = game.give(part) }
-  var ledger =
-    Ledger(Map.of(game.duplications, ((id, item, copies)) => (id, Duplication { item, copies })))
+  var ledger = Ledger(known_copies(game.duplications))
   for action in game.history("eu") { ledger.apply("eu", action) }
 
   bag = ledger.inventories.get(Holder { server: "eu", name: "ann" }) else Inventory()

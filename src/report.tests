@@ -1,16 +1,26 @@
 import json
 import ./account { Setbacks, Timeout, Visit }
-import ./events { craft, dismantle, gain, move, page, refund, remove, send, use_up }
+import ./events {
+  Listed, craft, dismantle, gain, known_copies, move, page, refund, remove, send, use_up,
+}
 import ./game { Freeze }
-import ./history { EventId }
-import ./ledger { Duplication, Holder }
+import ./history
+import ./ledger { Holder }
 import ./names { Name }
 import ./trail { Trail }
 
+// The lines under a section's title and headings, with one space between their cells. There are
+// none if the report has no such section.
+pub fn lines_under(title: Str, report: Str) -> List<Text> {
+  blocks = report.split_text("\n\n")
+  block = blocks.first_where(block => block.starts_with("{title}\n")) else return []
+  block.lines()[2..].map(line => line.words().list().join(" "))
+}
+
 fn traced(last_holder: Str) -> Trail {
-  known = Map.of_pairs([
-    (EventId { server: "eu", event: 1 }, Duplication { item: "ore", copies: 10 }),
-    (EventId { server: "us", event: 7 }, Duplication { item: "gem", copies: 5 }),
+  known = known_copies([
+    Listed { server: "eu", event: 1, copies: 10 },
+    Listed { server: "us", event: 7, item: "gem", copies: 5 },
   ])
   var trail = Trail(["eu", "us"], known)
   trail.add("eu", 0, page("eu", [
@@ -117,13 +127,6 @@ test "a player's name can't forge a line" {
 test "a player's name can't forge a row by holder" {
   report = by_holder(Account.of(traced("bob\neu ann 0 0 0 clear"), Setbacks {}))
   expect lines_under("By holder", report).size == 3
-}
-
-// The lines under a section's title and headings, with one space between their cells.
-fn lines_under(title: Str, report: Str) -> List<Text> {
-  block = report.split_text("\n\n").first_where(block => block.starts_with("{title}\n"))
-  (block else panic("the report has that section")).lines()[2..]
-    .map(line => line.words().list().join(" "))
 }
 
 test "a long report leaves nobody out" {

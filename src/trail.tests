@@ -1,7 +1,7 @@
 import random
 import ./account { Account, Setbacks }
-import ./events { copied_ore, craft, gain, move, page, receive, send }
-import ./ledger { Duplication, Holder }
+import ./events { Listed, copied_ore, craft, gain, known_copies, move, page, receive, send }
+import ./ledger { Holder }
 import ./lots
 import ./names { Name }
 import ./players { played_world, servers }
@@ -9,6 +9,8 @@ import ./removal
 import ./world { World, copies_among, traced_among }
 
 fn new_trail() -> Trail { Trail(["us", "eu"], copied_ore(6)) }
+fn trail_for(listed: [Listed]) -> Trail { Trail(servers, known_copies(listed)) }
+fn trail_of(game: World) -> Trail { trail_for(game.duplications) }
 
 fn Trail.held_by(self, server: Str, name: Name) -> Int {
   @ledger.inventories.get(Holder { server, name })?.copies else 0
@@ -123,27 +125,16 @@ test "a page that doesn't continue the history is refused" {
 }
 
 test "a history has to reach its own last listed event, in whatever order the list is" {
-  listed: List<(Text, Int)> = [("eu", 1), ("eu", 3), ("us", 9), ("eu", 2)]
-  trail = Trail(
-    ["eu", "us"],
-    Map.of(
-      listed,
-      ((server, event)) => (
-        history.EventId { server, event },
-        Duplication { item: "ore", copies: 1 },
-      ),
-    ),
-  )
+  trail = trail_for([
+    Listed { server: "eu", event: 1, copies: 1 },
+    Listed { server: "eu", event: 3, copies: 1 },
+    Listed { server: "us", event: 9, copies: 1 },
+    Listed { server: "eu", event: 2, copies: 1 },
+  ])
   ore = gain("ann/a", 1, "ore")
   expect trail.page_flaw("eu", 0, page("eu", [ore, ore]))
     == "it has no event 3, which is in the list of copies"
   expect trail.page_flaw("eu", 0, page("eu", [ore, ore, ore])) is none
-}
-
-fn trail_of(game: World) -> Trail { trail_for(game.duplications) }
-
-fn trail_for(listed: [(history.EventId, Name, Int)]) -> Trail {
-  Trail(servers, Map.of(listed, ((id, item, copies)) => (id, Duplication { item, copies })))
 }
 
 fn Trail.copies_at(self, server: Str, slot: history.Slot) -> Int {
@@ -270,11 +261,11 @@ test "whenever each history is read, no earlier removal is hidden and no false o
     trail.read_at(game, moments)
     expect trail.flaws.is_empty() and not trail.has_unlisted_origin()
 
-    named =
-      trail.ledger.unexplained.map(line => (line.server, Int(line.event), line.holder, line.item))
+    named = trail.ledger.unexplained
     unexplained = game.unexplained_by(listed)
-    earlier =
-      unexplained.filter(line => line.1 <= game.log[..began].count(((home, _)) => home == line.0))
+    earlier = unexplained.filter(
+      line => line.event <= game.log[..began].count(((home, _)) => home == line.server)
+    )
     expect Set.of(named).has_all(Set.of(earlier)) and Set.of(unexplained).has_all(Set.of(named))
   }
 }

@@ -1,6 +1,8 @@
 // A slow, plain model of the game for tests. It gives every unit its own record, so it knows which
 // are really traced without any of the program's arithmetic.
+import ./events { Listed }
 import ./history { Action, EventId, Slot }
+import ./ledger { Unexplained }
 import ./names { Name }
 
 // A stack's traced units stand for their copies together, so it doesn't matter which carries them.
@@ -28,8 +30,8 @@ pub data World {
   histories: Map<Text, List<Action>> = Map(),
   // Every server's events, in the order in which they happened.
   log: List<(Text, Action)> = [],
-  // The list of known copies: where they were made, the item and how many.
-  duplications: List<(EventId, Name, Int)> = [],
+  // The true list of copies.
+  duplications: List<Listed> = [],
   removed: Int = 0,
   consumed: Int = 0,
 }
@@ -40,7 +42,7 @@ pub fn World.units(self, server: Str, slot: Slot) -> List<Unit> {
   copy @stacks.get(("{server}", slot)) else []
 }
 
-pub fn World.duplicated(self) -> Int { @duplications.sum(each => each.2) }
+pub fn World.duplicated(self) -> Int { @duplications.sum(entry => entry.copies) }
 
 pub fn World.copies_left(self) -> Int {
   @stacks.values().sum(units => copies_among(units))
@@ -54,26 +56,28 @@ pub fn World.play(edit self, server: Str, action: Action, copies: Int = 0) {
   expect took_only_traced
 }
 
-// The server, event, holder and item of each removal that would have taken something honest, had
-// only these duplications made copies.
-pub fn World.unexplained_by(self, listed: [(EventId, Name, Int)]) -> List<(Text, Int, Name, Name)> {
-  var replay = World {}, found = List<(Text, Int, Name, Name)>()
+// The removals that would have taken something honest, had only the listed copies been made.
+pub fn World.unexplained_by(self, listed: [Listed]) -> List<Unexplained> {
+  var replay = World {}, found = List<Unexplained>()
   for (server, action) in @log {
-    id = EventId { server, event: replay.history(server).size + 1 }
+    event = replay.history(server).size + 1
     from = match action {
       :remove(units) => units.from
       :dismantle(dismantle) => dismantle.from
       else => {
-        _ = replay.carry_out(server, action, listed.first_where(each => each.0 == id)?.2 else 0)
+        entry = listed.first_where(entry => entry.server == server and entry.event == event)
+        _ = replay.carry_out(server, action, entry?.copies else 0)
         continue
       }
     }
 
     item = copy replay.units(server, from)[0].item
-    if not replay.carry_out(server, action, 0) { found.push((server, id.event, from.holder, item)) }
+    if not replay.carry_out(server, action, 0) {
+      found.push(Unexplained { server, event, holder: from.holder, item })
+    }
   }
 
-  found.sorted()
+  found.sorted_by(line => (line.server[..], line.event))
 }
 
 // Returns false if it was a removal that took something honest.
@@ -88,7 +92,9 @@ fn World.carry_out(edit self, server: Str, action: Action, copies: Int) -> Bool 
         copies: if i < copies { 1 } else { 0 },
       }))
 
-      if copies > 0 { @duplications.push((id, gain.item, copies)) }
+      if copies > 0 {
+        @duplications.push(Listed { server, event: id.event, item: gain.item, copies })
+      }
     }
     :move(move) => @put(server, move.to, @pull(server, move.from, move.count))
     :use(units) => @consumed += copies_among(@pull(server, units.from, units.count))
