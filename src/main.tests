@@ -8,17 +8,21 @@ import server/scenarios {
 import ./account { Account }
 import ./events { Listed, craft, gain, move, receive, refine, send, use_up }
 import ./fake_game { FakeGame, Fault }
-import ./game { Freeze }
 import ./ledger { Ending, Unexplained }
 import ./names { Name }
 import ./players
 import ./report { lines_under }
 import ./world { World }
+import ./scenarios/games {
+  crowd, incident, ingots_traded, one_holder, planks_received, planks_sent, player,
+}
+import ./scenarios/helpers { belongings, is_everyone_released, list_only, run_recall, totals }
 
 with scenarios
 with Peers = FakeGame {}
 
-fn with_game(take game: World, scene: fn()) {
+// Plays the scene on a machine that has the command and its two files, with this game's servers.
+pub fn with_game(take game: World, scene: fn()) {
   listed = json.encode(game.duplications)
   addresses = Map.of(players.servers, name => (name, peer_address(name)))
   Peers.world = game
@@ -29,45 +33,6 @@ fn with_game(take game: World, scene: fn()) {
     files: [("servers", json.encode(addresses)), ("copies", listed)],
     scene,
   )
-}
-
-// The run has to name just these removals as unexplained.
-fn run_recall(options: Str = "", unexplained: [Unexplained] = []) -> Account {
-  run = run_command("servers copies --json {options}")
-  account = json.decode<Account>(run.stdout)
-  expect account.unexplained == unexplained
-  is_done =
-    account.outstanding.is_empty() and account.still_frozen.is_empty() and unexplained.is_empty()
-  expect run.exit_code == if is_done { 0 } else { 1 }
-  account
-}
-
-fn Account.totals(self) -> (Int, Int, Int) {
-  (@removed_copies(), @consumed_copies(), @outstanding_copies())
-}
-
-// Ann makes 12 copies of ore. She keeps 2, and Bob mixes 4 with his own. Cy, on another server,
-// gets 6: one is used up, and the other five end up in a blade, which is then made into a sword.
-fn incident() -> World {
-  var game = World {}
-  game.play("eu", gain("ann/a", 12, "ore"), copies: 12)
-  for action in [gain("bob/b", 3, "ore"), move("ann/a", 4, "bob/b"), send("ann/a", 6, "us")] {
-    game.play("eu", action)
-  }
-
-  for action in [
-    receive("cy/a", 6, "ore", "eu", 4),
-    use_up("cy/a", 1),
-    gain("cy/a", 2, "ore"),
-    gain("cy/l", 1, "leather"),
-    craft("cy/h", "hilt", [("cy/l", 1)]),
-    craft("cy/b", "blade", [("cy/a", 7)]),
-    craft("cy/s", "sword", [("cy/b", 1), ("cy/h", 1)]),
-  ] {
-    game.play("us", action)
-  }
-
-  game
 }
 
 test "a dry run finds every holder, and freezes nobody" {
@@ -99,49 +64,23 @@ test "a dry run finds every holder, and freezes nobody" {
   })
 }
 
-fn belongings(server: Str, holder: Name) -> List<Text> {
-  Peers.world.stacks
-    .filter_map(((home, slot), units) => {
-      if home == server and slot.holder == holder { "{units.size} {units[0].item}" } else { none }
-    })
-    .sorted()
-}
-
-// Whether every freeze that was asked for has been released, even one that never took effect.
-fn is_everyone_released(except: [Freeze] = []) -> Bool {
-  Peers.asked.all(freeze => Peers.released.has(freeze.id) or except.has(freeze))
-}
-
 test "the copies are removed, and honest units are kept or returned" {
   with_game(incident(), () => {
-    expect run_recall().totals() == (11, 1, 0)
+    expect totals(run_recall()) == (11, 1, 0)
     expect belongings("eu", "ann").is_empty()
     expect belongings("eu", "bob") == ["3 ore"]
     expect belongings("us", "cy") == ["1 hilt", "2 ore"]
     expect Peers.leases.size == 3 and is_everyone_released()
 
     // The histories now have the removals, so a second run has nothing to do.
-    expect run_recall().totals() == (11, 1, 0) and Peers.leases.size == 3
+    expect totals(run_recall()) == (11, 1, 0) and Peers.leases.size == 3
   })
-}
-
-fn player(number: Int) -> Name { names.of("player{number}") }
-
-// Each of these many players has one copy, and their freezes have the fault, if there is one.
-fn crowd(server: Str, size: Int, fault: Fault? = none) -> World {
-  var game = World {}
-  for i in 0..size {
-    game.play(server, gain("{player(i)}/a", 1, "ore"), copies: 1)
-    if fault is some(kind) { Peers.faults[player(i)] = kind }
-  }
-
-  game
 }
 
 test "holders are visited together, up to the limit" {
   with_game(crowd("eu", 7), () => {
     set_peer("eu", :slow(100ms))
-    expect run_recall("--at-once 3").totals() == (7, 0, 0) and Peers.most_frozen == 3
+    expect totals(run_recall("--at-once 3")) == (7, 0, 0) and Peers.most_frozen == 3
   })
 }
 
@@ -150,7 +89,7 @@ test "an inventory that doesn't match the history is left alone" {
   tampered.stacks[("eu", events.slot("bob/b"))].pop()
   with_game(tampered, () => {
     account = run_recall()
-    expect account.totals() == (7, 1, 4) and belongings("eu", "bob") == ["6 ore"]
+    expect totals(account) == (7, 1, 4) and belongings("eu", "bob") == ["6 ore"]
     expect account.outstanding[0].reason.contains("doesn't match") and is_everyone_released()
   })
 }
@@ -160,7 +99,7 @@ test "nobody is frozen on a server whose history contradicts the list" {
   mislisted.duplications.push(Listed { server: "eu", event: 2, item: "gem", copies: 1 })
   with_game(mislisted, () => {
     account = run_recall()
-    expect account.totals() == (0, 0, 13) and Peers.leases.is_empty()
+    expect totals(account) == (0, 0, 13) and Peers.leases.is_empty()
     expect account.server_problems["eu"].contains("event 2 is impossible")
   })
 }
@@ -169,22 +108,15 @@ test "copies that went to a server that's down are out of reach" {
   with_game(incident(), () => {
     set_peer("us", :down)
     account = run_recall()
-    expect account.totals() == (6, 0, 6) and account.server_problems.keys() == ["us"]
+    expect totals(account) == (6, 0, 6) and account.server_problems.keys() == ["us"]
     expect account.outstanding[0].reason == "sent to us in event 4, and not seen to arrive"
   })
-}
-
-// Ann has ten ore, of which six are copies.
-fn one_holder() -> World {
-  var game = World {}
-  game.play("eu", gain("ann/a", 10, "ore"), copies: 6)
-  game
 }
 
 test "copies that are passed on just before each freeze are chased" {
   Peers.dodges = [move("ann/a", 7, "bob/b"), move("bob/b", 7, "cy/c")]
   with_game(one_holder(), () => {
-    expect run_recall().totals() == (6, 0, 0)
+    expect totals(run_recall()) == (6, 0, 0)
     expect belongings("eu", "ann").is_empty() and belongings("eu", "cy") == ["4 ore"]
     expect is_everyone_released()
   })
@@ -193,7 +125,7 @@ test "copies that are passed on just before each freeze are chased" {
 test "a holder can't escape by staying busy" {
   Peers.dodges = [craft("ann/b", "blade", [("ann/a", 10)])]
   with_game(one_holder(), () => {
-    expect run_recall("--rounds 1").totals() == (6, 0, 0) and belongings("eu", "ann") == ["4 ore"]
+    expect totals(run_recall("--rounds 1")) == (6, 0, 0) and belongings("eu", "ann") == ["4 ore"]
   })
 }
 
@@ -208,7 +140,7 @@ test "nothing is taken while the history is behind the inventory, even if the st
   Peers.holdbacks["eu"] = :stuck_at(1)
   with_game(swapped(), () => {
     account = run_recall()
-    expect account.totals() == (0, 0, 6) and belongings("eu", "ann") == ["10 ore"]
+    expect totals(account) == (0, 0, 6) and belongings("eu", "ann") == ["10 ore"]
     expect account.outstanding[0].reason.contains("as far as the holder's latest move")
     expect is_everyone_released()
   })
@@ -218,7 +150,7 @@ test "nothing is taken from a holder whose latest move is impossible" {
   Peers.false_entries = [use_up("ann/a", 11)]
   with_game(one_holder(), () => {
     account = run_recall()
-    expect account.totals() == (0, 0, 6) and belongings("eu", "ann") == ["10 ore"]
+    expect totals(account) == (0, 0, 6) and belongings("eu", "ann") == ["10 ore"]
     expect account.server_problems["eu"].contains("event 2 is impossible")
     expect Peers.leases.size == 1 and is_everyone_released()
   })
@@ -227,7 +159,7 @@ test "nothing is taken from a holder whose latest move is impossible" {
 test "nobody else is frozen once a visit finds the history impossible" {
   Peers.false_entries = [use_up("player0/a", 2)]
   with_game(crowd("eu", 7), () => {
-    expect run_recall("--at-once 1").totals() == (0, 0, 7) and Peers.leases.size == 1
+    expect totals(run_recall("--at-once 1")) == (0, 0, 7) and Peers.leases.size == 1
   })
 }
 
@@ -240,7 +172,7 @@ test "nobody else is frozen once a visit finds that the history can't be read" {
   keep_crowd_busy()
   Peers.failing_reads = 1000
   with_game(crowd("eu", 7), () => {
-    expect run_recall("--at-once 1").totals() == (0, 0, 7) and Peers.leases.size == 1
+    expect totals(run_recall("--at-once 1")) == (0, 0, 7) and Peers.leases.size == 1
   })
 }
 
@@ -248,7 +180,7 @@ test "the round carries on if the history can be read again" {
   keep_crowd_busy()
   Peers.failing_reads = 3  // These are all the tries of the first visit.
   with_game(crowd("eu", 7), () => {
-    expect run_recall("--rounds 1 --at-once 1").totals() == (6, 0, 1) and is_everyone_released()
+    expect totals(run_recall("--rounds 1 --at-once 1")) == (6, 0, 1) and is_everyone_released()
   })
 }
 
@@ -274,7 +206,7 @@ fn slow_down_pages(bytes: Int, send_duration: Duration) {
 test "a large page is read to its end over a slow link" {
   with_game(one_holder(), () => {
     slow_down_pages(1_500_000, 15s)
-    expect run_recall("--rounds 1").totals() == (6, 0, 0)
+    expect totals(run_recall("--rounds 1")) == (6, 0, 0)
   })
 }
 
@@ -304,7 +236,7 @@ test "a frozen player doesn't wait for a slow page" {
   Peers.dodges = [gain("ann/g", 1, "gem")]
   with_game(one_holder(), () => {
     slow_down_pages(1_500_000, 15s)
-    expect run_recall("--rounds 1").totals() == (0, 0, 6)
+    expect totals(run_recall("--rounds 1")) == (0, 0, 6)
     expect Peers.held_for.size == 1 and 6s <= Peers.held_for[0] < 7s
   })
 }
@@ -325,7 +257,7 @@ test "someone who's been seen to pass their copies on isn't frozen" {
   game.play("eu", gain("bob/b", 3, "ore"), copies: 3)
   Peers.dodges = [move("bob/b", 3, "ann/a")]
   with_game(game, () => {
-    expect run_recall("--at-once 1").totals() == (9, 0, 0) and Peers.leases.size == 1
+    expect totals(run_recall("--at-once 1")) == (9, 0, 0) and Peers.leases.size == 1
   })
 }
 
@@ -340,9 +272,9 @@ test "a removal that comes after its freeze has ended takes nothing, and is trie
         Peers.leases[id].ends = now
       },
     )
-    expect account.totals() == (0, 0, 6) and belongings("eu", "ann") == ["10 ore"]
+    expect totals(account) == (0, 0, 6) and belongings("eu", "ann") == ["10 ore"]
     expect account.outstanding[0].reason.starts_with("the removal wasn't confirmed")
-    expect run_recall().totals() == (6, 0, 0) and is_everyone_released()
+    expect totals(run_recall()) == (6, 0, 0) and is_everyone_released()
   })
 }
 
@@ -350,7 +282,7 @@ test "nobody is frozen at an address that serves another server's history" {
   with_game(one_holder(), () => {
     write_file("servers", json.encode(Map.of_pairs([("eu", peer_address("us"))])))
     account = run_recall()
-    expect account.totals() == (0, 0, 6) and Peers.leases.is_empty()
+    expect totals(account) == (0, 0, 6) and Peers.leases.is_empty()
     expect account.server_problems["eu"].contains("serves the history of us")
   })
 }
@@ -359,7 +291,7 @@ test "copies that outrun the last round are reported where they are" {
   Peers.dodges = [move("ann/a", 10, "bob/b"), move("bob/b", 10, "cy/c")]
   with_game(one_holder(), () => {
     account = run_recall("--rounds 2")
-    expect account.totals() == (0, 0, 6) and account.outstanding[0].holder == "cy"
+    expect totals(account) == (0, 0, 6) and account.outstanding[0].holder == "cy"
   })
 }
 
@@ -375,7 +307,7 @@ test "the chase waits for a server to come back and a transfer to arrive" {
         set_peer("us", :ok)
       },
     )
-    expect account.totals() == (6, 0, 0) and account.server_problems.is_empty()
+    expect totals(account) == (6, 0, 0) and account.server_problems.is_empty()
   })
 }
 
@@ -387,10 +319,10 @@ test "a later run with a longer list finds copies that were refunded as honest" 
   with_game(game, () => {
     whole_list = scenarios.read_file("copies") else panic("the list is there")
     write_file("copies", `[{"server":"eu","event":1,"item":"ore","copies":6}]`)
-    expect run_recall().totals() == (6, 0, 0) and belongings("eu", "ann") == ["1 ring", "4 ore"]
+    expect totals(run_recall()) == (6, 0, 0) and belongings("eu", "ann") == ["1 ring", "4 ore"]
 
     write_file("copies", whole_list)
-    expect run_recall().totals() == (8, 0, 0) and belongings("eu", "ann") == ["4 ore"]
+    expect totals(run_recall()) == (8, 0, 0) and belongings("eu", "ann") == ["4 ore"]
   })
 }
 
@@ -403,11 +335,6 @@ fn two_duplications() -> World {
   game
 }
 
-// Makes the list of copies from just these of the game's duplications.
-fn list_only(from: Int, to: Int) {
-  write_file("copies", json.encode(copy Peers.world.duplications[from..to]))
-}
-
 test "a list that leaves out copies recalled before doesn't succeed" {
   with_game(two_duplications(), () => {
     list_only(0, 1)
@@ -415,11 +342,11 @@ test "a list that leaves out copies recalled before doesn't succeed" {
 
     list_only(1, 2)
     unexplained = [Unexplained { server: "eu", event: 4, holder: "ann", item: "star" }]
-    expect run_recall(each("", "--dry-run"), unexplained).totals() == (2, 0, 0)
+    expect totals(run_recall(each("", "--dry-run"), unexplained)) == (2, 0, 0)
     expect Peers.leases.size == 1 and belongings("eu", "ann") == ["6 star"]
 
     list_only(0, 2)
-    expect run_recall().totals() == (5, 0, 0) and belongings("eu", "ann") == ["4 star"]
+    expect totals(run_recall()) == (5, 0, 0) and belongings("eu", "ann") == ["4 star"]
   })
 }
 
@@ -435,7 +362,7 @@ test "a list that doesn't explain an earlier dismantling still gets its own copi
     list_only(1, 2)
     unexplained = [Unexplained { server: "eu", event: 4, holder: "ann", item: "sword" }]
     account = run_recall(unexplained: unexplained)
-    expect account.duplicated == 1 and account.totals() == (1, 0, 0)
+    expect account.duplicated == 1 and totals(account) == (1, 0, 0)
     expect belongings("eu", "bob").is_empty()
   })
 }
@@ -446,9 +373,9 @@ test "a removal isn't called unexplained while its copies' server is down" {
   game.play("us", send("cy/c", 4, "eu"))
   game.play("eu", receive("ann/a", 4, "star", "us", 2))
   with_game(game, () => {
-    expect run_recall().totals() == (4, 0, 0)
+    expect totals(run_recall()) == (4, 0, 0)
     set_peer("us", :down)
-    expect run_recall().totals() == (0, 0, 4)
+    expect totals(run_recall()) == (0, 0, 4)
   })
 }
 
@@ -479,9 +406,9 @@ test "a transfer that's only seen to arrive neither hides a removal nor raises a
   with_game(game, () => {
     list_only(1, 3)
     unexplained = [Unexplained { server: "eu", event: 4, holder: "ann", item: "star" }]
-    expect run_recall("--dry-run", unexplained).totals() == (2, 0, 4)
+    expect totals(run_recall("--dry-run", unexplained)) == (2, 0, 4)
     list_only(0, 3)
-    expect run_recall("--dry-run").totals() == (3, 0, 6)
+    expect totals(run_recall("--dry-run")) == (3, 0, 6)
   })
 }
 
@@ -526,15 +453,6 @@ fn briefly(lines: [Ending]) -> List<Text> {
   lines.map(line => "{line.copies} {line.units} {line.item} {line.holder}")
 }
 
-// Ann refines ten ore, of which seven are copies, into five ingots, and trades three to Bob.
-fn ingots_traded() -> World {
-  var game = World {}
-  game.play("eu", gain("ann/a", 10, "ore"), copies: 7)
-  game.play("eu", refine("ann/a", 10, "ann/i", 5, "ingot"))
-  game.play("eu", move("ann/i", 3, "bob/i"))
-  game
-}
-
 test "refined units are recalled from whoever has them, and a partly honest one is left" {
   with_game(ingots_traded(), () => {
     account = run_recall()
@@ -544,28 +462,6 @@ test "refined units are recalled from whoever has them, and a partly honest one 
     expect account.is_settled()
     expect belongings("eu", "ann").is_empty() and belongings("eu", "bob") == ["2 ingot"]
   })
-}
-
-// Ann saws a copied log into four planks. She sends three to us, and uses the last, which takes the
-// whole copy with it.
-fn planks_sent() -> World {
-  var game = World {}
-  game.play("eu", gain("ann/a", 1, "log"), copies: 1)
-  for action in [
-    refine("ann/a", 1, "ann/a", 4, "plank"),
-    send("ann/a", 3, "us"),
-    use_up("ann/a", 1),
-  ] {
-    game.play("eu", action)
-  }
-
-  game
-}
-
-fn planks_received() -> World {
-  var game = planks_sent()
-  game.play("us", receive("bob/p", 3, "plank", "eu", 3))
-  game
 }
 
 test "traced units that stand for no copies are outstanding, and are recalled" {
@@ -649,16 +545,16 @@ test "a longer list finds more refined units, and a shorter one can't explain th
   with_game(game, () => {
     list_only(0, 1)
     first = run_recall()
-    expect first.totals() == (2, 1, 0)
+    expect totals(first) == (2, 1, 0)
       and first.removed.map(line => (line.event, line.units)) == [(5, 1)]
 
     list_only(0, 0)
     unexplained = [Unexplained { server: "eu", event: 5, holder: "ann", item: "ingot" }]
-    expect run_recall(unexplained: unexplained).totals() == (0, 0, 0)
+    expect totals(run_recall(unexplained: unexplained)) == (0, 0, 0)
 
     list_only(0, 2)
     last = run_recall()
-    expect last.totals() == (6, 0, 0) and last.is_settled()
+    expect totals(last) == (6, 0, 0) and last.is_settled()
     expect briefly(last.removed) == ["2 1 ingot ann", "4 2 ingot ann"]
     expect belongings("eu", "ann") == ["1 ingot"]
   })
@@ -674,7 +570,7 @@ test "while players keep playing, the account matches what really happened" (see
     Peers.turns_left = 0
     account = run_recall("--rounds 2")
     game = Peers.world
-    expect account.totals() == (game.removed, game.consumed, game.copies_left())
+    expect totals(account) == (game.removed, game.consumed, game.copies_left())
     expect account.duplicated == game.duplicated() and is_everyone_released()
     expect game.stacks.all((_, units) => world.traced_among(units) == 0)
   })
@@ -707,7 +603,7 @@ test "a server gets no more freezes in later rounds while it still won't release
   Peers.failing_releases = 1000
   with_game(crowd("eu", 7), () => {
     account = run_recall("--at-once 2")
-    expect account.totals() == (2, 0, 5) and Peers.leases.size == 2
+    expect totals(account) == (2, 0, 5) and Peers.leases.size == 2
     expect is_everyone_released(except: account.still_frozen)
   })
 }
@@ -743,7 +639,7 @@ test "a removal that the history can't confirm stays outstanding, and the report
         })
       },
     )
-    expect account.totals() == (0, 0, 6)
+    expect totals(account) == (0, 0, 6)
     expect account.outstanding[0].reason.starts_with("the server accepted a removal")
   })
 }
@@ -752,7 +648,7 @@ test "the report says that a removal was sent, if an impossible event comes befo
   Peers.false_entries = [use_up("bob/b", 1)]
   with_game(one_holder(), () => {
     account = run_recall()
-    expect account.totals() == (0, 0, 6) and belongings("eu", "ann") == ["4 ore"]
+    expect totals(account) == (0, 0, 6) and belongings("eu", "ann") == ["4 ore"]
     expect account.outstanding[0].reason.starts_with("the server accepted a removal")
   })
 }
@@ -761,7 +657,7 @@ test "the report says that a removal was sent, while the history lags behind it"
   Peers.holdbacks["eu"] = :stuck_at(1)
   with_game(one_holder(), () => {
     account = run_recall("--rounds {each(1, 3)}")
-    expect account.totals() == (0, 0, 6) and belongings("eu", "ann") == ["4 ore"]
+    expect totals(account) == (0, 0, 6) and belongings("eu", "ann") == ["4 ore"]
     expect account.outstanding[0].reason.starts_with("the server accepted a removal")
   })
 }
@@ -772,7 +668,7 @@ test "copies that reach a holder after their removal aren't said to have been re
   Peers.dodges = [gain("cy/c", 1, "gem"), move("bob/b", 3, "ann/a")]
   with_game(game, () => {
     account = run_recall("--rounds 1 --at-once 1")
-    expect account.totals() == (6, 0, 3) and account.outstanding[0].reason == "not yet recalled"
+    expect totals(account) == (6, 0, 3) and account.outstanding[0].reason == "not yet recalled"
   })
 }
 
@@ -788,7 +684,7 @@ test "copies that slip away and come back aren't reported with an earlier visit'
     }
 
     account = run_recall("--rounds 2 --at-once 1")
-    expect account.totals() == (0, 0, 9) and Peers.dodges.is_empty()
+    expect totals(account) == (0, 0, 9) and Peers.dodges.is_empty()
     expect account.outstanding.map(line => line.reason) == ["not yet recalled"]
   })
 }
@@ -797,7 +693,7 @@ test "a holder who's under someone else's freeze is recalled once it ends" {
   with_game(one_holder(), () => {
     Peers.leases["theirs"] = fake_game.Lease { server: "eu", holder: "ann", ends: Clock.now() + 9s }
     expect run_recall("--rounds 1").outstanding[0].reason.starts_with("couldn't be frozen")
-    expect run_recall().totals() == (6, 0, 0) and not Peers.released.has("theirs")
+    expect totals(run_recall()) == (6, 0, 0) and not Peers.released.has("theirs")
   })
 }
 
@@ -816,7 +712,7 @@ test "a server whose freezes hang doesn't hold up the chase on another" {
       .map(freeze => freeze.holder)
       .filter(holder => holder.shown().starts_with("player"))
     expect tried.size <= 20 and Set.of(tried).size == tried.size and is_everyone_released()
-    expect account.totals() == (4, 0, 80) and account.still_frozen.is_empty()
+    expect totals(account) == (4, 0, 80) and account.still_frozen.is_empty()
     expect account.server_problems == Map.of_pairs([("us", "its freezes aren't being answered")])
   })
 }
@@ -852,7 +748,7 @@ test "a server whose freezes come back has no problem in the report" {
         Peers.faults.retain((_, fault) => fault is not :hang)
       },
     )
-    expect account.totals() == (3, 0, 1) and account.server_problems.is_empty()
+    expect totals(account) == (3, 0, 1) and account.server_problems.is_empty()
   })
 }
 
@@ -875,7 +771,7 @@ fn lagging_by(lag: Duration) -> World {
 test "a busy server's copies are removed though its history lags" {
   with_game(lagging_by(each(100ms, 1s, 2s)), () => {
     account = run_recall()
-    expect account.totals() == (50, 0, 0) and account.server_problems.is_empty()
+    expect totals(account) == (50, 0, 0) and account.server_problems.is_empty()
     expect is_everyone_released()
   })
 }
@@ -1098,7 +994,7 @@ test "whatever fails, only copies are removed, and a second run finishes the job
       }
     }
 
-    expect run_recall().totals() == (11, 1, 0) and Peers.world.copies_left() == 0
+    expect totals(run_recall()) == (11, 1, 0) and Peers.world.copies_left() == 0
   })
 }
 
@@ -1114,8 +1010,7 @@ test "two runs at once on flaky servers remove each copy once" (seed: u64) {
     _ = tasks.sleep(1m)
     Peers.turns_left = 0
     account = run_recall("--rounds 2")
-    expect account.totals()
-      == (Peers.world.removed, Peers.world.consumed, Peers.world.copies_left())
+    expect totals(account) == (Peers.world.removed, Peers.world.consumed, Peers.world.copies_left())
   })
 }
 
@@ -1180,7 +1075,7 @@ test "runs that each miss a server and part of the list take no honest unit" (se
     Peers.turns_left = 0
     account = run_recall("--rounds 2")
     game = Peers.world
-    expect account.totals() == (game.removed, game.consumed, game.copies_left())
+    expect totals(account) == (game.removed, game.consumed, game.copies_left())
     expect game.stacks.all((_, units) => world.traced_among(units) == 0) and is_everyone_released()
   })
 }
