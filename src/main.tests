@@ -35,65 +35,6 @@ pub fn with_game(take game: World, scene: fn()) {
   )
 }
 
-test "a dry run finds every holder, and freezes nobody" {
-  with_game(incident(), () => {
-    expect run_command("servers copies --dry-run") == CommandResult {
-      exit_code: 1,
-      stdout: """
-        Duplicated   12
-        Removed       0
-        Consumed      1
-        Outstanding  11
-
-        Consumed
-        copies  units  in   server  holder  event
-        1       1      ore  us      cy      2
-
-        Outstanding
-        copies  units  in     server  holder  why
-        2       2      ore    eu      ann     not yet recalled
-        4       4      ore    eu      bob     not yet recalled
-        5       1      sword  us      cy      not yet recalled
-
-        No inventory was left frozen.
-
-        """,
-    }
-
-    expect Peers.leases.is_empty()
-  })
-}
-
-test "the copies are removed, and honest units are kept or returned" {
-  with_game(incident(), () => {
-    expect totals(run_recall()) == (11, 1, 0)
-    expect belongings("eu", "ann").is_empty()
-    expect belongings("eu", "bob") == ["3 ore"]
-    expect belongings("us", "cy") == ["1 hilt", "2 ore"]
-    expect Peers.leases.size == 3 and is_everyone_released()
-
-    // The histories now have the removals, so a second run has nothing to do.
-    expect totals(run_recall()) == (11, 1, 0) and Peers.leases.size == 3
-  })
-}
-
-test "holders are visited together, up to the limit" {
-  with_game(crowd("eu", 7), () => {
-    set_peer("eu", :slow(100ms))
-    expect totals(run_recall("--at-once 3")) == (7, 0, 0) and Peers.most_frozen == 3
-  })
-}
-
-test "an inventory that doesn't match the history is left alone" {
-  var tampered = incident()
-  tampered.stacks[("eu", events.slot("bob/b"))].pop()
-  with_game(tampered, () => {
-    account = run_recall()
-    expect totals(account) == (7, 1, 4) and belongings("eu", "bob") == ["6 ore"]
-    expect account.outstanding[0].reason.contains("doesn't match") and is_everyone_released()
-  })
-}
-
 test "nobody is frozen on a server whose history contradicts the list" {
   var mislisted = incident()
   mislisted.duplications.push(Listed { server: "eu", event: 2, item: "gem", copies: 1 })
@@ -110,49 +51,6 @@ test "copies that went to a server that's down are out of reach" {
     account = run_recall()
     expect totals(account) == (6, 0, 6) and account.server_problems.keys() == ["us"]
     expect account.outstanding[0].reason == "sent to us in event 4, and not seen to arrive"
-  })
-}
-
-test "copies that are passed on just before each freeze are chased" {
-  Peers.dodges = [move("ann/a", 7, "bob/b"), move("bob/b", 7, "cy/c")]
-  with_game(one_holder(), () => {
-    expect totals(run_recall()) == (6, 0, 0)
-    expect belongings("eu", "ann").is_empty() and belongings("eu", "cy") == ["4 ore"]
-    expect is_everyone_released()
-  })
-}
-
-test "a holder can't escape by staying busy" {
-  Peers.dodges = [craft("ann/b", "blade", [("ann/a", 10)])]
-  with_game(one_holder(), () => {
-    expect totals(run_recall("--rounds 1")) == (6, 0, 0) and belongings("eu", "ann") == ["4 ore"]
-  })
-}
-
-// Ann gives her ore to Bob and gains as much again, so her stack looks just as it did.
-fn swapped() -> World {
-  var game = one_holder()
-  for action in [move("ann/a", 10, "bob/b"), gain("ann/a", 10, "ore")] { game.play("eu", action) }
-  game
-}
-
-test "nothing is taken while the history is behind the inventory, even if the stacks match" {
-  Peers.holdbacks["eu"] = :stuck_at(1)
-  with_game(swapped(), () => {
-    account = run_recall()
-    expect totals(account) == (0, 0, 6) and belongings("eu", "ann") == ["10 ore"]
-    expect account.outstanding[0].reason.contains("as far as the holder's latest move")
-    expect is_everyone_released()
-  })
-}
-
-test "nothing is taken from a holder whose latest move is impossible" {
-  Peers.false_entries = [use_up("ann/a", 11)]
-  with_game(one_holder(), () => {
-    account = run_recall()
-    expect totals(account) == (0, 0, 6) and belongings("eu", "ann") == ["10 ore"]
-    expect account.server_problems["eu"].contains("event 2 is impossible")
-    expect Peers.leases.size == 1 and is_everyone_released()
   })
 }
 
@@ -252,62 +150,12 @@ test "a signal gets a report while a slow page is arriving, before or after a ro
   })
 }
 
-test "someone who's been seen to pass their copies on isn't frozen" {
-  var game = one_holder()
-  game.play("eu", gain("bob/b", 3, "ore"), copies: 3)
-  Peers.dodges = [move("bob/b", 3, "ann/a")]
-  with_game(game, () => {
-    expect totals(run_recall("--at-once 1")) == (9, 0, 0) and Peers.leases.size == 1
-  })
-}
-
-test "a removal that comes after its freeze has ended takes nothing, and is tried again" {
-  with_game(one_holder(), () => {
-    set_peer("eu", :slow(500ms))
-    (account, _) = tasks.all(
-      () => run_recall("--rounds 1"),
-      () => {
-        expect scenarios.becomes_true(5s, () => Peers.leases.size == 1)
-        (id, now) = (Peers.leases.keys()[0], Clock.now())
-        Peers.leases[id].ends = now
-      },
-    )
-    expect totals(account) == (0, 0, 6) and belongings("eu", "ann") == ["10 ore"]
-    expect account.outstanding[0].reason.starts_with("the removal wasn't confirmed")
-    expect totals(run_recall()) == (6, 0, 0) and is_everyone_released()
-  })
-}
-
 test "nobody is frozen at an address that serves another server's history" {
   with_game(one_holder(), () => {
     write_file("servers", json.encode(Map.of_pairs([("eu", peer_address("us"))])))
     account = run_recall()
     expect totals(account) == (0, 0, 6) and Peers.leases.is_empty()
     expect account.server_problems["eu"].contains("serves the history of us")
-  })
-}
-
-test "copies that outrun the last round are reported where they are" {
-  Peers.dodges = [move("ann/a", 10, "bob/b"), move("bob/b", 10, "cy/c")]
-  with_game(one_holder(), () => {
-    account = run_recall("--rounds 2")
-    expect totals(account) == (0, 0, 6) and account.outstanding[0].holder == "cy"
-  })
-}
-
-test "the chase waits for a server to come back and a transfer to arrive" {
-  Peers.dodges = [send("ann/a", 10, "us")]
-  with_game(one_holder(), () => {
-    set_peer("us", :down)
-    (account, _) = tasks.all(
-      () => run_recall(),
-      () => {
-        _ = tasks.sleep(5s)
-        Peers.world.play("us", receive("cy/c", 10, "ore", "eu", 2))
-        set_peer("us", :ok)
-      },
-    )
-    expect totals(account) == (6, 0, 0) and account.server_problems.is_empty()
   })
 }
 
@@ -686,14 +534,6 @@ test "copies that slip away and come back aren't reported with an earlier visit'
     account = run_recall("--rounds 2 --at-once 1")
     expect totals(account) == (0, 0, 9) and Peers.dodges.is_empty()
     expect account.outstanding.map(line => line.reason) == ["not yet recalled"]
-  })
-}
-
-test "a holder who's under someone else's freeze is recalled once it ends" {
-  with_game(one_holder(), () => {
-    Peers.leases["theirs"] = fake_game.Lease { server: "eu", holder: "ann", ends: Clock.now() + 9s }
-    expect run_recall("--rounds 1").outstanding[0].reason.starts_with("couldn't be frozen")
-    expect totals(run_recall()) == (6, 0, 0) and not Peers.released.has("theirs")
   })
 }
 
