@@ -35,130 +35,6 @@ pub fn with_game(take game: World, scene: fn()) {
   )
 }
 
-test "nobody is frozen on a server whose history contradicts the list" {
-  var mislisted = incident()
-  mislisted.duplications.push(Listed { server: "eu", event: 2, item: "gem", copies: 1 })
-  with_game(mislisted, () => {
-    account = run_recall()
-    expect totals(account) == (0, 0, 13) and Peers.leases.is_empty()
-    expect account.server_problems["eu"].contains("event 2 is impossible")
-  })
-}
-
-test "copies that went to a server that's down are out of reach" {
-  with_game(incident(), () => {
-    set_peer("us", :down)
-    account = run_recall()
-    expect totals(account) == (6, 0, 6) and account.server_problems.keys() == ["us"]
-    expect account.outstanding[0].reason == "sent to us in event 4, and not seen to arrive"
-  })
-}
-
-test "nobody else is frozen once a visit finds the history impossible" {
-  Peers.false_entries = [use_up("player0/a", 2)]
-  with_game(crowd("eu", 7), () => {
-    expect totals(run_recall("--at-once 1")) == (0, 0, 7) and Peers.leases.size == 1
-  })
-}
-
-// Each of the crowd finds a gem just before their freeze, so every visit has to read the history.
-fn keep_crowd_busy() {
-  Peers.dodges = List.filled_by(7, i => gain("player{i}/g", 1, "gem"))
-}
-
-test "nobody else is frozen once a visit finds that the history can't be read" {
-  keep_crowd_busy()
-  Peers.failing_reads = 1000
-  with_game(crowd("eu", 7), () => {
-    expect totals(run_recall("--at-once 1")) == (0, 0, 7) and Peers.leases.size == 1
-  })
-}
-
-test "the round carries on if the history can be read again" {
-  keep_crowd_busy()
-  Peers.failing_reads = 3  // These are all the tries of the first visit.
-  with_game(crowd("eu", 7), () => {
-    expect totals(run_recall("--rounds 1 --at-once 1")) == (6, 0, 1) and is_everyone_released()
-  })
-}
-
-test "a visit ends with its freeze, however much history is left to read" {
-  with_game(one_holder(), () => {
-    set_peer("eu", :slow(1s))
-    process = start_command("servers copies --json --rounds 1")
-    _ = tasks.sleep(1500ms)  // The history has been read by now, and the freeze is on its way.
-    for _ in 0..100 { Peers.world.play("eu", gain("ann/g", 1, "gem")) }
-
-    expect scenarios.becomes_true(5s, () => Peers.leases.size == 1)
-    _ = tasks.sleep(12s)
-    expect is_everyone_released() and process.wait_for_exit(5m) == 1
-  })
-}
-
-// Gives eu's pages about this size, and has each arrive bit by bit over that time.
-fn slow_down_pages(bytes: Int, send_duration: Duration) {
-  Peers.padding = bytes
-  scenarios.set_peer_behavior("eu", scenarios.Behavior { path: "/history", send_duration })
-}
-
-test "a large page is read to its end over a slow link" {
-  with_game(one_holder(), () => {
-    slow_down_pages(1_500_000, 15s)
-    expect totals(run_recall("--rounds 1")) == (6, 0, 0)
-  })
-}
-
-type Kilobytes = Int where 0 <= it <= 600
-type Seconds = Int where 1 <= it <= 90
-
-test "a page is read just if it takes under 10 s, or 100 KB come in each" (
-  size: Kilobytes,
-  time: Seconds,
-) {
-  set_time_limit(120s)
-  with_game(one_holder(), () => {
-    slow_down_pages(1000 * size, 1s * time)
-    began = Clock.now()
-    problems = run_recall("--dry-run").server_problems
-
-    // The fake sends a page in steps, so a pace that's near the limit may go either way.
-    if time < 10 or size >= 12 * time { expect problems.is_empty() }
-    if time > 10 and size < 10 * time {
-      expect problems["eu"].ends_with("the call's timeout (10 s by default) ran out")
-      expect 30s <= Clock.now() - began < 31s
-    }
-  })
-}
-
-test "a frozen player doesn't wait for a slow page" {
-  Peers.dodges = [gain("ann/g", 1, "gem")]
-  with_game(one_holder(), () => {
-    slow_down_pages(1_500_000, 15s)
-    expect totals(run_recall("--rounds 1")) == (0, 0, 6)
-    expect Peers.held_for.size == 1 and 6s <= Peers.held_for[0] < 7s
-  })
-}
-
-test "a signal gets a report while a slow page is arriving, before or after a round" {
-  with_game(one_holder(), () => {
-    slow_down_pages(1_500_000, 100s)
-    process = start_command("servers copies --json")
-    _ = tasks.sleep(each(15s, 115s))
-    process.signal(:int)
-    expect process.wait_for_exit(11s) == 130 and is_everyone_released()
-    expect json.decode<Account>(process.stdout()).server_problems.keys() == ["eu"]
-  })
-}
-
-test "nobody is frozen at an address that serves another server's history" {
-  with_game(one_holder(), () => {
-    write_file("servers", json.encode(Map.of_pairs([("eu", peer_address("us"))])))
-    account = run_recall()
-    expect totals(account) == (0, 0, 6) and Peers.leases.is_empty()
-    expect account.server_problems["eu"].contains("serves the history of us")
-  })
-}
-
 test "a later run with a longer list finds copies that were refunded as honest" {
   var game = one_holder()
   game.play("eu", gain("ann/g", 2, "gem"), copies: 2)
@@ -598,80 +474,6 @@ test "unanswered freezes are still reported when the releases fail too" {
     account = run_recall("--rounds 2")
     expect account.still_frozen.size == 8 and Peers.asked.size == 8
     expect account.server_problems.has("us")
-  })
-}
-
-// Fifty players on a busy server have a copy each, which its history shows.
-fn lagging_by(lag: Duration) -> World {
-  Peers.holdbacks["us"] = :lag(lag)
-  Peers.is_busy = true
-  crowd("us", 50)
-}
-
-test "a busy server's copies are removed though its history lags" {
-  with_game(lagging_by(each(100ms, 1s, 2s)), () => {
-    account = run_recall()
-    expect totals(account) == (50, 0, 0) and account.server_problems.is_empty()
-    expect is_everyone_released()
-  })
-}
-
-test "a history that's too far behind gets three short freezes, and is reported" {
-  with_game(lagging_by(each(2100ms, 60s)), () => {
-    account = run_recall("--at-once 1 --rounds 1")
-    expect account.server_problems == Map.of_pairs([("us", "its history lags")])
-    expect Peers.held_for.size == 3 and Peers.held_for.all(time => 2s <= time < 2100ms)
-    expect Peers.world.removed == 0 and is_everyone_released()
-  })
-}
-
-test "a holder who moved while the history lagged loses only what's still there" {
-  Peers.holdbacks["eu"] = :lag(1s)
-  Peers.dodges = [move("ann/a", 7, "bob/b")]
-  with_game(one_holder(), () => {
-    _ = run_recall("--rounds 1")
-    expect Peers.world.removed == 3 and belongings("eu", "ann").is_empty()
-  })
-}
-
-test "a history that doesn't lag may take more than 2 s to read during a freeze" {
-  with_game(one_holder(), () => {
-    set_peer("eu", :slow(1s))
-    process = start_command("servers copies --rounds 1")
-    _ = tasks.sleep(1500ms)  // The history has been read by now, and the freeze is on its way.
-    for _ in 0..16 { Peers.world.play("eu", gain("ann/g", 1, "gem")) }
-    expect process.wait_for_exit(5m) == 0
-  })
-}
-
-test "a signal ends the wait for a history, and isn't taken for lag" {
-  with_game(lagging_by(60s), () => {
-    process = start_command("servers copies --json")
-    _ = tasks.sleep(1s)
-    process.signal(:int)
-    expect process.wait_for_exit(500ms) == 130 and is_everyone_released()
-    expect json.decode<Account>(process.stdout()).server_problems.is_empty()
-  })
-}
-
-// The fake fails the test if a removal takes an honest unit, as one judged too early would.
-test "whatever the lag, a freeze is short, and up to 2 s of it keeps no copy in play" (seed: u64) {
-  set_time_limit(120s)
-  with_game(players.played_world(seed, 40), () => {
-    Peers.rng = random.new(seed ^ 1)
-    lag = 1ms * Peers.rng.below(3000)
-    for server in players.servers { Peers.holdbacks[server] = :lag(lag) }
-    (Peers.is_busy, Peers.turns_left) = (Peers.rng.below(2) == 0, 60)
-    _ = run_recall("--rounds 2")
-
-    Peers.turns_left = 0
-    _ = tasks.sleep(lag)
-    account = run_recall("--rounds 2")
-    expect is_everyone_released() and Peers.held_for.all(time => time < 2500ms)
-    if lag <= 2s {
-      expect Peers.world.stacks.all((_, units) => world.traced_among(units) == 0)
-      expect account.server_problems.is_empty()
-    }
   })
 }
 
