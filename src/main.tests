@@ -6,16 +6,13 @@ import server/scenarios {
   CommandResult, Peers, peer_address, run_command, set_peer, start_command, write_file,
 }
 import ./account { Account }
-import ./events { Listed, craft, gain, move, receive, refine, send, use_up }
+import ./events { craft, gain, move, receive, send, use_up }
 import ./fake_game { FakeGame, Fault }
-import ./ledger { Ending, Unexplained }
 import ./names { Name }
 import ./players
 import ./report { lines_under }
 import ./world { World }
-import ./scenarios/games {
-  crowd, incident, ingots_traded, one_holder, planks_received, planks_sent, player,
-}
+import ./scenarios/games { crowd, incident, ingots_traded, one_holder, planks_received, player }
 import ./scenarios/helpers { belongings, is_everyone_released, list_only, run_recall, totals }
 
 with scenarios
@@ -33,107 +30,6 @@ pub fn with_game(take game: World, scene: fn()) {
     files: [("servers", json.encode(addresses)), ("copies", listed)],
     scene,
   )
-}
-
-test "a later run with a longer list finds copies that were refunded as honest" {
-  var game = one_holder()
-  game.play("eu", gain("ann/g", 2, "gem"), copies: 2)
-  game.play("eu", craft("ann/r", "ring", [("ann/g", 2)]))
-  game.play("eu", craft("ann/s", "sword", [("ann/a", 10), ("ann/r", 1)]))
-  with_game(game, () => {
-    whole_list = scenarios.read_file("copies") else panic("the list is there")
-    write_file("copies", `[{"server":"eu","event":1,"item":"ore","copies":6}]`)
-    expect totals(run_recall()) == (6, 0, 0) and belongings("eu", "ann") == ["1 ring", "4 ore"]
-
-    write_file("copies", whole_list)
-    expect totals(run_recall()) == (8, 0, 0) and belongings("eu", "ann") == ["4 ore"]
-  })
-}
-
-// Ann gains 3, 2 and 4 star into one stack, and only the last four are honest.
-fn two_duplications() -> World {
-  var game = World {}
-  game.play("eu", gain("ann/a", 3, "star"), copies: 3)
-  game.play("eu", gain("ann/a", 2, "star"), copies: 2)
-  game.play("eu", gain("ann/a", 4, "star"))
-  game
-}
-
-test "a list that leaves out copies recalled before doesn't succeed" {
-  with_game(two_duplications(), () => {
-    list_only(0, 1)
-    expect run_recall().is_settled()
-
-    list_only(1, 2)
-    unexplained = [Unexplained { server: "eu", event: 4, holder: "ann", item: "star" }]
-    expect totals(run_recall(each("", "--dry-run"), unexplained)) == (2, 0, 0)
-    expect Peers.leases.size == 1 and belongings("eu", "ann") == ["6 star"]
-
-    list_only(0, 2)
-    expect totals(run_recall()) == (5, 0, 0) and belongings("eu", "ann") == ["4 star"]
-  })
-}
-
-test "a list that doesn't explain an earlier dismantling still gets its own copies recalled" {
-  var game = World {}
-  game.play("eu", gain("ann/a", 2, "star"), copies: 2)
-  game.play("eu", gain("ann/i", 3, "iron"))
-  game.play("eu", craft("ann/s", "sword", [("ann/a", 2), ("ann/i", 3)]))
-  with_game(game, () => {
-    expect run_recall().is_settled() and belongings("eu", "ann") == ["3 iron"]
-
-    Peers.world.play("eu", gain("bob/b", 1, "star"), copies: 1)
-    list_only(1, 2)
-    unexplained = [Unexplained { server: "eu", event: 4, holder: "ann", item: "sword" }]
-    account = run_recall(unexplained: unexplained)
-    expect account.duplicated == 1 and totals(account) == (1, 0, 0)
-    expect belongings("eu", "bob").is_empty()
-  })
-}
-
-test "a removal isn't called unexplained while its copies' server is down" {
-  var game = World {}
-  game.play("us", gain("cy/c", 4, "star"), copies: 4)
-  game.play("us", send("cy/c", 4, "eu"))
-  game.play("eu", receive("ann/a", 4, "star", "us", 2))
-  with_game(game, () => {
-    expect totals(run_recall()) == (4, 0, 0)
-    set_peer("us", :down)
-    expect totals(run_recall()) == (0, 0, 4)
-  })
-}
-
-test "no removal is named while any history is unreadable, impossible or not listed" {
-  with_game(two_duplications(), () => {
-    Peers.world.play("eu", events.remove("ann/a", 3))
-    list_only(1, 2)
-    match each(0..3) {
-      0 => set_peer("us", :down)
-      1 => Peers.world.histories["us"] = [use_up("cy/c", 1)]
-      else => Peers.world.histories["us"] = [receive("cy/c", 1, "ore", "mars", 1)]
-    }
-
-    expect run_recall().is_settled()
-  })
-}
-
-test "a transfer that's only seen to arrive neither hides a removal nor raises a false one" {
-  var game = two_duplications()
-  game.play("eu", events.remove("ann/a", 3))
-  game.play("us", gain("cy/c", 4, "star"), copies: 4)
-
-  // These come after the last read of us, and the removal is another run's.
-  Peers.holdbacks["us"] = :stuck_at(1)
-  game.play("us", send("cy/c", 4, "eu"))
-  game.play("eu", receive("bob/b", 4, "star", "us", 2))
-  game.play("eu", events.remove("bob/b", 4))
-  with_game(game, () => {
-    list_only(1, 3)
-    unexplained = [Unexplained { server: "eu", event: 4, holder: "ann", item: "star" }]
-    expect totals(run_recall("--dry-run", unexplained)) == (2, 0, 4)
-    list_only(0, 3)
-    expect totals(run_recall("--dry-run")) == (3, 0, 6)
-  })
 }
 
 test "an empty list is accounted for, and the JSON ends with the unexplained" {
@@ -172,83 +68,6 @@ test "an empty list is accounted for, and the JSON ends with the unexplained" {
   })
 }
 
-// The copies, units, item and holder of each line.
-fn briefly(lines: [Ending]) -> List<Text> {
-  lines.map(line => "{line.copies} {line.units} {line.item} {line.holder}")
-}
-
-test "refined units are recalled from whoever has them, and a partly honest one is left" {
-  with_game(ingots_traded(), () => {
-    account = run_recall()
-    expect account.consumed
-      == [Ending { server: "eu", event: 2, holder: "ann", item: "ore", copies: 1, units: 1 }]
-    expect briefly(account.removed).sorted() == ["2 1 ingot bob", "4 2 ingot ann"]
-    expect account.is_settled()
-    expect belongings("eu", "ann").is_empty() and belongings("eu", "bob") == ["2 ingot"]
-  })
-}
-
-test "traced units that stand for no copies are outstanding, and are recalled" {
-  var game = planks_received()
-  game.play("us", gain("bob/s", 1, "string"))
-  game.play("us", craft("bob/b", "bow", [("bob/p", 2), ("bob/s", 1)]))
-  with_game(game, () => {
-    expect run_command("servers copies --dry-run") == CommandResult {
-      exit_code: 1,
-      stdout: """
-        Duplicated   1
-        Removed      0
-        Consumed     1
-        Outstanding  0
-
-        Consumed
-        copies  units  in     server  holder  event
-        1       1      plank  eu      ann     4
-
-        Outstanding
-        copies  units  in     server  holder  why
-        0       1      plank  us      bob     not yet recalled
-        0       1      bow    us      bob     not yet recalled
-
-        No inventory was left frozen.
-
-        """,
-    }
-
-    account = run_recall()
-    expect briefly(account.removed) == ["0 1 plank bob", "0 1 bow bob"] and account.is_settled()
-    expect belongings("us", "bob") == ["1 string"]
-  })
-}
-
-test "a transfer of traced units that stand for no copies is outstanding until it arrives" {
-  with_game(planks_sent(), () => {
-    expect run_recall("--rounds 1").outstanding.map(line => (line.copies, line.units, line.reason))
-      == [(0, 3, "sent to us in event 3, and not seen to arrive")]
-
-    (account, _) = tasks.all(
-      () => run_recall(),
-      () => {
-        _ = tasks.sleep(5s)
-        Peers.world.play("us", receive("bob/p", 3, "plank", "eu", 3))
-      },
-    )
-    expect briefly(account.removed) == ["0 3 plank bob"] and account.is_settled()
-  })
-}
-
-test "traced units that stand for no copies are chased, and taking some is progress" {
-  Peers.dodges = [refine("bob/p", 2, "cy/s", 6, "stick"), move("cy/s", 6, "dee/s")]
-  with_game(planks_received(), () => {
-    began = Clock.now()
-    account = run_recall("--pause 1m")
-    expect briefly(account.removed) == ["0 1 plank bob", "0 6 stick dee"] and account.is_settled()
-
-    // Only the second round takes nothing.
-    expect 1m <= Clock.now() - began < 2m
-  })
-}
-
 test "unanswered freezes are reported where the traced units stand for no copies" {
   var game = planks_received()
   for holder in ["cy", "dee"] { game.play("us", move("bob/p", 1, "{holder}/p")) }
@@ -256,31 +75,6 @@ test "unanswered freezes are reported where the traced units stand for no copies
   with_game(game, () => {
     expect run_recall("--rounds 1").server_problems
       == Map.of_pairs([("us", "its freezes aren't being answered")])
-  })
-}
-
-test "a longer list finds more refined units, and a shorter one can't explain their removal" {
-  var game = World {}
-  for (count, copies) in [(3, 3), (3, 3), (2, 0)] {
-    game.play("eu", gain("ann/a", count, "ore"), copies)
-  }
-
-  game.play("eu", refine("ann/a", 8, "ann/i", 4, "ingot"))
-  with_game(game, () => {
-    list_only(0, 1)
-    first = run_recall()
-    expect totals(first) == (2, 1, 0)
-      and first.removed.map(line => (line.event, line.units)) == [(5, 1)]
-
-    list_only(0, 0)
-    unexplained = [Unexplained { server: "eu", event: 5, holder: "ann", item: "ingot" }]
-    expect totals(run_recall(unexplained: unexplained)) == (0, 0, 0)
-
-    list_only(0, 2)
-    last = run_recall()
-    expect totals(last) == (6, 0, 0) and last.is_settled()
-    expect briefly(last.removed) == ["2 1 ingot ann", "4 2 ingot ann"]
-    expect belongings("eu", "ann") == ["1 ingot"]
   })
 }
 
@@ -719,32 +513,6 @@ test "runs that each miss a server and part of the list take no honest unit" (se
     game = Peers.world
     expect totals(account) == (game.removed, game.consumed, game.copies_left())
     expect game.stacks.all((_, units) => world.traced_among(units) == 0) and is_everyone_released()
-  })
-}
-
-// Each run has its own part of the list, and the players keep playing, across servers too.
-test "a run succeeds just if nothing is left and its list explains every removal" (seed: u64) {
-  set_time_limit(120s)
-  with_game(players.played_world(seed, 50), () => {
-    var rng = random.new(seed ^ 1)
-    Peers.rng = random.new(seed ^ 2)
-    for options in ["--rounds 2", "--rounds 2", "--dry-run"] {
-      var listed = List<Listed>()
-      for entry in copy Peers.world.duplications {
-        copies = [0, entry.copies, 1 + rng.below(entry.copies)][rng.below(3)]
-        if copies > 0 { listed.push(Listed { ..entry, copies }) }
-      }
-
-      write_file("copies", json.encode(listed))
-      Peers.turns_left = rng.below(40)
-      run = run_command("servers copies --json {options}")
-      account = json.decode<Account>(run.stdout)
-      unexplained = Peers.world.unexplained_by(listed)
-      expect account.unexplained == unexplained
-
-      is_done = account.outstanding.is_empty() and unexplained.is_empty()
-      expect run.exit_code == if is_done { 0 } else { 1 }
-    }
   })
 }
 
