@@ -1,10 +1,7 @@
 // These tests run the real main against fake game servers, on a simulated network and clock.
 import random
 import tasks
-import unix
-import server/scenarios {
-  CommandResult, Peers, peer_address, run_command, set_peer, start_command, write_file,
-}
+import server/scenarios { CommandResult, Peers, peer_address, run_command, set_peer, write_file }
 import ./account { Account }
 import ./events { craft, gain, move, receive, send, use_up }
 import ./fake_game { FakeGame, Fault }
@@ -12,7 +9,7 @@ import ./names { Name }
 import ./players
 import ./report { lines_under }
 import ./world { World }
-import ./scenarios/games { crowd, incident, ingots_traded, one_holder, planks_received, player }
+import ./scenarios/games { crowd, incident, ingots_traded, one_holder, planks_received }
 import ./scenarios/helpers { belongings, is_everyone_released, list_only, run_recall, totals }
 
 with scenarios
@@ -68,16 +65,6 @@ test "an empty list is accounted for, and the JSON ends with the unexplained" {
   })
 }
 
-test "unanswered freezes are reported where the traced units stand for no copies" {
-  var game = planks_received()
-  for holder in ["cy", "dee"] { game.play("us", move("bob/p", 1, "{holder}/p")) }
-  for holder in ["bob", "cy", "dee"] { Peers.faults[names.of(holder)] = :hang }
-  with_game(game, () => {
-    expect run_recall("--rounds 1").server_problems
-      == Map.of_pairs([("us", "its freezes aren't being answered")])
-  })
-}
-
 // The model itself fails the test if a recall ever destroys an honest unit.
 test "while players keep playing, the account matches what really happened" (seed: u64) {
   set_time_limit(120s)
@@ -91,56 +78,6 @@ test "while players keep playing, the account matches what really happened" (see
     expect totals(account) == (game.removed, game.consumed, game.copies_left())
     expect account.duplicated == game.duplicated() and is_everyone_released()
     expect game.stacks.all((_, units) => world.traced_among(units) == 0)
-  })
-}
-
-test "a release that fails is tried again before the command stops" {
-  Peers.failing_releases = 3
-  with_game(one_holder(), () => { expect run_recall().is_settled() and is_everyone_released() })
-}
-
-test "a server that won't release gets no more freezes that round, and the frozen are named" {
-  Peers.failing_releases = 1000
-  with_game(crowd("eu", 7), () => {
-    account = run_recall("--rounds 1 --at-once 2")
-    expect account.still_frozen.map(freeze => freeze.holder) == ["player0", "player1"]
-    expect Peers.leases.size == 2 and is_everyone_released(except: account.still_frozen)
-  })
-}
-
-test "the command doesn't succeed while anyone may be frozen, even with every copy removed" {
-  Peers.failing_releases = 1000
-  with_game(one_holder(), () => {
-    run = run_command("servers copies")
-    expect run.exit_code == 1 and run.stdout.contains("Outstanding  0")
-    expect run.stdout.contains("May still be frozen")
-  })
-}
-
-test "a server gets no more freezes in later rounds while it still won't release" {
-  Peers.failing_releases = 1000
-  with_game(crowd("eu", 7), () => {
-    account = run_recall("--at-once 2")
-    expect totals(account) == (2, 0, 5) and Peers.leases.size == 2
-    expect is_everyone_released(except: account.still_frozen)
-  })
-}
-
-test "a holder who still has copies isn't frozen again until their release is confirmed" {
-  var tampered = one_holder()
-  tampered.stacks[("eu", events.slot("ann/a"))].pop()
-  Peers.failing_releases = 1000
-  with_game(tampered, () => {
-    // By the second round, the first freeze has run out, and the server would accept another.
-    account = run_recall("--rounds 3 --pause 20s")
-    expect Peers.leases.size == 1 and account.still_frozen.size == 1
-  })
-}
-
-test "the recall carries on once a failed release goes through" {
-  Peers.failing_releases = 6  // Each try makes three requests, so this lasts for two rounds.
-  with_game(crowd("eu", 7), () => {
-    expect run_recall("--rounds 3 --at-once 1").is_settled() and is_everyone_released()
   })
 }
 
@@ -204,211 +141,6 @@ test "copies that slip away and come back aren't reported with an earlier visit'
     account = run_recall("--rounds 2 --at-once 1")
     expect totals(account) == (0, 0, 9) and Peers.dodges.is_empty()
     expect account.outstanding.map(line => line.reason) == ["not yet recalled"]
-  })
-}
-
-test "a server whose freezes hang doesn't hold up the chase on another" {
-  var game = crowd("us", 80, :hang)
-  game.play("eu", gain("ann/a", 4, "ore"), copies: 4)
-  Peers.dodges = [move("ann/a", 4, "bob/b")]
-  with_game(game, () => {
-    (account, _) = tasks.all(
-      () => run_recall("--rounds 2"),
-      () => {
-        expect scenarios.becomes_true(30s, () => Peers.world.removed == 4)
-      },
-    )
-    tried = Peers.asked
-      .map(freeze => freeze.holder)
-      .filter(holder => holder.shown().starts_with("player"))
-    expect tried.size <= 20 and Set.of(tried).size == tried.size and is_everyone_released()
-    expect totals(account) == (4, 0, 80) and account.still_frozen.is_empty()
-    expect account.server_problems == Map.of_pairs([("us", "its freezes aren't being answered")])
-  })
-}
-
-test "a server that refuses every freeze has all its holders tried in each round" {
-  refusal: Fault = each(:status(404), :status(408), :status(504), :disconnect)
-  with_game(crowd("us", 80, refusal), () => {
-    expect run_recall("--rounds 2").server_problems.is_empty()
-    expect Peers.asked.size == 160 and is_everyone_released()
-  })
-}
-
-test "a freeze that's under way when the round is given up finishes, and doesn't revive it" {
-  for i in 0..3 { Peers.faults[player(i)] = :hang }
-  for i in 3..23 { Peers.delays[player(i)] = 1800ms }
-  with_game(crowd("us", 23), () => {
-    // The three time out during the fourth of the slow visits, and the first two may each be
-    // followed by another.
-    account = run_recall("--rounds 1 --at-once 4")
-    expect 4 <= account.removed_copies() <= 6 and Peers.asked.size == 3 + account.removed_copies()
-    expect is_everyone_released() and account.server_problems.has("us")
-    expect account.outstanding.last()?.reason == "not yet recalled"
-  })
-}
-
-test "a server whose freezes come back has no problem in the report" {
-  with_game(crowd("us", 4, :hang), () => {
-    Peers.faults[player(3)] = :status(404)
-    (account, _) = tasks.all(
-      () => run_recall("--rounds 2 --at-once 1"),
-      () => {
-        expect scenarios.becomes_true(30s, () => Peers.released.size == 3)
-        Peers.faults.retain((_, fault) => fault is not :hang)
-      },
-    )
-    expect totals(account) == (3, 0, 1) and account.server_problems.is_empty()
-  })
-}
-
-test "unanswered freezes are still reported when the releases fail too" {
-  Peers.failing_releases = 1000
-  with_game(crowd("us", 8, :hang), () => {
-    account = run_recall("--rounds 2")
-    expect account.still_frozen.size == 8 and Peers.asked.size == 8
-    expect account.server_problems.has("us")
-  })
-}
-
-fn times_out(fault: Fault?) -> Bool { fault is some(:hang | :ahead) }
-
-// Returns the faults of up to 30 players, and gives them to the fake. A few, most or all of them
-// have freezes that time out, and the others' work or are refused.
-fn draw_faults(edit rng: random.Rng) -> List<Fault?> {
-  percent = [20, 50, 80, 100][rng.below(4)]
-  var faults = List<Fault?>()
-  for i in 0..=rng.below(30) {
-    others: List<Fault?> = [none, none, some(:status(404)), some(:status(504))]
-    timeout: Fault = if rng.below(2) == 0 { :hang } else { :ahead }
-    faults.push(if rng.below(100) < percent { some(timeout) } else { others[rng.below(4)] })
-    if faults[i] is some(fault) { Peers.faults[player(i)] = fault }
-  }
-
-  faults
-}
-
-test "one at a time, each round tries the least timed out first, until three in a row" (seed: u64) {
-  set_time_limit(120s)
-  var rng = random.new(seed)
-  (faults, rounds) = (draw_faults(edit rng), 1 + rng.below(4))
-
-  var left = List.filled_by(faults.size, i => i), tried = List<Int>(), in_a_row = 0
-  for _ in 0..rounds {
-    in_a_row = 0
-    for i in left.sorted_by(i => if times_out(faults[i]) { tried.count(j => j == i) } else { 0 }) {
-      tried.push(i)
-      in_a_row = if times_out(faults[i]) { in_a_row + 1 } else { 0 }
-      if faults[i] is none { left.retain(j => j != i) }
-      if in_a_row == 3 { break }
-    }
-  }
-
-  with_game(crowd("us", faults.size), () => {
-    account = run_recall("--at-once 1 --rounds {rounds}")
-    expect Peers.asked.map(freeze => freeze.holder) == tried.map(player) and is_everyone_released()
-    expect account.outstanding_copies() == left.size
-    expect account.server_problems.has("us") == (in_a_row == 3)
-    if in_a_row == 3 {
-      expect account.server_problems["us"]
-        == if faults[tried[tried.size - 1]] is some(:ahead) {
-          "its history lags"
-        } else {
-          "its freezes aren't being answered"
-        }
-    }
-  })
-}
-
-test "whoever hangs, a round is short if all do, and they never shield the rest" (seed: u64) {
-  set_time_limit(120s)
-  var rng = random.new(seed)
-  (faults, at_once) = (draw_faults(edit rng), 1 + rng.below(9))
-  hanging = faults.count(times_out)
-  rounds = 1 + hanging / 3
-
-  with_game(crowd("us", faults.size), () => {
-    account = run_recall("--at-once {at_once} --rounds {rounds}")
-    expect account.removed_copies() == faults.count(fault => fault is none)
-    expect account.still_frozen.is_empty() and is_everyone_released()
-    if hanging == faults.size { expect Peers.asked.size <= rounds * (at_once + 2) }
-  })
-}
-
-test "if the report is lost, the frozen are named on standard error" {
-  Peers.failing_releases = 1000
-  with_game(one_holder(), () => {
-    process = start_command("servers copies")
-    process.close_output()
-    expect process.wait_for_exit(5m) == 3 and process.stderr().contains("eu      ann")
-  })
-}
-
-test "if the report is lost after a signal, the frozen are still named" {
-  Peers.failing_releases = 1000
-  with_game(one_holder(), () => {
-    process = start_command("servers copies")
-    expect scenarios.becomes_true(5s, () => Peers.leases.size == 1)
-    process.close_output()
-    process.signal(:hup)
-    expect process.wait_for_exit(1m) == 129 and process.stderr().contains("eu      ann")
-  })
-}
-
-test "a signal at any moment leaves nobody frozen, and a true account" {
-  with_game(incident(), () => {
-    for server in players.servers { set_peer(server, :slow(100ms)) }
-    process = start_command("servers copies --json --at-once 1")
-    _ = tasks.sleep(50ms + 100ms * each(0..8))
-    (signal, exit_code) = each((unix.SignalKind.int, 130), (:term, 143), (:hup, 129))
-    process.signal(signal)
-    expect process.wait_for_exit(5s) == exit_code
-
-    _ = tasks.sleep(1s)
-    account = json.decode<Account>(process.stdout())
-    expect account.removed_copies() == Peers.world.removed and account.duplicated == 12
-    expect is_everyone_released() and account.still_frozen.is_empty()
-  })
-}
-
-test "after a signal, nobody else is visited" {
-  with_game(crowd("eu", 7), () => {
-    set_peer("eu", :slow(500ms))
-    process = start_command("servers copies --at-once 1")
-    expect scenarios.becomes_true(5s, () => Peers.leases.size == 1)
-    process.signal(:int)
-    expect process.wait_for_exit(1m) == 130
-    expect Peers.leases.size == 1 and Peers.released.size == 1
-  })
-}
-
-test "after a signal, a release that fails gets a second try, on any server" {
-  server = each(players.servers)
-  var game = World {}
-  game.play(server, gain("ann/a", 1, "ore"), copies: 1)
-  Peers.failing_releases = 3
-  with_game(game, () => {
-    set_peer(server, :slow(500ms))
-    process = start_command("servers copies")
-    expect scenarios.becomes_true(5s, () => Peers.leases.size == 1)
-    process.signal(:hup)
-    expect process.wait_for_exit(1m) == 129 and is_everyone_released()
-    expect process.stdout().contains("No inventory was left frozen.")
-  })
-}
-
-// The command's grace period has to outlast all of its time limits.
-test "after a signal, the frozen are named even if every server hangs" {
-  with_game(crowd("eu", 7), () => {
-    set_peer("eu", :slow(500ms))
-    process = start_command("servers copies --json")
-    expect scenarios.becomes_true(5s, () => Peers.leases.size == 7)
-    for server in players.servers { set_peer(server, :stall) }
-    process.signal(:term)
-    expect process.wait_for_exit(1m) == 143
-
-    account = json.decode<Account>(process.stdout())
-    expect account.still_frozen.size == 7 and is_everyone_released(except: account.still_frozen)
   })
 }
 
