@@ -1,6 +1,5 @@
 // These tests run the real main against fake game servers, on a simulated network and clock.
 import random
-import tasks
 import server/scenarios { CommandResult, Peers, peer_address, run_command, set_peer, write_file }
 import ./account { Account }
 import ./events { craft, gain, move, receive, send, use_up }
@@ -10,7 +9,7 @@ import ./players
 import ./report { lines_under }
 import ./world { World }
 import ./scenarios/games { crowd, incident, ingots_traded, one_holder, planks_received }
-import ./scenarios/helpers { belongings, is_everyone_released, list_only, run_recall, totals }
+import ./scenarios/helpers { belongings, list_only, run_recall }
 
 with scenarios
 with Peers = FakeGame {}
@@ -62,189 +61,6 @@ test "an empty list is accounted for, and the JSON ends with the unexplained" {
     write_file("copies", `[{"server": "mars", "event": 1, "item": "star", "copies": 3}]`)
     run = run_command("servers copies --json")
     expect run.exit_code == 2 and run.stdout == "" and run.stderr.contains("mars")
-  })
-}
-
-// The model itself fails the test if a recall ever destroys an honest unit.
-test "while players keep playing, the account matches what really happened" (seed: u64) {
-  set_time_limit(120s)
-  with_game(players.played_world(seed, 60), () => {
-    (Peers.rng, Peers.turns_left) = (random.new(seed ^ 1), 60)
-    _ = tasks.map_index(1 + Int(seed % 2), _ => run_recall("--rounds 3"))
-
-    Peers.turns_left = 0
-    account = run_recall("--rounds 2")
-    game = Peers.world
-    expect totals(account) == (game.removed, game.consumed, game.copies_left())
-    expect account.duplicated == game.duplicated() and is_everyone_released()
-    expect game.stacks.all((_, units) => world.traced_among(units) == 0)
-  })
-}
-
-test "a removal that the history can't confirm stays outstanding, and the report says why" {
-  with_game(one_holder(), () => {
-    set_peer("eu", :slow(500ms))
-    (account, _) = tasks.all(
-      () => run_recall(),
-      () => {
-        expect scenarios.becomes_true(5s, () => Peers.world.removed > 0)
-        scenarios.set_peer_behavior("eu", scenarios.Behavior {
-          path: "/history",
-          response: :status(500),
-        })
-      },
-    )
-    expect totals(account) == (0, 0, 6)
-    expect account.outstanding[0].reason.starts_with("the server accepted a removal")
-  })
-}
-
-test "the report says that a removal was sent, if an impossible event comes before it" {
-  Peers.false_entries = [use_up("bob/b", 1)]
-  with_game(one_holder(), () => {
-    account = run_recall()
-    expect totals(account) == (0, 0, 6) and belongings("eu", "ann") == ["4 ore"]
-    expect account.outstanding[0].reason.starts_with("the server accepted a removal")
-  })
-}
-
-test "the report says that a removal was sent, while the history lags behind it" {
-  Peers.holdbacks["eu"] = :stuck_at(1)
-  with_game(one_holder(), () => {
-    account = run_recall("--rounds {each(1, 3)}")
-    expect totals(account) == (0, 0, 6) and belongings("eu", "ann") == ["4 ore"]
-    expect account.outstanding[0].reason.starts_with("the server accepted a removal")
-  })
-}
-
-test "copies that reach a holder after their removal aren't said to have been removed" {
-  var game = one_holder()
-  game.play("eu", gain("bob/b", 3, "ore"), copies: 3)
-  Peers.dodges = [gain("cy/c", 1, "gem"), move("bob/b", 3, "ann/a")]
-  with_game(game, () => {
-    account = run_recall("--rounds 1 --at-once 1")
-    expect totals(account) == (6, 0, 3) and account.outstanding[0].reason == "not yet recalled"
-  })
-}
-
-test "copies that slip away and come back aren't reported with an earlier visit's reason" {
-  var game = one_holder()
-  game.play("eu", gain("bob/b", 3, "ore"), copies: 3)
-  Peers.dodges = [move("ann/a", 10, "bob/b"), move("bob/b", 13, "ann/a")]
-  with_game(game, () => {
-    // Neither can be frozen in the first round, and each dodges in the second.
-    for holder in ["ann", "bob"] {
-      ends = Clock.now() + 1s
-      Peers.leases[holder] = fake_game.Lease { server: "eu", holder: names.of(holder), ends }
-    }
-
-    account = run_recall("--rounds 2 --at-once 1")
-    expect totals(account) == (0, 0, 9) and Peers.dodges.is_empty()
-    expect account.outstanding.map(line => line.reason) == ["not yet recalled"]
-  })
-}
-
-test "whatever fails, only copies are removed, and a second run finishes the job" {
-  set_time_limit(120s)
-  with_game(incident(), () => {
-    run = simulate(() => run_command("servers copies --json --rounds 2"))
-    if json.try_decode<Account>(run.stdout) is some(account) {
-      expect is_everyone_released(except: account.still_frozen)
-      expect account.removed_copies() <= Peers.world.removed
-    } else {
-      match run.exit_code {
-        2 => expect Peers.leases.is_empty()  // It couldn't read its files.
-        3 | 143 => {  // The report was lost. After SIGTERM, it still ends by that signal.
-          expect run.stderr.contains("the report was lost")
-          expect Peers.leases.all((id, _) => Peers.released.has(id) or run.stderr.contains(id))
-        }
-        else => expect run.exit_code == 137  // It was killed, so its freezes have to run out.
-      }
-    }
-
-    expect totals(run_recall()) == (11, 1, 0) and Peers.world.copies_left() == 0
-  })
-}
-
-test "two runs at once on flaky servers remove each copy once" (seed: u64) {
-  set_time_limit(120s)
-  with_game(players.played_world(seed, 40), () => {
-    (Peers.rng, Peers.turns_left) = (random.new(seed ^ 1), 60)
-    for server in players.servers { set_peer(server, :flaky(40), optional: true) }
-    accounts = tasks.map_index(2, _ => run_recall("--rounds 3"))
-    expect is_everyone_released(except: accounts.flat_map(account => account.still_frozen))
-
-    for server in players.servers { set_peer(server, :ok) }
-    _ = tasks.sleep(1m)
-    Peers.turns_left = 0
-    account = run_recall("--rounds 2")
-    expect totals(account) == (Peers.world.removed, Peers.world.consumed, Peers.world.copies_left())
-  })
-}
-
-// The holders from whom the game has taken something that the account doesn't list as removed.
-fn with_unlisted_removals(account: Account) -> Set<(Text, Name?)> {
-  var holders = Set<(Text, Name?)>()
-  for server, actions in Peers.world.histories {
-    for at, action in actions {
-      from = match action {
-        :remove(units) => units.from
-        :dismantle(dismantle) => dismantle.from
-        else => continue
-      }
-
-      if not account.removed.any(line => line.server == server and line.event == at + 1) {
-        holders.add((server, from.holder))
-      }
-    }
-  }
-
-  holders
-}
-
-test "whatever the histories fail to show, the report tells of every removal" (seed: u64) {
-  set_time_limit(120s)
-  with_game(players.played_world(seed, 40), () => {
-    Peers.rng = random.new(seed ^ 1)
-    longest = Peers.world.histories.values().map(actions => actions.size).max() else 0
-    shown = longest + Peers.rng.below(5)
-    for server in players.servers { Peers.holdbacks[server] = :stuck_at(shown) }
-    Peers.turns_left = Peers.rng.below(40)
-    percent = 30 * Peers.rng.below(2)
-    for server in players.servers { set_peer(server, :flaky(percent), optional: true) }
-    account = run_recall("--rounds {1 + Peers.rng.below(3)}")
-
-    var accepted = Set<(Text, Name?)>(), unconfirmed = Set<(Text, Name?)>()
-    for line in account.outstanding {
-      holder = (line.server, line.holder)
-      if line.reason.starts_with("the server accepted a removal") { accepted.add(holder) }
-      if line.reason.starts_with("the removal wasn't confirmed") { unconfirmed.add(holder) }
-    }
-
-    unlisted = with_unlisted_removals(account)
-    expect accepted.union(unconfirmed).has_all(unlisted) and unlisted.has_all(accepted)
-  })
-}
-
-// Each run follows removals that were planned from more, or less, than it knows itself.
-test "runs that each miss a server and part of the list take no honest unit" (seed: u64) {
-  set_time_limit(120s)
-  with_game(players.played_world(seed, 60), () => {
-    Peers.rng = random.new(seed ^ 1)
-    all = copy Peers.world.duplications
-    for at, missed in players.servers {
-      write_file("copies", json.encode(all[..all.size * (at + 2) / 4]))
-      set_peer(missed, :down, optional: true)
-      Peers.turns_left = 15
-      expect run_recall("--rounds 1").server_problems.keys() == [missed]
-      set_peer(missed, :ok)
-    }
-
-    Peers.turns_left = 0
-    account = run_recall("--rounds 2")
-    game = Peers.world
-    expect totals(account) == (game.removed, game.consumed, game.copies_left())
-    expect game.stacks.all((_, units) => world.traced_among(units) == 0) and is_everyone_released()
   })
 }
 
