@@ -26,7 +26,8 @@ pub fn with_game(take game: World, scene: fn()) {
 test "an empty list is accounted for, and the JSON ends with the unexplained" {
   with_game(World {}, () => {
     write_file("servers", "\{\}")
-    expect run_command("servers copies {each("--json", "--dry-run --json")}") == CommandResult {
+    options = each("--json", "--dry-run --json", "--json --at-once 3 --rounds 2 --pause 10ms")
+    expect run_command("servers copies {options}") == CommandResult {
       stdout: """
         \{
           "duplicated": 0,
@@ -59,6 +60,18 @@ test "an empty list is accounted for, and the JSON ends with the unexplained" {
   })
 }
 
+test "a bad command line is refused" {
+  (arguments, message) = each(
+    ("servers copies --at-once 0", "least"),
+    ("servers copies --pause soon", "time"),
+    ("servers missing", "missing"),
+  )
+  with_game(World {}, () => {
+    run = run_command(arguments)
+    expect run.exit_code == 2 and run.stderr.contains(message) and run.stdout == ""
+  })
+}
+
 test "--by-holder with --json is refused before any server is asked" {
   with_game(incident(), () => {
     run = run_command("servers copies {each("--by-holder --json", "--json --dry-run --by-holder")}")
@@ -76,6 +89,7 @@ test "bad input is refused" {
     ("copies", "[{entry.replace("eu", "mars")}]", "no server named mars"),
     ("copies", "[{entry.replace(":1,", ":0,")}]", "event"),
     ("copies", `[{"server": "eu", "event": 1, "item": "ore", "copies": 4, "units": 2}]`, "allowed"),
+    ("copies", `[{"server": "eu", "event": 1, "copies": 2}]`, "item"),
     ("copies", `[{"server": "eu", "event": 1, "item": "ore", "copies": 0}]`, "least"),
     ("copies", `[{"server": "eu", "event": 1, "item": "ore", "copies": 0.25}]`, "whole"),
     ("copies", `[{"server": "mars", "event": 1, "item": "ore\ud83d", "copies": 2}]`, "half"),
