@@ -22,7 +22,6 @@ RECIPES = {"starmetal": ("ingot", 2, 1), "iron": ("ingot", 3, 2), "ingot": ("wir
            "sword": ("scrap", 1, 3)}
 STACKABLE = {*MATERIALS, *(item for item, _, _ in RECIPES.values())}
 TOKEN = "demo"
-PAGE_SIZE = 5000
 
 # Every unit knows whether it's traced, so a test can tell what a recall really took. A stack's traced units stand
 # for their copies together, so it doesn't matter which of them carries how many.
@@ -54,13 +53,45 @@ def refined(units, item, made):
     return carrying([Unit(item, i < traced) for i in range(made)], sum(unit.copies for unit in needed))
 
 
+class Listener(http.server.ThreadingHTTPServer):
+    request_queue_size = 128
+
+    def handle_error(self, *request):
+        # An interrupted recall hangs up on the calls that it has under way.
+        if not isinstance(sys.exc_info()[1], ConnectionError):
+            super().handle_error(*request)
+
+
+class Handler(http.server.BaseHTTPRequestHandler):
+    protocol_version = "HTTP/1.1"
+    disable_nagle_algorithm = True
+
+    def respond(self):
+        body = json.loads(self.rfile.read(int(self.headers.get("Content-Length", 0))) or "null")
+        status, text = 401, ""
+        if self.headers.get("Authorization") == f"Bearer {TOKEN}":
+            with self.server.game.lock:
+                status, text = self.server.game.answer(self.server.name, self.command, self.path, body)
+        self.send_response(status)
+        if status != 204:
+            self.send_header("Content-Length", str(len(text.encode())))
+        self.end_headers()
+        self.wfile.write(text.encode())
+
+    do_GET = do_PUT = do_DELETE = respond
+
+    def log_message(self, *_):
+        pass
+
+
 class Game:
-    def __init__(self, players=len(NAMES), seed=1):
+    def __init__(self, players=len(NAMES), seed=1, servers=SERVERS, page_size=5000):
+        self.servers, self.page_size = servers, page_size
         self.random = random.Random(seed)
         self.players = [NAMES[i] if i < len(NAMES) else f"player{i}" for i in range(players)]
         self.lock = threading.Lock()
         self.bags = collections.defaultdict(dict)  # (server, holder) -> stack -> units
-        self.histories = {server: [] for server in SERVERS}
+        self.histories = {server: [] for server in servers}
         self.last_events = collections.Counter()
         self.in_transit = collections.deque()
         self.known_copies = []
@@ -125,7 +156,7 @@ class Game:
 
     def take_turn(self, duplication_chance=0.0):
         pick = self.random.choice
-        server = self.in_transit[0][0] if self.in_transit else pick(SERVERS)
+        server = self.in_transit[0][0] if self.in_transit else pick(self.servers)
         holder, other = pick(self.players), pick(self.players)
         if self.freeze_on(server, holder) or self.freeze_on(server, other):
             return
@@ -158,7 +189,7 @@ class Game:
         elif kind == "move":
             self.play(server, dict(type=kind, **taken[0], to=self.slot(server, other, bag[stacks[0]][0].item)))
         elif kind == "send":
-            self.play(server, dict(type=kind, **taken[0], server=pick([s for s in SERVERS if s != server])))
+            self.play(server, dict(type=kind, **taken[0], server=pick([s for s in self.servers if s != server])))
         else:
             self.play(server, dict(type=kind, **taken[0]))
 
@@ -166,7 +197,7 @@ class Game:
         """Returns a status and a body."""
         if method == "GET" and path.startswith("/history?after="):
             after, history = int(path.partition("=")[2]), self.histories[server]
-            events = ",".join(history[after:after + PAGE_SIZE])
+            events = ",".join(history[after:after + self.page_size])
             return 200, f'{{"server":"{server}","head":{len(history)},"events":[{events}]}}'
         match [method, *path.split("/")[1:]]:
             case ["PUT", "freezes", freeze]:
@@ -192,20 +223,22 @@ class Game:
                 return 204, ""
         return 404, ""
 
-    def open(self, folder):
-        """Starts the servers and the players in the background, and writes the recall's two files."""
+    def open(self, folder, handler_class=Handler, listener_class=Listener):
+        """Starts the servers in the background, and writes the recall's two files."""
         addresses = {}
-        for server in SERVERS:
-            listener = Listener(("127.0.0.1", 0), Handler)
+        for server in self.servers:
+            listener = listener_class(("127.0.0.1", 0), handler_class)
             listener.game, listener.name = self, server
             addresses[server] = f"http://127.0.0.1:{listener.server_port}"
             threading.Thread(target=listener.serve_forever, daemon=True).start()
-        threading.Thread(target=self.keep_playing, daemon=True).start()
 
         folder = pathlib.Path(folder)
         folder.mkdir(parents=True, exist_ok=True)
         (folder / "servers.json").write_text(json.dumps(addresses, indent=2))
         (folder / "copies.json").write_text(json.dumps(self.known_copies, indent=2))
+
+    def start_players(self):
+        threading.Thread(target=self.keep_playing, daemon=True).start()
 
     def keep_playing(self):
         while True:
@@ -214,40 +247,10 @@ class Game:
                 self.take_turn()
 
 
-class Listener(http.server.ThreadingHTTPServer):
-    request_queue_size = 128
-
-    def handle_error(self, *request):
-        # An interrupted recall hangs up on the calls that it has under way.
-        if not isinstance(sys.exc_info()[1], ConnectionError):
-            super().handle_error(*request)
-
-
-class Handler(http.server.BaseHTTPRequestHandler):
-    protocol_version = "HTTP/1.1"
-    disable_nagle_algorithm = True
-
-    def respond(self):
-        body = json.loads(self.rfile.read(int(self.headers.get("Content-Length", 0))) or "null")
-        status, text = 401, ""
-        if self.headers.get("Authorization") == f"Bearer {TOKEN}":
-            with self.server.game.lock:
-                status, text = self.server.game.answer(self.server.name, self.command, self.path, body)
-        self.send_response(status)
-        if status != 204:
-            self.send_header("Content-Length", str(len(text.encode())))
-        self.end_headers()
-        self.wfile.write(text.encode())
-
-    do_GET = do_PUT = do_DELETE = respond
-
-    def log_message(self, *_):
-        pass
-
-
 if __name__ == "__main__":
     game = Game()
     for _ in range(400):
         game.take_turn(duplication_chance=0.15)
     game.open(sys.argv[1])
+    game.start_players()
     time.sleep(300)

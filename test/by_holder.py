@@ -14,11 +14,6 @@ sys.path.insert(0, str(pathlib.Path(__file__).resolve().parent.parent / "demo"))
 import game as demo
 
 
-class QuietGame(demo.Game):
-    def keep_playing(self):
-        pass
-
-
 def dry_run(option):
     """Returns the report and the processor time."""
     before = resource.getrusage(resource.RUSAGE_CHILDREN).ru_utime
@@ -30,7 +25,7 @@ def dry_run(option):
 
 
 [holders] = map(int, sys.argv[1:] or [100_000])
-game = QuietGame()
+game = demo.Game()
 for i in range(holders):
     server, slot, count = demo.SERVERS[i % 3], {"holder": f"player{i // 3}", "stack": "ore"}, 2 + i % 5
     game.play(server, dict(type="gain", to=slot, item="ore", count=count), copies=count)

@@ -12,10 +12,7 @@ sys.path.insert(0, str(pathlib.Path(__file__).resolve().parent.parent / "demo"))
 import game as demo
 
 
-class QuietGame(demo.Game):
-    def keep_playing(self):
-        pass
-
+class Game(demo.Game):
     def gain(self, holder, stack):
         slot = {"holder": holder, "stack": stack}
         self.play("eu", dict(type="gain", to=slot, item="ore", count=2), copies=1)
@@ -32,7 +29,7 @@ def an_auction_house_with_many_stacks(game, size):
 
 
 def a_long_list_and_many_pages(game, size):
-    demo.PAGE_SIZE = 4
+    game.page_size = 4
     for i in range(size):
         game.gain(f"player{i % 10}", "ore")
 
@@ -64,7 +61,7 @@ def one_stack_refined_many_times(game, size):
 
 
 def processor_time(shape, size):
-    game, demo.PAGE_SIZE = QuietGame(), 5000
+    game = Game()
     shape(game, size)
     game.open(".")
     before = resource.getrusage(resource.RUSAGE_CHILDREN).ru_utime

@@ -18,9 +18,6 @@ unanswered = {}  # id -> holder
 
 
 class DodgingGame(demo.Game):
-    def keep_playing(self):
-        pass
-
     def answer(self, server, method, path, body):
         if method == "PUT" and not self.freezes:
             self.play("eu", {"type": "move", "from": ANN, "to": BOB, "count": 4})
@@ -38,12 +35,11 @@ class HangingHandler(demo.Handler):
         threading.Event().wait()
 
 
-demo.Handler = HangingHandler
 game = DodgingGame()
 game.play("eu", dict(type="gain", to=ANN, item="ore", count=4), copies=4)
 for i in range(80):
     game.play("us", dict(type="gain", to={"holder": f"player{i}", "stack": "a"}, item="ore", count=1), copies=1)
-game.open(".")
+game.open(".", HangingHandler)
 
 started = time.monotonic()
 run = subprocess.run(

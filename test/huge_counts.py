@@ -20,9 +20,6 @@ class CountingGame(demo.Game):
         super().__init__()
         self.counts = {}  # (holder, stack) -> (item, count)
 
-    def keep_playing(self):
-        pass
-
     def change(self, slot, by, item=None):
         key = slot["holder"], slot["stack"]
         item, count = self.counts.pop(key, (item, 0))

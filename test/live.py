@@ -24,6 +24,7 @@ for i in range(2000):
     game.play("eu", dict(type="craft", ingredients=[{"from": slot, "count": 1 if i else 3}], to=slot, item="sword"))
 
 game.open(".")
+game.start_players()
 started = time.monotonic()
 run = subprocess.run(
     [os.environ["PROGRAM"], "servers.json", "copies.json", "--json", "--rounds", "30"],

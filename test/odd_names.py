@@ -15,10 +15,7 @@ sys.path.insert(0, str(pathlib.Path(__file__).resolve().parent.parent / "demo"))
 import game as demo
 
 
-class QuietGame(demo.Game):
-    def keep_playing(self):
-        pass
-
+class Game(demo.Game):
     def gain(self, to, count, item, copies=0):
         self.play("eu", dict(type="gain", to=to, item=item, count=count), copies)
 
@@ -46,7 +43,7 @@ def lines(report):
 
 
 def the_buyer_of_the_copies_loses_them(cheat, honest):
-    game = QuietGame()
+    game = Game()
     game.gain(cheat, 5, "ore", copies=5)
     game.gain(honest, 5, "ore")
     game.play("eu", {"type": "move", "from": cheat, "to": slot("cy"), "count": 5})
@@ -57,7 +54,7 @@ def the_buyer_of_the_copies_loses_them(cheat, honest):
 
 
 def names_go_back_as_they_came():
-    game, ann, lookalikes = QuietGame(), "ann\ud83d", ["ann\ufffd", r"ann\ud83d"]
+    game, ann, lookalikes = Game(), "ann\ud83d", ["ann\ufffd", r"ann\ud83d"]
     ore, gem = slot(ann, "s\ud83c"), slot(ann, "g")
     game.gain(ore, 2, "ore", copies=2)
     game.gain(gem, 1, "gem\ud83d")
@@ -87,7 +84,7 @@ def renamed(value, rename):
     return value
 
 
-class DisguisedGame(QuietGame):
+class DisguisedGame(Game):
     """Shows each holder, stack and item under a drawn name, which is spelled another way each time."""
 
     PIECES = ["\ud83d", "\ud83c", "\ude00", "\udfff", "\ufffd", "\ud7ff", "\ue000", "\\", "ud83d", '"', "/", "é"]
@@ -126,7 +123,7 @@ class DisguisedGame(QuietGame):
 
 
 def names_make_no_difference(seed):
-    plain, odd = QuietGame(seed=seed), DisguisedGame(seed)
+    plain, odd = Game(seed=seed), DisguisedGame(seed)
     for game in plain, odd:
         for _ in range(150):
             game.take_turn(duplication_chance=0.3)

@@ -17,11 +17,6 @@ import game as demo
 asked = set()
 
 
-class QuietGame(demo.Game):
-    def keep_playing(self):
-        pass
-
-
 class OneThread(http.server.HTTPServer):
     request_queue_size = 5
 
@@ -45,11 +40,10 @@ class StallingHandler(demo.Handler):
             other.close()
 
 
-demo.SERVERS, demo.Listener, demo.Handler = ["eu"], OneThread, StallingHandler
-game = QuietGame()
+game = demo.Game(servers=["eu"])
 for i in range(8):
     game.play("eu", dict(type="gain", to={"holder": f"player{i}", "stack": "a"}, item="ore", count=1), copies=1)
-game.open(".")
+game.open(".", StallingHandler, OneThread)
 
 run = subprocess.run(
     [os.environ["PROGRAM"], "servers.json", "copies.json", "--json", "--at-once", "1", "--rounds", "1"],

@@ -36,6 +36,7 @@ for kind in [signal.SIGINT, signal.SIGTERM, signal.SIGHUP]:
     for _ in range(150):
         game.take_turn(duplication_chance=0.15)
     game.open(".")
+    game.start_players()
 
     run = subprocess.Popen(
         [os.environ["PROGRAM"], "servers.json", "copies.json", "--json"],

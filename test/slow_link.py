@@ -19,11 +19,6 @@ link, link_is_free_at = threading.Lock(), 0
 first_pages = collections.Counter()
 
 
-class QuietGame(demo.Game):
-    def keep_playing(self):
-        pass
-
-
 def wait_for_link(size):
     global link_is_free_at
     with link:
@@ -60,15 +55,14 @@ class SlowHandler(demo.Handler):
 
 
 large = [f"s{i}" for i in range(12)]
-demo.SERVERS, demo.PAGE_SIZE, demo.Handler = [*large, "zipped", "fading"], 150_000, SlowHandler
-game = QuietGame()
+game = demo.Game(servers=[*large, "zipped", "fading"], page_size=150_000)
 honest = [json.dumps(dict(number=n, type="gain", to={"holder": "bobbie", "stack": "b"}, item="ore", count=1))
           for n in range(2, 150_001)]
-for server in demo.SERVERS:
+for server in game.servers:
     game.play(server, dict(type="gain", to={"holder": "ann", "stack": "a"}, item="ore", count=5), copies=5)
     if server in large:
         game.histories[server] += honest
-game.open(".")
+game.open(".", SlowHandler)
 
 started = time.monotonic()
 run = subprocess.run(
@@ -78,4 +72,4 @@ print(f"12 pages of {len(','.join(honest)) / 1e6:.1f} MB took {time.monotonic() 
 
 assert run.returncode == 0, run.stdout[-2000:]
 assert len(game.destroyed) == 70
-assert first_pages == {server: 2 if server == "fading" else 1 for server in demo.SERVERS}, first_pages
+assert first_pages == {server: 2 if server == "fading" else 1 for server in game.servers}, first_pages

@@ -15,9 +15,6 @@ import game as demo
 
 
 class GameThatWontRelease(demo.Game):
-    def keep_playing(self):
-        pass
-
     def answer(self, server, method, path, body):
         return (500, "") if method == "DELETE" else super().answer(server, method, path, body)
 
