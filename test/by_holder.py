@@ -1,40 +1,24 @@
-#!/usr/bin/env python3
+#!/usr/bin/env -S python3 -B
 # The table for a very large recall has to match the JSON account, added up here, and take about as long.
 # To try another size: by_holder.py HOLDERS
 import collections
 import json
-import os
-import pathlib
-import resource
-import subprocess
 import sys
 
-sys.dont_write_bytecode = True
-sys.path.insert(0, str(pathlib.Path(__file__).resolve().parent.parent / "demo"))
-import game as demo
-
-
-def dry_run(option):
-    """Returns the report and the processor time."""
-    before = resource.getrusage(resource.RUSAGE_CHILDREN).ru_utime
-    run = subprocess.run(
-        [os.environ["PROGRAM"], "servers.json", "copies.json", "--dry-run", option],
-        env={**os.environ, "RECALL_TOKEN": demo.TOKEN}, stdout=subprocess.PIPE, text=True, timeout=120)
-    assert run.returncode == 1
-    return run.stdout, resource.getrusage(resource.RUSAGE_CHILDREN).ru_utime - before
-
+from harness import Game, slot, timed_recall
 
 [holders] = map(int, sys.argv[1:] or [100_000])
-game = demo.Game()
+game = Game()
 for i in range(holders):
-    server, slot, count = demo.SERVERS[i % 3], {"holder": f"player{i // 3}", "stack": "ore"}, 2 + i % 5
-    game.play(server, dict(type="gain", to=slot, item="ore", count=count), copies=count)
-    game.play(server, {"type": "use", "from": slot, "count": 1})
+    server, count = game.servers[i % 3], 2 + i % 5
+    ore = game.gain(slot(f"player{i // 3}", "ore"), count, copies=count, server=server)
+    game.play(server, {"type": "use", "from": ore, "count": 1})
     if i % 2:
-        game.play(server, {"type": "remove", "from": slot, "count": 1})
+        game.play(server, {"type": "remove", "from": ore, "count": 1})
 
 game.open(".")
-(encoded, json_time), (report, table_time) = dry_run("--json"), dry_run("--by-holder")
+encoded, json_time = timed_recall("--dry-run", "--json", exit_code=1)
+report, table_time = timed_recall("--dry-run", "--by-holder", exit_code=1)
 print(f"{holders} holders took {json_time:.2f} s as JSON, and {table_time:.2f} s by holder")
 assert table_time < 3 * json_time + 0.5
 

@@ -1,75 +1,55 @@
-#!/usr/bin/env python3
+#!/usr/bin/env -S python3 -B
 # The command's work has to grow in step with its input, whatever the input's shape. All its tasks
 # share a core, so while it computes, players stay frozen and their freezes run out.
-import os
-import pathlib
-import resource
-import subprocess
-import sys
-
-sys.dont_write_bytecode = True
-sys.path.insert(0, str(pathlib.Path(__file__).resolve().parent.parent / "demo"))
-import game as demo
-
-
-class Game(demo.Game):
-    def gain(self, holder, stack):
-        slot = {"holder": holder, "stack": stack}
-        self.play("eu", dict(type="gain", to=slot, item="ore", count=2), copies=1)
-        return slot
-
-    def craft(self, slots, count):
-        ingredients = [{"from": slot, "count": count} for slot in slots]
-        self.play("eu", dict(type="craft", ingredients=ingredients, to=slots[0], item="sword"))
+from harness import Game, slot, timed_recall
 
 
 def an_auction_house_with_many_stacks(game, size):
     for i in range(size):
-        game.gain("auction", f"lot{i:06}")
+        game.gain(slot("auction", f"lot{i:06}"), 2, copies=1)
 
 
 def a_long_list_and_many_pages(game, size):
     game.page_size = 4
     for i in range(size):
-        game.gain(f"player{i % 10}", "ore")
+        game.gain(slot(f"player{i % 10}", "ore"), 2, copies=1)
 
 
 def many_holders(game, size):
     for i in range(size // 10):
-        game.gain(f"player{i}", "ore")
+        game.gain(slot(f"player{i}", "ore"), 2, copies=1)
 
 
 def many_pieces_of_equipment(game, size):
     for i in range(size // 4):
-        game.craft([game.gain("smith", f"sword{i:06}")], 2)
+        ore = game.gain(slot("smith", f"sword{i:06}"), 2, copies=1)
+        game.craft(ore, "sword", [(ore, 2)])
 
 
 def one_piece_of_many_ingredients(game, size):
-    game.craft([game.gain("smith", f"ore{i:06}") for i in range(size // 4)], 2)
+    ores = [game.gain(slot("smith", f"ore{i:06}"), 2, copies=1) for i in range(size // 4)]
+    game.craft(ores[0], "sword", [(ore, 2) for ore in ores])
 
 
 def one_piece_reforged_many_times(game, size):
-    slot = game.gain("smith", "sword")
+    sword = game.gain(slot("smith", "sword"), 2, copies=1)
     for i in range(size // 4):
-        game.craft([slot], 1 if i else 2)
+        game.craft(sword, "sword", [(sword, 1 if i else 2)])
 
 
 def one_stack_refined_many_times(game, size):
-    slot = game.gain("smith", "ore")
+    ore = game.gain(slot("smith", "ore"), 2, copies=1)
     for i in range(size):
-        game.play("eu", {"type": "refine", "from": slot, "count": 2, "to": slot, "item": f"alloy{i}", "made": 2})
+        game.refine(ore, 2, 2, f"alloy{i}")
 
 
 def processor_time(shape, size):
     game = Game()
     shape(game, size)
     game.open(".")
-    before = resource.getrusage(resource.RUSAGE_CHILDREN).ru_utime
-    subprocess.run(
-        [os.environ["PROGRAM"], "servers.json", "copies.json", "--rounds", "1"],
-        env={**os.environ, "RECALL_TOKEN": demo.TOKEN}, stdout=subprocess.DEVNULL, timeout=120, check=True)
+    _, seconds = timed_recall("--rounds", "1")
     assert len(game.destroyed) == len(game.known_copies)
-    return resource.getrusage(resource.RUSAGE_CHILDREN).ru_utime - before
+    return seconds
 
 
 # Eight times the input takes 64 times as long if the work is quadratic.

@@ -1,26 +1,20 @@
-#!/usr/bin/env python3
+#!/usr/bin/env -S python3 -B
 # One server holds every freeze's connection open and never answers, while its other requests work.
 # On another, Ann hands her copies to Bob just before her freeze.
 import json
-import os
-import pathlib
-import subprocess
-import sys
 import threading
 import time
 
-sys.dont_write_bytecode = True
-sys.path.insert(0, str(pathlib.Path(__file__).resolve().parent.parent / "demo"))
-import game as demo
+from harness import Game, demo, recall, slot
 
-ANN, BOB = {"holder": "ann", "stack": "a"}, {"holder": "bob", "stack": "b"}
+ANN, BOB = slot("ann"), slot("bob", "b")
 unanswered = {}  # id -> holder
 
 
-class DodgingGame(demo.Game):
+class DodgingGame(Game):
     def answer(self, server, method, path, body):
         if method == "PUT" and not self.freezes:
-            self.play("eu", {"type": "move", "from": ANN, "to": BOB, "count": 4})
+            self.move(ANN, 4, BOB)
         if path.endswith("/removal"):
             self.removed_at = time.monotonic()
         return super().answer(server, method, path, body)
@@ -36,18 +30,15 @@ class HangingHandler(demo.Handler):
 
 
 game = DodgingGame()
-game.play("eu", dict(type="gain", to=ANN, item="ore", count=4), copies=4)
+game.gain(ANN, 4, copies=4)
 for i in range(80):
-    game.play("us", dict(type="gain", to={"holder": f"player{i}", "stack": "a"}, item="ore", count=1), copies=1)
+    game.gain(slot(f"player{i}"), 1, copies=1, server="us")
 game.open(".", HangingHandler)
 
 started = time.monotonic()
-run = subprocess.run(
-    [os.environ["PROGRAM"], "servers.json", "copies.json", "--json", "--rounds", "2"],
-    env={**os.environ, "RECALL_TOKEN": demo.TOKEN}, capture_output=True, timeout=200)
+account = json.loads(recall("--json", "--rounds", "2", exit_code=1, timeout=200))
 print(f"{len(unanswered)} freezes hung, and Bob's copies went after {game.removed_at - started:.1f} s")
 
-assert run.returncode == 1, run.stderr[-2000:]
 assert len(set(unanswered.values())) == len(unanswered) <= 20 and set(unanswered) <= game.released
 assert len(game.destroyed) == 4 and game.removed_at - started < 30
-assert json.loads(run.stdout)["server_problems"] == {"us": "its freezes aren't being answered"}
+assert account["server_problems"] == {"us": "its freezes aren't being answered"}

@@ -1,41 +1,24 @@
-#!/usr/bin/env python3
+#!/usr/bin/env -S python3 -B
 # A server that cuts names at a UTF-16 length writes half an emoji, such as "ann\ud83d". Python's strings can hold
 # such a half, so this game knows its names without any of the program's help.
 import collections
 import json
-import os
-import pathlib
 import random
 import re
-import subprocess
-import sys
 
-sys.dont_write_bytecode = True
-sys.path.insert(0, str(pathlib.Path(__file__).resolve().parent.parent / "demo"))
-import game as demo
+from harness import Game, recall, slot
 
 
-class Game(demo.Game):
-    def gain(self, to, count, item, copies=0):
-        self.play("eu", dict(type="gain", to=to, item=item, count=count), copies)
-
-    def belongings(self, holder):
-        return [(len(units), units[0].item) for units in self.bags["eu", holder].values()]
-
-    def frozen(self):
-        return [holder for _, holder in self.freezes.values()]
+def belongings(game, holder):
+    return [(len(units), units[0].item) for units in game.bags["eu", holder].values()]
 
 
-def slot(holder, stack="s1"):
-    return {"holder": holder, "stack": stack}
+def frozen(game):
+    return [holder for _, holder in game.freezes.values()]
 
 
-def recall(*options, exit_code=0):
-    run = subprocess.run(
-        [os.environ["PROGRAM"], "servers.json", "copies.json", "--pause", "1ms", *options],
-        env={**os.environ, "RECALL_TOKEN": demo.TOKEN}, capture_output=True, encoding="utf-8", timeout=120)
-    assert run.returncode == exit_code, run.stdout[-2000:]
-    return run.stdout
+def quick_recall(*options, exit_code=0):
+    return recall("--pause", "1ms", *options, exit_code=exit_code)
 
 
 def lines(report):
@@ -46,11 +29,11 @@ def the_buyer_of_the_copies_loses_them(cheat, honest):
     game = Game()
     game.gain(cheat, 5, "ore", copies=5)
     game.gain(honest, 5, "ore")
-    game.play("eu", {"type": "move", "from": cheat, "to": slot("cy"), "count": 5})
-    game.play("eu", {"type": "move", "from": honest, "to": slot("dee"), "count": 5})
+    game.move(cheat, 5, slot("cy"))
+    game.move(honest, 5, slot("dee"))
     game.open(".")
-    recall()
-    assert game.belongings("dee") == [(5, "ore")] and game.belongings("cy") == [] and game.frozen() == ["cy"]
+    quick_recall()
+    assert belongings(game, "dee") == [(5, "ore")] and belongings(game, "cy") == [] and frozen(game) == ["cy"]
 
 
 def names_go_back_as_they_came():
@@ -58,20 +41,19 @@ def names_go_back_as_they_came():
     ore, gem = slot(ann, "s\ud83c"), slot(ann, "g")
     game.gain(ore, 2, "ore", copies=2)
     game.gain(gem, 1, "gem\ud83d")
-    ingredients = [{"from": ore, "count": 1}, {"from": gem, "count": 1}]
-    game.play("eu", dict(type="craft", ingredients=ingredients, to=slot(ann, "w"), item="sword"))
+    game.craft(slot(ann, "w"), "sword", [(ore, 1), (gem, 1)])
     for holder in lookalikes:
         game.gain(slot(holder, "s\ud83c"), 3, "ore")
     game.open(".")
-    assert r"1 1 sword eu ann\ud83d not yet recalled" in lines(recall("--dry-run", exit_code=1))
+    assert r"1 1 sword eu ann\ud83d not yet recalled" in lines(quick_recall("--dry-run", exit_code=1))
 
-    removed = json.loads(recall("--json"))["removed"]
+    removed = json.loads(quick_recall("--json"))["removed"]
     assert [(line["holder"], line["copies"]) for line in removed] == [(ann, 1), (ann, 1)]
-    assert game.frozen() == [ann] and game.belongings(ann) == [(1, "gem\ud83d")]
-    assert all(game.belongings(holder) == [(3, "ore")] for holder in lookalikes)
+    assert frozen(game) == [ann] and belongings(game, ann) == [(1, "gem\ud83d")]
+    assert all(belongings(game, holder) == [(3, "ore")] for holder in lookalikes)
 
-    assert r"1 1 sword eu ann\ud83d 7 1 gem\ud83d" in lines(recall())
-    assert r"eu ann\ud83d 2 0 0 clear" in lines(recall("--by-holder"))
+    assert r"1 1 sword eu ann\ud83d 7 1 gem\ud83d" in lines(quick_recall())
+    assert r"eu ann\ud83d 2 0 0 clear" in lines(quick_recall("--by-holder"))
 
 
 def renamed(value, rename):
@@ -133,8 +115,8 @@ def names_make_no_difference(seed):
         while game.in_transit:
             game.take_turn()
         game.open(".")
-        account = renamed(json.loads(recall("--json", "--at-once", "1")), real_name)
-        rows = [row.split() for row in recall("--by-holder").split("\n\n")[1].splitlines()[2:]]
+        account = renamed(json.loads(quick_recall("--json", "--at-once", "1")), real_name)
+        rows = [row.split() for row in quick_recall("--by-holder").split("\n\n")[1].splitlines()[2:]]
         return (sorted(map(json.dumps, account["removed"] + account["consumed"])), sorted(game.freezes.values()),
                 collections.Counter(unit.item for unit in game.destroyed),
                 sorted([server, shown_name(holder), *copies] for server, holder, *copies in rows))

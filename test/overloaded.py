@@ -1,18 +1,12 @@
-#!/usr/bin/env python3
+#!/usr/bin/env -S python3 -B
 # The server has one thread and a listen queue of 5. Each new freeze stalls it for 6.6 s, unanswered, while other
 # connections fill the queue. So a freeze's first try times out waiting, and its last times out connecting.
 import http.server
 import json
-import os
-import pathlib
 import socket
-import subprocess
-import sys
 import time
 
-sys.dont_write_bytecode = True
-sys.path.insert(0, str(pathlib.Path(__file__).resolve().parent.parent / "demo"))
-import game as demo
+from harness import Game, demo, recall, slot
 
 asked = set()
 
@@ -40,14 +34,11 @@ class StallingHandler(demo.Handler):
             other.close()
 
 
-game = demo.Game(servers=["eu"])
+game = Game(servers=["eu"])
 for i in range(8):
-    game.play("eu", dict(type="gain", to={"holder": f"player{i}", "stack": "a"}, item="ore", count=1), copies=1)
+    game.gain(slot(f"player{i}"), 1, copies=1)
 game.open(".", StallingHandler, OneThread)
 
-run = subprocess.run(
-    [os.environ["PROGRAM"], "servers.json", "copies.json", "--json", "--at-once", "1", "--rounds", "1"],
-    env={**os.environ, "RECALL_TOKEN": demo.TOKEN}, capture_output=True, timeout=200)
-
-assert run.returncode == 1 and len(asked) == len(game.released) == 3, (len(asked), run.stdout[-2000:])
-assert json.loads(run.stdout)["server_problems"] == {"eu": "its freezes aren't being answered"}
+account = json.loads(recall("--json", "--at-once", "1", "--rounds", "1", exit_code=1, timeout=200))
+assert len(asked) == len(game.released) == 3, (len(asked), account)
+assert account["server_problems"] == {"eu": "its freezes aren't being answered"}

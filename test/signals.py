@@ -1,19 +1,13 @@
-#!/usr/bin/env python3
+#!/usr/bin/env -S python3 -B
 # Sends each signal to the built program, just as the demo game freezes its first player.
 import json
-import os
-import pathlib
 import signal
-import subprocess
-import sys
 import threading
 
-sys.dont_write_bytecode = True
-sys.path.insert(0, str(pathlib.Path(__file__).resolve().parent.parent / "demo"))
-import game as demo
+from harness import Game, start
 
 
-class WatchedGame(demo.Game):
+class WatchedGame(Game):
     """Holds back its answer to the first freeze until the signal has been sent."""
 
     def __init__(self):
@@ -38,9 +32,7 @@ for kind in [signal.SIGINT, signal.SIGTERM, signal.SIGHUP]:
     game.open(".")
     game.start_players()
 
-    run = subprocess.Popen(
-        [os.environ["PROGRAM"], "servers.json", "copies.json", "--json"],
-        env={**os.environ, "RECALL_TOKEN": demo.TOKEN}, stdout=subprocess.PIPE)
+    run = start("--json")
     try:
         assert game.has_frozen.wait(60), "nobody was frozen"
         run.send_signal(kind)

@@ -1,19 +1,13 @@
-#!/usr/bin/env python3
+#!/usr/bin/env -S python3 -B
 # Twelve servers each have one page of 15.5 MB, and share a link of 100 Mbit/s. Two more have slow links of their own.
 import collections
 import gzip
 import json
-import os
-import pathlib
 import random
-import subprocess
-import sys
 import threading
 import time
 
-sys.dont_write_bytecode = True
-sys.path.insert(0, str(pathlib.Path(__file__).resolve().parent.parent / "demo"))
-import game as demo
+from harness import Game, demo, recall, slot
 
 link, link_is_free_at = threading.Lock(), 0
 first_pages = collections.Counter()
@@ -55,21 +49,18 @@ class SlowHandler(demo.Handler):
 
 
 large = [f"s{i}" for i in range(12)]
-game = demo.Game(servers=[*large, "zipped", "fading"], page_size=150_000)
-honest = [json.dumps(dict(number=n, type="gain", to={"holder": "bobbie", "stack": "b"}, item="ore", count=1))
+game = Game(servers=[*large, "zipped", "fading"], page_size=150_000)
+honest = [json.dumps(dict(number=n, type="gain", to=slot("bobbie", "b"), item="ore", count=1))
           for n in range(2, 150_001)]
 for server in game.servers:
-    game.play(server, dict(type="gain", to={"holder": "ann", "stack": "a"}, item="ore", count=5), copies=5)
+    game.gain(slot("ann"), 5, copies=5, server=server)
     if server in large:
         game.histories[server] += honest
 game.open(".", SlowHandler)
 
 started = time.monotonic()
-run = subprocess.run(
-    [os.environ["PROGRAM"], "servers.json", "copies.json", "--rounds", "1"],
-    env={**os.environ, "RECALL_TOKEN": demo.TOKEN}, capture_output=True, timeout=200)
+recall("--rounds", "1", timeout=200)
 print(f"12 pages of {len(','.join(honest)) / 1e6:.1f} MB took {time.monotonic() - started:.1f} s")
 
-assert run.returncode == 0, run.stdout[-2000:]
 assert len(game.destroyed) == 70
 assert first_pages == {server: 2 if server == "fading" else 1 for server in game.servers}, first_pages
