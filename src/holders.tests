@@ -1,7 +1,7 @@
-import ./account { Setbacks }
 import ./events { Listed, copied_ore, gain, known_copies, move, page, refine, remove, use_up }
 import ./history { Action, Page }
 import ./ledger { KnownCopies }
+import ./setbacks { Setbacks }
 import ./trail { Trail }
 
 // The rows of a run that has read only these pages.

@@ -1,10 +1,11 @@
 // All that a run's tasks share.
-import ./account { Account, Setbacks, Timeout, Visit, has_complete_histories }
+import ./account { Account, has_complete_histories }
 import ./game { Freeze, FrozenInventory }
 import ./history { Action, Page }
 import ./ledger { Holder, KnownCopies, duplicated }
 import ./lots { Amount }
 import ./removal
+import ./setbacks { Setbacks, Timeout, Visit }
 import ./trail { Trail }
 
 pub shared port Desk = Progress {

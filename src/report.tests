@@ -1,5 +1,4 @@
 import json
-import ./account { Setbacks, Timeout, Visit }
 import ./events {
   Listed, craft, dismantle, gain, known_copies, move, page, refund, remove, send, use_up,
 }
@@ -7,6 +6,7 @@ import ./game { Freeze }
 import ./history
 import ./ledger { Holder }
 import ./names { Name }
+import ./setbacks { Setbacks, Timeout, Visit }
 import ./trail { Trail }
 
 // The lines under a section's title and headings, with one space between their cells. There are

@@ -1,11 +1,12 @@
 import random
-import ./account { Account, Setbacks }
+import ./account { Account }
 import ./events { Listed, copied_ore, craft, gain, known_copies, move, page, receive, send }
 import ./ledger { Holder }
 import ./lots
 import ./names { Name }
 import ./players { played_world, servers }
 import ./removal
+import ./setbacks { Setbacks }
 import ./world { World, copies_among, traced_among }
 
 fn new_trail() -> Trail { Trail(["us", "eu"], copied_ore(6)) }

@@ -1,11 +1,11 @@
 // One holder's turn: freeze, check, remove and release.
 import tasks
 import uuid
-import ./account { Removal, Visit }
 import ./game { Freeze, Server }
 import ./ledger { Holder }
 import ./progress { Desk }
 import ./reading
+import ./setbacks { SentRemoval, Visit }
 
 // Returns false if the holder may still be frozen.
 pub fn visit(server: Server, holder: Holder) -> Bool {
@@ -83,7 +83,7 @@ pub fn freeze_and_remove(server: Server, freeze: Freeze) -> Visit? {
       :unchecked("the history couldn't be followed as far as the holder's latest move")
     :differs => :differs
     :remove(steps) => {
-      var removal = Removal { after: frozen.last_event, steps: steps.size }
+      var removal = SentRemoval { after: frozen.last_event, steps: steps.size }
       server.remove(freeze, steps) catch e {
         removal.problem = "the removal wasn't confirmed: {e.operator_message()}"
       }
