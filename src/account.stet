@@ -68,7 +68,7 @@ pub fn Account.of(trail: Trail, setbacks: Setbacks) -> Account {
 
   var server_problems = history_problems
   for holder, bag in trail.ledger.inventories {
-    if setbacks.given_up.get(holder.server) is some(timeout)
+    if setbacks.timeouts.given_up.get(holder.server) is some(timeout)
         and not server_problems.has(holder.server)
         and bag.has_traced_units() {
       server_problems[holder.server] = timeout.problem

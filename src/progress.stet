@@ -5,7 +5,8 @@ import ./history { Action, Page }
 import ./ledger { Holder, KnownCopies, duplicated }
 import ./lots { Amount }
 import ./removal
-import ./setbacks { Setbacks, Timeout, Visit }
+import ./setbacks { Setbacks, Visit }
+import ./timeouts { Timeout }
 import ./trail { Trail }
 
 pub shared port Desk = Progress {
@@ -46,13 +47,13 @@ pub type Progress { trail: Trail, setbacks: Setbacks = Setbacks {} }
   // Only a new round undoes giving up on a server, and until then no freeze is begun there.
   claim every method except [begin_round] {
     every server: Text {
-      if (old @setbacks).has_given_up_on(server) { @setbacks.has_given_up_on(server) }
+      if (old self).has_given_up_on(server) { @has_given_up_on(server) }
     }
   }
 
   claim every method {
     every freeze in @setbacks.still_frozen {
-      (old @setbacks.still_frozen).has(freeze) or not @setbacks.has_given_up_on(freeze.server)
+      (old @setbacks.still_frozen).has(freeze) or not @has_given_up_on(freeze.server)
     }
   }
 
@@ -65,6 +66,10 @@ pub fn Progress.new(servers: [Text], known: KnownCopies) -> Progress {
 fn Progress.events_read(self, server: Str) -> Amount { @trail.events_read(server) }
 fn Progress.is_flawed(self, server: Str) -> Bool { @trail.flaws.has(server) }
 fn Progress.has_outage(self, server: Str) -> Bool { @setbacks.outages.has(server) }
+
+fn Progress.has_given_up_on(self, server: Str) -> Bool {
+  @setbacks.timeouts.has_given_up_on(server)
+}
 
 fn Progress.add_page(edit self, server: Str, after: Amount, take page: Page) {
   @trail.add(server, after, page)
@@ -97,7 +102,7 @@ fn Progress.retrace(edit self) {
 
 // Nobody is frozen on a server whose history can't be read, since nothing could be checked there.
 // Nor is anyone frozen on one that has yet to confirm a release. Those whose freezes have timed out
-// least often come first, so that a few who always hang don't shield the rest.
+// least often come first.
 fn Progress.holders_to_visit(self, server: Str) -> List<Holder> {
   spec is_usable = not @trail.flaws.has(server)
     and not @setbacks.outages.has(server)
@@ -124,17 +129,16 @@ fn Progress.holders_to_visit(self, server: Str) -> List<Holder> {
     .sorted_by(holder => @timeouts_of(holder))
 }
 
-fn Progress.timeouts_of(self, holder: Holder) -> Amount { @setbacks.timeouts.get(holder) else 0 }
+fn Progress.timeouts_of(self, holder: Holder) -> Amount { @setbacks.timeouts.count_for(holder) }
 
 fn Progress.has_traced_units(self, holder: Holder) -> Bool {
   @trail.ledger.inventories.get(holder) is some(bag) and bag.has_traced_units()
 }
 
 fn Progress.begin_round(edit self, server: Str) {
-  claim not @setbacks.has_given_up_on(server)
+  claim not @has_given_up_on(server)
 
-  @setbacks.timeouts_in_a_row[server] = 0
-  @setbacks.given_up.swap_remove(server)
+  @setbacks.timeouts.begin_round(server)
 }
 
 // Lists a freeze that's about to be asked for. Returns false, and doesn't, if its server's history
@@ -143,7 +147,7 @@ fn Progress.admit_freeze(edit self, freeze: Freeze) -> Bool {
   claim result
     == not (@trail.flaws.has(freeze.server)
       or @setbacks.outages.has(freeze.server)
-      or @setbacks.has_given_up_on(freeze.server))
+      or @has_given_up_on(freeze.server))
   claim if result {
     @setbacks.still_frozen == old @setbacks.still_frozen + [freeze]
   }
@@ -151,27 +155,15 @@ fn Progress.admit_freeze(edit self, freeze: Freeze) -> Bool {
   claim if not result { identical(self, old self) }
 
   if @is_flawed(freeze.server) or @has_outage(freeze.server) { return false }
-  if @setbacks.has_given_up_on(freeze.server) { return false }
+  if @has_given_up_on(freeze.server) { return false }
   @setbacks.still_frozen.push(freeze)
   true
 }
 
 fn Progress.note_freeze_result(edit self, freeze: Freeze, timeout: Timeout?) {
-  // Nothing but its own third timeout in a row ends a server's round, and that one gives the
-  // reason.
-  claim every server: Text {
-    earlier = (old @setbacks.given_up).get(server)
-    is_third = server == freeze.server and (old @setbacks.timeouts_in_a_row).get(server) == 2
-    @setbacks.given_up.get(server) == if earlier is none and is_third { timeout } else { earlier }
-  }
+  claim @setbacks.timeouts.gave_up_only_at_the_third(old @setbacks.timeouts, freeze.server, timeout)
 
-  holder = Holder { server: freeze.server, name: freeze.holder }
-  if timeout is not none { @setbacks.timeouts.get_or_insert(holder, 0) += 1 }
-
-  if @setbacks.has_given_up_on(freeze.server) { return }
-  edit in_a_row = @setbacks.timeouts_in_a_row.get_or_insert(freeze.server, 0)
-  in_a_row = if timeout is none { 0 } else { in_a_row + 1 }
-  if in_a_row == 3 and timeout is some(third) { @setbacks.given_up[freeze.server] = third }
+  @setbacks.timeouts.note_freeze(Holder { server: freeze.server, name: freeze.holder }, timeout)
 }
 
 fn Progress.note_release(edit self, freeze: Freeze) {

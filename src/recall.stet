@@ -65,7 +65,7 @@ type ServerFailing {}
 // Visits everyone on the server who had traced units at the last trace, and still seems to. It
 // gives up for this round if a release fails or the history can no longer be read, so that
 // thousands of players aren't frozen on a failing server. If its freezes keep timing out, the rest
-// aren't admitted, so that the other servers' next round doesn't wait for them all.
+// aren't admitted, by the rule in timeouts.stet.
 fn sweep(server: Server, at_once: Count) {
   release_again(server)
   holders = Desk.holders_to_visit(server.name)

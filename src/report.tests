@@ -6,7 +6,8 @@ import ./game { Freeze }
 import ./history
 import ./ledger { Holder }
 import ./names { Name }
-import ./setbacks { Setbacks, Timeout, Visit }
+import ./setbacks { Setbacks, Visit }
+import ./timeouts { given_up_on }
 import ./trail { Trail }
 
 // The lines under a section's title and headings, with one space between their cells. There are
@@ -80,8 +81,10 @@ test "by holder, one table takes the place of the lines, and the other sections 
   trail.add("eu", 6, page("eu", [remove("ann/r", 1)], after: 6))
   trail.add("us", 0, page("us", List.filled(6, gain("cy/c", 1, "ore")) + [gain("cy/g", 5, "gem")]))
   trail.follow()
-  var setbacks = Setbacks { still_frozen: [Freeze { server: "eu", holder: "bob", id: "f1" }] }
-  setbacks.given_up["eu"] = :unanswered
+  setbacks = Setbacks {
+    still_frozen: [Freeze { server: "eu", holder: "bob", id: "f1" }],
+    timeouts: given_up_on([("eu", :unanswered)]),
+  }
 
   expect by_holder(Account.of(trail, setbacks)) == """
     Duplicated   15
@@ -176,13 +179,12 @@ test "unexplained removals are sorted by server and then event, in the text and 
 }
 
 test "a round that was given up is a problem where copies are left and the history is sound" {
-  given_up = Map<Text, Timeout>.of_pairs([("eu", :unanswered), ("us", :lagging)])
-  expect lines_under("Servers with problems", text(Account.of(traced("bob"), Setbacks {
-    given_up,
-  }))) == ["eu its freezes aren't being answered"]
+  timeouts = given_up_on([("eu", :unanswered), ("us", :lagging)])
+  report = text(Account.of(traced("bob"), Setbacks { timeouts }))
+  expect lines_under("Servers with problems", report) == ["eu its freezes aren't being answered"]
 
   outages: Map<Text, Text> = Map.of_pairs([("eu", "it's down")])
-  expect Account.of(traced("bob"), Setbacks { outages, given_up }).server_problems == outages
+  expect Account.of(traced("bob"), Setbacks { outages, timeouts }).server_problems == outages
 }
 
 test "unanswered freezes don't hide an unexplained removal, which is listed just before them" {
@@ -193,8 +195,7 @@ test "unanswered freezes don't hide an unexplained removal, which is listed just
     remove("bob/b", 1),
   ]))
   trail.follow()
-  var setbacks = Setbacks {}
-  setbacks.given_up["eu"] = :unanswered
+  setbacks = Setbacks { timeouts: given_up_on([("eu", :unanswered)]) }
 
   expect text(Account.of(trail, setbacks)).ends_with("""
     1       1      ore  eu      ann     not yet recalled
