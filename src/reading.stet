@@ -21,16 +21,21 @@ pub fn catch_up(server: Server) -> Bool {
   true
 }
 
-// Reads as far as the event while a player is frozen. Returns false if the history still ends
-// before it after `max_lag`. One that has the event may take longer than that to read.
-pub fn wait_for(server: Server, event: Int) -> Bool {
+// How a wait for an event ended. A `flawed` history will never be read any further, and a `lagging`
+// one still ended before the event after `max_lag`.
+pub type Wait = reached | flawed | lagging
+
+// Reads as far as the event while a player is frozen. A history that has the event may take longer
+// than `max_lag` to read.
+pub fn wait_for(server: Server, event: Int) -> Wait {
   deadline = Clock.monotonic() + max_lag
   loop {
     read_as_far_as(server, event, :hurried)
-    if Desk.events_read(server.name) >= event or Desk.is_flawed(server.name) { return true }
+    if Desk.events_read(server.name) >= event { return :reached }
+    if Desk.is_flawed(server.name) { return :flawed }
 
     left = deadline - Clock.monotonic()
-    if left <= 0s or tasks.sleep(min(left, poll_interval)) is :timed_out { return false }
+    if left <= 0s or tasks.sleep(min(left, poll_interval)) is :timed_out { return :lagging }
   }
 }
 

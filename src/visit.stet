@@ -1,11 +1,12 @@
 // One holder's turn: freeze, check, remove and release.
 import tasks
 import uuid
-import ./game { Freeze, Server }
+import ./game { Freeze, FreezeFailure, FrozenInventory, Server }
 import ./ledger { Holder }
 import ./progress { Desk }
-import ./reading
+import ./reading { Wait }
 import ./setbacks { SentRemoval, Visit }
+import ./timeouts { Timeout }
 
 // Returns false if the holder may still be frozen.
 pub fn visit(server: Server, holder: Holder) -> Bool {
@@ -46,8 +47,8 @@ pub fn freeze_and_remove(server: Server, freeze: Freeze) -> Visit? {
 
   claim after Server.freeze returned shown { reading.wait_for(_, shown.last_event) called }
   claim after reading.wait_for failed _ { Desk.note_freeze_result(freeze, none) called }
-  claim after reading.wait_for returned is_in_time {
-    Desk.note_freeze_result(freeze, if is_in_time { none } else { :lagging }) called
+  claim after reading.wait_for returned wait {
+    Desk.note_freeze_result(freeze, if wait is :lagging { :lagging } else { none }) called
   }
 
   // A removal is sent only under a freeze, and only as judged from what that freeze showed.
@@ -63,19 +64,42 @@ pub fn freeze_and_remove(server: Server, freeze: Freeze) -> Visit? {
   claim after Desk.judge returned :remove(_) { Server.remove called }
   claim Server.remove.calls.size <= 1
 
-  frozen = server.freeze(freeze) catch e {
-    Desk.note_freeze_result(freeze, if e.has_timed_out { :unanswered } else { none })
-    return :unchecked("couldn't be frozen: {e.reason}")
+  outcome = freeze_and_wait(server, freeze)
+  Desk.note_freeze_result(freeze, outcome.timeout())
+  match outcome {
+    :failed(failure) => :unchecked("couldn't be frozen: {failure.reason}")
+    :unreadable(reason) => :unchecked("the holder's latest moves couldn't be read: {reason}")
+    :frozen(frozen, _) => check_and_remove(server, freeze, frozen)
   }
+}
+
+// What came of asking for a freeze, and then of waiting for the history to reach it.
+type FreezeResult = failed(FreezeFailure) | unreadable(reason: Text) | frozen(FrozenInventory, Wait)
+
+fn FreezeResult.timeout(self) -> Timeout? {
+  match self {
+    :failed(failure) if failure.has_timed_out => :unanswered
+    :frozen(_, :lagging) => :lagging
+    :failed(_) | :unreadable(_) | :frozen(_, :reached | :flawed) => none
+  }
+}
+
+fn freeze_and_wait(server: Server, freeze: Freeze) -> FreezeResult {
+  proved require freeze.server == server.name
+
+  frozen = server.freeze(freeze) catch failure { return :failed(failure) }
 
   // If the holder has done anything since the trace, follow that now. Trying again later would
   // never catch someone who's always busy.
-  is_in_time = reading.wait_for(server, frozen.last_event) catch e {
-    Desk.note_freeze_result(freeze, none)
-    return :unchecked("the holder's latest moves couldn't be read: {e.operator_message()}")
+  wait = reading.wait_for(server, frozen.last_event) catch e {
+    return :unreadable(e.operator_message())
   }
 
-  Desk.note_freeze_result(freeze, if is_in_time { none } else { :lagging })
+  :frozen(frozen, wait)
+}
+
+fn check_and_remove(server: Server, freeze: Freeze, frozen: FrozenInventory) -> Visit? {
+  proved require freeze.server == server.name
 
   match Desk.judge(freeze, frozen) {
     :slipped_away => none
