@@ -1,5 +1,5 @@
 fn test_server() -> Server {
-  Server { name: "eu", api: web.Client { site: web.site("https://eu.example"), retry } }
+  Server { name: "eu", link: Link(web.site("https://eu.example"), auth: none) }
 }
 
 test "a page is asked for again after a broken answer" {
