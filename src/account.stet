@@ -1,10 +1,10 @@
 // What the operators are told: what became of every copy, and who may still be frozen.
 import json { Json }
+import ./copies { duplicated }
 import ./game { Freeze }
 import ./inventory { Inventory }
-import ./ledger { Ending, Holder, Ledger, Unexplained, duplicated }
-import ./lots { Amount, Count }
-import ./names { Name }
+import ./ledger { Holder, Ledger }
+import ./lines { Ending, Outstanding, Unexplained }
 import ./setbacks { Setbacks, Visit }
 import ./trail { Trail }
 
@@ -26,16 +26,6 @@ pub type Account {
     == @duplicated
 
 pub Account is Json { skip lacks_a_history }
-
-// Traced units that are still in the game, and where they were last seen.
-pub data Outstanding {
-  server: Text,
-  holder: Name?,
-  item: Name,
-  copies: Amount,
-  units: Count,
-  reason: Text,
-}
 
 pub spec fn has_complete_histories(trail: Trail, setbacks: Setbacks) -> Bool {
   setbacks.outages.is_empty() and trail.flaws.is_empty() and not trail.has_unlisted_origin()

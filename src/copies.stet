@@ -2,9 +2,14 @@
 import error
 import json { Json }
 import ./history { EventId }
-import ./ledger { Duplication, KnownCopies, duplicated }
 import ./lots { Count }
-import ./names
+import ./names { Name }
+
+// The copies among the units that one `gain` event created.
+pub data Duplication { item: Name, copies: Count }
+pub type KnownCopies = Map<EventId, Duplication>
+
+pub spec fn duplicated(known: KnownCopies) -> Int { known.values().sum(each => each.copies) }
 
 data Entry is Json { server: Text, event: Count, item: Text, copies: Count }
 

@@ -1,11 +1,11 @@
 // Short ways to write events in tests. A slot is written "holder/stack".
 import format
 import json { Json }
+import ./copies { Duplication, KnownCopies }
 import ./history {
   Action, Craft, Dismantle, Event, EventId, Gain, Move, Page, Receive, Refine, Refund, Send, Slot,
   Units,
 }
-import ./ledger { Duplication, KnownCopies }
 import ./names { Name }
 
 pub fn slot(path: Str) -> Slot {

@@ -1,6 +1,6 @@
 // An account's copies, added up for each holder.
-import ./account { Account, Outstanding }
-import ./ledger { Ending }
+import ./account { Account }
+import ./lines { Ending, Outstanding }
 import ./lots { Amount }
 import ./names { Name }
 

@@ -1,6 +1,6 @@
+import ./copies { KnownCopies }
 import ./events { Listed, copied_ore, gain, known_copies, move, page, refine, remove, use_up }
 import ./history { Action, Page }
-import ./ledger { KnownCopies }
 import ./setbacks { Setbacks }
 import ./trail { Trail }
 

@@ -1,35 +1,13 @@
 // Where every copy is, after some of each server's history.
-import json { Json }
+import ./copies { KnownCopies, duplicated }
 import ./history { Action, Contradiction, Craft, Dismantle, EventId, Receive, Refine, Slot, Units }
 import ./inventory { Inventory, Taker }
+import ./lines { Ending, Returned, Unexplained }
 import ./lots { Amount, Count, Lot, Refined }
 import ./names { Name }
 
 pub data Holder { server: Text, name: Name }
-
-// The copies among the units that one `gain` event created.
-pub data Duplication { item: Name, copies: Count }
-pub type KnownCopies = Map<EventId, Duplication>
-
 pub data Parcel { sender: Name, to_server: Text, lot: Lot }
-
-// Traced units that left the game in one event. If `item` is equipment, the copies were crafted
-// into it, and it counts as one unit.
-pub data Ending is Json {
-  server: Text,
-  event: Count,
-  holder: Name,
-  item: Name,
-  copies: Amount,
-  units: Count,
-  returned: List<Returned> = [],
-}
-
-pub data Returned { item: Name, count: Count }
-
-// A removal that took a unit which the list of copies counts as honest. It was probably made for
-// copies that aren't listed, so the totals may count it in place of copies that are still there.
-pub data Unexplained is Json { server: Text, event: Count, holder: Name, item: Name }
 
 pub type Ledger {
   // The known copies whose events haven't been followed yet.
@@ -44,8 +22,6 @@ pub type Ledger {
   pub readonly unread_origins: Set<Text> = Set(),
   last_events: Map<Text, Amount> = Map(),
 }
-
-pub spec fn duplicated(known: KnownCopies) -> Int { known.values().sum(each => each.copies) }
 
 pub spec fn Ledger.accounted_for(self) -> Int {
   duplicated(@unseen)

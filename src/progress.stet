@@ -1,8 +1,9 @@
 // All that a run's tasks share.
 import ./account { Account, has_complete_histories }
+import ./copies { KnownCopies, duplicated }
 import ./game { Freeze, FrozenInventory }
 import ./history { Action, Page }
-import ./ledger { Holder, KnownCopies, duplicated }
+import ./ledger { Holder }
 import ./lots { Amount }
 import ./removal
 import ./setbacks { Setbacks, Visit }

@@ -1,8 +1,8 @@
 // Runs a recall on all the servers at once.
 import tasks
 import ./account { Account }
+import ./copies { KnownCopies }
 import ./game { Server }
-import ./ledger { KnownCopies }
 import ./lots { Count }
 import ./progress { Desk, Progress }
 import ./reading { catch_up, survey }

@@ -3,7 +3,7 @@
 import unicode
 import ./account { Account }
 import ./holders
-import ./ledger { Ending }
+import ./lines { Ending }
 
 pub fn text(account: Account) -> Text {
   totals(account) + copies_by_event(account) + warnings(account)

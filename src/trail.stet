@@ -1,7 +1,8 @@
 // The histories that have been read so far, followed in an order in which every transfer is sent
 // before it arrives. The servers' clocks play no part.
+import ./copies { KnownCopies, duplicated }
 import ./history { Action, Contradiction, Page, Receive }
-import ./ledger { KnownCopies, Ledger, duplicated }
+import ./ledger { Ledger }
 import ./lots { Amount }
 
 pub type Trail {

@@ -2,7 +2,7 @@
 // are really traced without any of the program's arithmetic.
 import ./events { Listed }
 import ./history { Action, EventId, Slot }
-import ./ledger { Unexplained }
+import ./lines { Unexplained }
 import ./names { Name }
 
 // A stack's traced units stand for their copies together, so it doesn't matter which carries them.

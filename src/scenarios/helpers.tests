@@ -4,7 +4,7 @@ import server/scenarios { Peers, run_command, write_file }
 import /src/account { Account }
 import /src/fake_game { FakeGame }
 import /src/game { Freeze }
-import /src/ledger { Unexplained }
+import /src/lines { Unexplained }
 import /src/names { Name }
 
 with scenarios

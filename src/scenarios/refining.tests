@@ -3,7 +3,7 @@ import tasks
 import server/scenarios { CommandResult, Peers, run_command }
 import /src/events { craft, gain, move, receive, refine }
 import /src/fake_game { FakeGame }
-import /src/ledger { Ending, Unexplained }
+import /src/lines { Ending, Unexplained }
 import /src/main { with_game }
 import /src/world { World }
 import ./games { ingots_traded, planks_received, planks_sent }

@@ -5,7 +5,7 @@ import server/scenarios { Peers, run_command, set_peer, write_file }
 import /src/account { Account }
 import /src/events { Listed, craft, gain, receive, send, use_up }
 import /src/fake_game { FakeGame }
-import /src/ledger { Unexplained }
+import /src/lines { Unexplained }
 import /src/main { with_game }
 import /src/players
 import /src/world { World }
