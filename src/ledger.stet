@@ -203,7 +203,7 @@ fn Ledger.craft(edit self, server: Str, craft: Craft) {
   }
 
   piece = lots.crafted(craft.item, ingredients)
-  prove piece.is_equipment()
+  prove piece.is_traced_equipment()
     or (@traced_at(server, craft.to) == (old self).traced_at(server, craft.to)
       and @copies_at(server, craft.to) == (old self).copies_at(server, craft.to))
   @deposit(server, craft.to, piece)
@@ -267,7 +267,7 @@ fn Ledger.dismantle(edit self, id: EventId, dismantle: Dismantle) {
 
   piece = @withdraw(id.server, dismantle.from, 1, :recall)
   prove piece.traced <= (old self).traced_at(id.server, dismantle.from)
-  if not piece.is_equipment() {
+  if not piece.is_traced_equipment() {
     if piece.traced > 0 { fail Contradiction.wrong_refund }
     if not piece.is_in_doubt { @note_unexplained(id, dismantle.from, piece.item) }
     for refund in dismantle.refunds {

@@ -36,9 +36,9 @@ spec fn Ledger.is_in_doubt_at(self, server: Str, slot: Slot) -> Bool {
   held.stacks.get(slot.stack)?.is_in_doubt else false
 }
 
-spec fn Ledger.is_equipment_at(self, server: Str, slot: Slot) -> Bool {
+spec fn Ledger.is_traced_equipment_at(self, server: Str, slot: Slot) -> Bool {
   held = @inventories.get(Holder { server, name: slot.holder }) else return false
-  held.stacks.get(slot.stack) is some(lot) and lot.is_equipment()
+  held.stacks.get(slot.stack) is some(lot) and lot.is_traced_equipment()
 }
 
 // Whether this event has been added to the unexplained removals, and no other.
@@ -79,7 +79,7 @@ spec fn Ledger.honest_units_left_first(self, before: Ledger) -> Bool {
 spec fn Ledger.has_refined(self, before: Ledger, server: Str, refine: Refine) -> Bool {
   honest = before.units_at(server, refine.from) - before.traced_at(server, refine.from)
   taken = max(refine.count - honest, 0)
-  made = if before.is_equipment_at(server, refine.from) {
+  made = if before.is_traced_equipment_at(server, refine.from) {
     0
   } else {
     refine.made * taken / refine.count

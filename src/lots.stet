@@ -35,9 +35,9 @@ pub fn plain(item: Name, count: Amount, copies: Amount = 0, is_in_doubt: Bool = 
 
 pub fn crafted(item: Name, take ingredients: List<Lot>) -> Lot {
   claim result.count == 1 and result.copies == copies_in(old ingredients)
-  claim result.item == item and result.is_equipment() == (result.traced > 0)
-  claim result.is_equipment() == any lot in old ingredients { lot.traced > 0 }
-  claim if result.is_equipment() { identical(result.ingredients, old ingredients) }
+  claim result.item == item and result.is_traced_equipment() == (result.traced > 0)
+  claim result.is_traced_equipment() == any lot in old ingredients { lot.traced > 0 }
+  claim if result.is_traced_equipment() { identical(result.ingredients, old ingredients) }
 
   copies = ingredients.sum(lot => lot.copies)
   is_in_doubt = ingredients.any(lot => lot.is_in_doubt)
@@ -45,7 +45,8 @@ pub fn crafted(item: Name, take ingredients: List<Lot>) -> Lot {
   Lot { item, count: 1, traced: 1, copies, ingredients, is_in_doubt }
 }
 
-pub fn Lot.is_equipment(self) -> Bool { not @ingredients.is_empty() }
+// Honest equipment is a plain unit, like any other honest one.
+pub fn Lot.is_traced_equipment(self) -> Bool { not @ingredients.is_empty() }
 
 // Whether any unit here is honest, or any that was crafted into it, however deep.
 pub fn Lot.has_honest_units(self) -> Bool {
@@ -138,10 +139,12 @@ pub fn Lot.refine(take self, count: Count, item: Name) -> Refined {
   require @count > 0
   claim never panics
   spec input = old self
-  claim result.made.count == count and result.made.item == item and not result.made.is_equipment()
+  claim result.made.count == count
+    and result.made.item == item
+    and not result.made.is_traced_equipment()
   claim result.made.copies + result.spent.copies == input.copies
     and result.spent.has_share_of(input)
-  claim if input.is_equipment() {
+  claim if input.is_traced_equipment() {
     result.made.traced == 0 and result.spent.traced == 1
   } else {
     result.made.traced == count * input.traced / input.count
@@ -152,11 +155,11 @@ pub fn Lot.refine(take self, count: Count, item: Name) -> Refined {
   claim result.made.traced * input.count <= (input.traced - result.spent.traced) * count
 
   // Refining doesn't launder a stack that's wholly traced.
-  claim if input.traced == input.count and not input.is_equipment() {
+  claim if input.traced == input.count and not input.is_traced_equipment() {
     result.made.traced == count and result.made.copies == input.copies
   }
 
-  if @is_equipment() {
+  if @is_traced_equipment() {
     return Refined { made: plain(item, count, is_in_doubt: @is_in_doubt), spent: self }
   }
 
@@ -178,8 +181,8 @@ fn units_needed(part: Amount, made: Count, refined: Amount) -> Amount {
 
 pub fn Lot.can_merge(self, other: Lot) -> Bool {
   @item == other.item
-    and not @is_equipment()
-    and not other.is_equipment()
+    and not @is_traced_equipment()
+    and not other.is_traced_equipment()
     and @count <= Int.max_value() - other.count
 }
 

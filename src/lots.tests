@@ -52,7 +52,7 @@ test "a share is exact, however large the counts" {
 
 test "equipment is traced even if its traced units stand for no copies" {
   bow = crafted("bow", [bars(2, traced: 2, copies: 0)])
-  expect bow.is_equipment() and bow.traced == 1 and not bow.has_honest_units()
+  expect bow.is_traced_equipment() and bow.traced == 1 and not bow.has_honest_units()
   expect crafted("bow", [bars(2, traced: 1, copies: 5)]).has_honest_units()
 }
 

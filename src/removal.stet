@@ -57,7 +57,7 @@ pub fn plan(holder: Name, traced: Inventory, prefix: Str) -> List<Action> {
     lot = traced.stacks[name]
     if lot.traced == 0 { continue }
     from = Slot { holder, stack: name }
-    if lot.is_equipment() {
+    if lot.is_traced_equipment() {
       more = take_apart(from, lot, "{prefix}.{steps.size}")
       proof in_turn(
         pieces,
@@ -94,7 +94,7 @@ fn take_apart(from: Slot, piece: Lot, prefix: Str) -> List<Action> {
       invariant identical(waiting, others + inner_pieces(lot, refunds[..at]))
 
       ingredient = lot.ingredients[refund.ingredient]
-      if ingredient.is_equipment() { waiting.push((refund.to, ingredient)) }
+      if ingredient.is_traced_equipment() { waiting.push((refund.to, ingredient)) }
     }
 
     steps.push(:dismantle(Dismantle { from: slot, refunds }))
@@ -110,7 +110,7 @@ fn refunds_for(piece: Lot, holder: Name, prefix: Str) -> List<Refund> {
   for at, part in piece.ingredients {
     invariant every refund in refunds { refund.ingredient < at }
 
-    count = if part.is_equipment() { 1 } else { part.count - part.traced }
+    count = if part.is_traced_equipment() { 1 } else { part.count - part.traced }
     if count > 0 {
       refunds.push(Refund {
         ingredient: at,
@@ -126,7 +126,7 @@ fn refunds_for(piece: Lot, holder: Name, prefix: Str) -> List<Refund> {
 
 // The traced units in a stack that haven't been crafted into anything.
 spec fn loose_traced(lot: Lot) -> Int {
-  if lot.is_equipment() { 0 } else { lot.traced }
+  if lot.is_traced_equipment() { 0 } else { lot.traced }
 }
 
 spec fn taken(steps: [Action]) -> Int {
@@ -145,7 +145,7 @@ spec fn taken_from(stack: Name, steps: [Action]) -> Int {
 spec fn is_full_refund(refunds: [Refund], piece: Lot, holder: Name) -> Bool {
   (every at in 0..piece.ingredients.size {
     part = piece.ingredients[at]
-    refunded(refunds, at) == if part.is_equipment() { 1 } else { part.count - part.traced }
+    refunded(refunds, at) == if part.is_traced_equipment() { 1 } else { part.count - part.traced }
   })
     and (every refund in refunds {
       refund.to.holder == holder
@@ -174,7 +174,7 @@ spec fn inner_pieces(piece: Lot, refunds: [Refund]) -> [Piece] {
   refund = refunds.last() else return []
   earlier = inner_pieces(piece, refunds[..refunds.size - 1])
   part = piece.ingredients.get(refund.ingredient) else return earlier
-  if part.is_equipment() { earlier + [(refund.to, part)] } else { earlier }
+  if part.is_traced_equipment() { earlier + [(refund.to, part)] } else { earlier }
 }
 
 // The pieces in the stacks that have these names.
@@ -182,7 +182,7 @@ spec fn equipment_in(holder: Name, traced: Inventory, stacks: [Name]) -> [Piece]
   name = stacks.first() else return []
   others = equipment_in(holder, traced, stacks[1..])
   lot = traced.stacks.get(name) else return others
-  if lot.is_equipment() { others + [(Slot { holder, stack: name }, lot)] } else { others }
+  if lot.is_traced_equipment() { others + [(Slot { holder, stack: name }, lot)] } else { others }
 }
 
 // Taking one piece apart has the same effect whatever came before it, and whatever else is waiting.

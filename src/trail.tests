@@ -145,7 +145,7 @@ fn Trail.copies_at(self, server: Str, slot: history.Slot) -> Int {
 
 // This includes those that were crafted into equipment.
 fn traced_in(lot: lots.Lot) -> Int {
-  if lot.is_equipment() { lot.ingredients.sum(part => traced_in(part)) } else { lot.traced }
+  if lot.is_traced_equipment() { lot.ingredients.sum(part => traced_in(part)) } else { lot.traced }
 }
 
 fn Trail.traced_at(self, server: Str, slot: history.Slot) -> Int {
