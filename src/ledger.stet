@@ -253,8 +253,6 @@ fn Ledger.remove(edit self, id: EventId, units: Units) {
   if lot.traced > 0 { @removed.push(ending(id, units.from, lot)) }
 }
 
-// The run that chose the refunds may have known of fewer copies than this one does, so a refund can
-// carry traced units back into play.
 fn Ledger.dismantle(edit self, id: EventId, dismantle: Dismantle) {
   claim if succeeds { @accounted_for() == (old self).accounted_for() }
   claim if succeeds { @blames_only(old self, id.server, :dismantle(dismantle)) }
@@ -267,24 +265,57 @@ fn Ledger.dismantle(edit self, id: EventId, dismantle: Dismantle) {
 
   piece = @withdraw(id.server, dismantle.from, 1, :recall)
   prove piece.traced <= (old self).traced_at(id.server, dismantle.from)
-  if not piece.is_traced_equipment() {
-    if piece.traced > 0 { fail Contradiction.wrong_refund }
-    if not piece.is_in_doubt { @note_unexplained(id, dismantle.from, piece.item) }
-    for refund in dismantle.refunds {
-      invariant @accounted_for() == (old self).accounted_for()
-      invariant @blames_only(old self, id.server, :dismantle(dismantle))
+  if piece.is_traced_equipment() {
+    @dismantle_traced(id, dismantle, piece)
+  } else {
+    if piece.traced > 0 { fail Contradiction.wrong_refund }  // Materials can't be taken apart.
+    @dismantle_honest(id, dismantle, piece)
+  }
+}
 
-      refunded = lots.plain(refund.item, refund.count, is_in_doubt: piece.is_in_doubt)
-      @deposit(id.server, refund.to, refunded)
+// The piece is honest as far as this run knows, so another run took it apart for copies that aren't
+// in this list, or that came from a history that hasn't been read. An honest piece's ingredients
+// aren't kept, so the refunds can't be checked, and they count as honest too.
+fn Ledger.dismantle_honest(edit self, id: EventId, dismantle: Dismantle, piece: Lot) {
+  claim if succeeds { @accounted_for() == (old self).accounted_for() }
+  claim if succeeds { @blames_only(old self, id.server, :dismantle(dismantle)) }
+  claim if succeeds {
+    if piece.is_in_doubt {
+      @unexplained == old @unexplained
+    } else {
+      @named(old self, id, dismantle.from)
     }
+  }
 
-    return
+  if not piece.is_in_doubt { @note_unexplained(id, dismantle.from, piece.item) }
+  for refund in dismantle.refunds {
+    invariant @accounted_for() == (old self).accounted_for()
+    invariant @blames_only(old self, id.server, :dismantle(dismantle))
+
+    refunded = lots.plain(refund.item, refund.count, is_in_doubt: piece.is_in_doubt)
+    @deposit(id.server, refund.to, refunded)
+  }
+}
+
+// The refunds come out of the piece's ingredients, and the rest are removed. The run that chose
+// them may have known of fewer copies than this one does, so a refund can carry traced units back
+// into play.
+fn Ledger.dismantle_traced(edit self, id: EventId, dismantle: Dismantle, take piece: Lot) {
+  require piece.is_traced_equipment()
+  claim if succeeds {
+    @accounted_for() == (old self).accounted_for() + (old piece).copies
+  }
+
+  claim if succeeds { @blames_only(old self, id.server, :dismantle(dismantle)) }
+  claim if succeeds {
+    @named(old self, id, dismantle.from) or @unexplained == old @unexplained
   }
 
   whole = ending(id, dismantle.from, piece)
   var ingredients = piece.into_ingredients()
   for refund in dismantle.refunds {
-    invariant @accounted_for() + lots.copies_in(ingredients) == (old self).accounted_for()
+    invariant @accounted_for() + lots.copies_in(ingredients)
+      == (old self).accounted_for() + (old piece).copies
     invariant @blames_only(old self, id.server, :dismantle(dismantle))
 
     edit ingredient = ingredients.get(refund.ingredient) else fail Contradiction.wrong_refund
