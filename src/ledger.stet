@@ -82,7 +82,7 @@ pub fn Ledger.apply(edit self, server: Str, action: Action) fails Contradiction 
   claim if succeeds and action is :remove(units) {
     if units.count > (old self).traced_at(server, units.from)
         and not (old self).is_in_doubt_at(server, units.from) {
-      @named_latest(old self, server, units.from)
+      @has_flagged_latest(old self, server, units.from)
     } else {
       @unexplained == old @unexplained
     }
@@ -90,7 +90,7 @@ pub fn Ledger.apply(edit self, server: Str, action: Action) fails Contradiction 
 
   // Taking apart an honest piece is unexplained too, and no event clears an earlier one.
   claim if succeeds and action is :dismantle(undoing) {
-    @named_latest(old self, server, undoing.from)
+    @has_flagged_latest(old self, server, undoing.from)
       or (@unexplained == old @unexplained
         and ((old self).traced_at(server, undoing.from) > 0
           or (old self).is_in_doubt_at(server, undoing.from)))
@@ -257,7 +257,7 @@ fn Ledger.dismantle(edit self, id: EventId, dismantle: Dismantle) {
   claim if succeeds { @accounted_for() == (old self).accounted_for() }
   claim if succeeds { @blames_only(old self, id.server, :dismantle(dismantle)) }
   claim if succeeds {
-    @named(old self, id, dismantle.from)
+    @has_flagged(old self, id, dismantle.from)
       or (@unexplained == old @unexplained
         and ((old self).traced_at(id.server, dismantle.from) > 0
           or (old self).is_in_doubt_at(id.server, dismantle.from)))
@@ -283,7 +283,7 @@ fn Ledger.dismantle_honest(edit self, id: EventId, dismantle: Dismantle, piece: 
     if piece.is_in_doubt {
       @unexplained == old @unexplained
     } else {
-      @named(old self, id, dismantle.from)
+      @has_flagged(old self, id, dismantle.from)
     }
   }
 
@@ -308,7 +308,7 @@ fn Ledger.dismantle_traced(edit self, id: EventId, dismantle: Dismantle, take pi
 
   claim if succeeds { @blames_only(old self, id.server, :dismantle(dismantle)) }
   claim if succeeds {
-    @named(old self, id, dismantle.from) or @unexplained == old @unexplained
+    @has_flagged(old self, id, dismantle.from) or @unexplained == old @unexplained
   }
 
   whole = ending(id, dismantle.from, piece)

@@ -28,14 +28,15 @@ test "copies travel inside equipment, and are consumed with it" {
 }
 
 // The traced units in a stack on eu, and their copies.
-fn Ledger.traced_in(self, holder: Name, stack: Name) -> (Int, Int) {
+fn Ledger.traced_and_copies(self, holder: Name, stack: Name) -> (Int, Int) {
   lot = @inventories[Holder { server: "eu", name: holder }].stacks[stack]
   (lot.traced, lot.copies)
 }
 
 test "honest units are refined first, and traced ones that make nothing traced are consumed" {
   ledger = after([refine("ann/a", 7, "bob/b", 3, "ingot")])
-  expect ledger.traced_in("ann", "a") == (3, 3) and ledger.traced_in("bob", "b") == (1, 3)
+  expect ledger.traced_and_copies("ann", "a") == (3, 3)
+    and ledger.traced_and_copies("bob", "b") == (1, 3)
   expect ledger.consumed.is_empty()
   expect after([refine("ann/a", 9, "bob/b", 3, "ingot")]).consumed
     == [Ending { server: "eu", event: 2, holder: "ann", item: "ore", copies: 2, units: 2 }]
@@ -47,13 +48,14 @@ test "what's refined may go to the slot just emptied, stack with its kind and be
     gain("ann/b", 2, "wire"),
     refine("ann/a", 3, "ann/b", 12, "wire"),
   ])
-  expect ledger.traced_in("ann", "a") == (2, 4) and ledger.traced_in("ann", "b") == (4, 2)
+  expect ledger.traced_and_copies("ann", "a") == (2, 4)
+    and ledger.traced_and_copies("ann", "b") == (4, 2)
 }
 
 test "refining equipment consumes its copies, and makes honest units" {
   ledger =
     after([craft("ann/b", "blade", [("ann/a", 10)]), refine("ann/b", 1, "ann/b", 3, "scrap")])
-  expect ledger.traced_in("ann", "b") == (0, 0)
+  expect ledger.traced_and_copies("ann", "b") == (0, 0)
   expect ledger.consumed.map(each => (each.item, each.copies, each.units)) == [("blade", 6, 1)]
 }
 

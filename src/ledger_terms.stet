@@ -42,7 +42,7 @@ spec fn Ledger.is_traced_equipment_at(self, server: Str, slot: Slot) -> Bool {
 }
 
 // Whether this event has been added to the unexplained removals, and no other.
-spec fn Ledger.named(self, before: Ledger, id: EventId, from: Slot) -> Bool {
+spec fn Ledger.has_flagged(self, before: Ledger, id: EventId, from: Slot) -> Bool {
   @unexplained.last() is some(line)
     and @unexplained == before.unexplained + [line]
     and line.server == id.server
@@ -50,8 +50,9 @@ spec fn Ledger.named(self, before: Ledger, id: EventId, from: Slot) -> Bool {
     and line.holder == from.holder
 }
 
-spec fn Ledger.named_latest(self, before: Ledger, server: Str, from: Slot) -> Bool {
-  @last_event(server) > 0 and @named(before, EventId { server, event: @last_event(server) }, from)
+spec fn Ledger.has_flagged_latest(self, before: Ledger, server: Str, from: Slot) -> Bool {
+  @last_event(server) > 0
+    and @has_flagged(before, EventId { server, event: @last_event(server) }, from)
 }
 
 // Whether every stack but this one holds what it did before.

@@ -17,7 +17,7 @@ pub shared port Desk = Progress {
   add_page,
   note_outage,
   note_caught_up,
-  retrace,
+  end_survey,
   holders_to_visit,
   has_traced_units,
   begin_round,
@@ -84,21 +84,9 @@ fn Progress.note_outage(edit self, server: Str, reason: Str) {
 
 fn Progress.note_caught_up(edit self, server: Str) { @setbacks.outages.swap_remove(server) }
 
-// This ends a survey. The note of a removal goes once the trace has followed all of its steps.
-fn Progress.retrace(edit self) {
+fn Progress.end_survey(edit self) {
   @trail.retrace()
-
-  var steps_seen = Map<Holder, Int>()
-  for ending in @trail.ledger.removed {
-    holder = Holder { server: ending.server, name: ending.holder }
-    if @setbacks.visits.get(holder) is some(:sent(sent)) and ending.event > sent.after {
-      steps_seen.increment(holder)
-    }
-  }
-
-  @setbacks.visits.retain(
-    (holder, visit) => not (visit is :sent(sent) and (steps_seen.get(holder) else 0) >= sent.steps)
-  )
+  @setbacks.forget_followed_removals(@trail.ledger.removed)
 }
 
 // Nobody is frozen on a server whose history can't be read, since nothing could be checked there.
@@ -179,10 +167,10 @@ fn Progress.still_frozen(self, server: Str) -> List<Freeze> {
   @setbacks.still_frozen.filter(freeze => freeze.server == server)
 }
 
-pub type Verdict = remove(List<Action>) | slipped_away | history_is_behind | differs
+pub type Decision = remove(List<Action>) | slipped_away | history_is_behind | differs
 
 // Follows whatever has been read since the last trace, and decides what to do with a frozen holder.
-fn Progress.judge(edit self, freeze: Freeze, frozen: FrozenInventory) -> Verdict {
+fn Progress.judge(edit self, freeze: Freeze, frozen: FrozenInventory) -> Decision {
   claim if result is :remove(steps) {
     @trail.ledger.last_event(freeze.server) >= frozen.last_event
       and not @trail.flaws.has(freeze.server)

@@ -10,7 +10,7 @@ const poll_interval = 100ms
 // Reads every history to its end, and works out where the copies are.
 pub fn survey(servers: [Server]) {
   _ = tasks.map(servers, server => catch_up(server))
-  Desk.retrace()
+  Desk.end_survey()
 }
 
 // Reads as far as the history reached when this was called, since a busy server's never ends.

@@ -1,6 +1,7 @@
 // What a run remembers of the things that got in its way.
 import ./game { Freeze }
 import ./ledger { Holder }
+import ./lines { Ending }
 import ./lots { Amount }
 import ./timeouts { Timeouts }
 
@@ -19,4 +20,19 @@ pub data Setbacks {
   // Each freeze is listed from before it's asked for until its release is confirmed.
   still_frozen: List<Freeze> = [],
   timeouts: Timeouts = Timeouts(),
+}
+
+// Drops the note of each removal whose steps are all among those that the trace has followed.
+pub fn Setbacks.forget_followed_removals(edit self, removed: [Ending]) {
+  var steps_seen = Map<Holder, Int>()
+  for ending in removed {
+    holder = Holder { server: ending.server, name: ending.holder }
+    if @visits.get(holder) is some(:sent(sent)) and ending.event > sent.after {
+      steps_seen.increment(holder)
+    }
+  }
+
+  @visits.retain(
+    (holder, visit) => not (visit is :sent(sent) and (steps_seen.get(holder) else 0) >= sent.steps)
+  )
 }

@@ -144,13 +144,17 @@ fn Trail.copies_at(self, server: Str, slot: history.Slot) -> Int {
 }
 
 // This includes those that were crafted into equipment.
-fn traced_in(lot: lots.Lot) -> Int {
-  if lot.is_traced_equipment() { lot.ingredients.sum(part => traced_in(part)) } else { lot.traced }
+fn all_traced_units(lot: lots.Lot) -> Int {
+  if lot.is_traced_equipment() {
+    lot.ingredients.sum(part => all_traced_units(part))
+  } else {
+    lot.traced
+  }
 }
 
-fn Trail.traced_at(self, server: Str, slot: history.Slot) -> Int {
+fn Trail.all_traced_units_at(self, server: Str, slot: history.Slot) -> Int {
   bag = @ledger.inventories.get(Holder { server, name: slot.holder }) else return 0
-  traced_in(bag.stacks.get(slot.stack) else return 0)
+  all_traced_units(bag.stacks.get(slot.stack) else return 0)
 }
 
 test "the trace matches a model of every unit, and with histories missing blames no more" (
@@ -163,7 +167,7 @@ test "the trace matches a model of every unit, and with histories missing blames
     trail.add(server, 0, page(server, game.history(server)))
     trail.follow()
     for (home, slot), units in game.stacks {
-      expect trail.traced_at(home, slot) <= traced_among(units)
+      expect trail.all_traced_units_at(home, slot) <= traced_among(units)
     }
   }
 
@@ -172,7 +176,7 @@ test "the trace matches a model of every unit, and with histories missing blames
   expect trail.ledger.consumed.sum(ending => ending.copies) == game.consumed
   for (home, slot), units in game.stacks {
     expect trail.copies_at(home, slot) == copies_among(units)
-    expect trail.traced_at(home, slot) == traced_among(units)
+    expect trail.all_traced_units_at(home, slot) == traced_among(units)
   }
 }
 
@@ -212,7 +216,9 @@ test "one server's impossible event stops that history there, and no other" (see
   }
 
   for (home, slot), units in game.stacks {
-    if not trail.flaws.has(home) { expect trail.traced_at(home, slot) <= traced_among(units) }
+    if not trail.flaws.has(home) {
+      expect trail.all_traced_units_at(home, slot) <= traced_among(units)
+    }
   }
 }
 
