@@ -28,18 +28,25 @@ pub Name is StandIn {
   }
 }
 
+// The length of an escape such as \u00e9.
+const escape_size = 6
+
+// UTF-16 writes an emoji as a surrogate pair: a high half, and then a low one.
+type Half = high | low
+
 // Reads what's between the quotes of a JSON string.
 fn unescape(spelling: Str) -> Name? {
   var name = "", start = 0, at = 0
   while at < spelling.size {
-    match (escaped_unit(spelling, at), escaped_unit(spelling, at + 6)) {
-      (some(0xd800..=0xdbff), some(0xdc00..=0xdfff)) => at += 12
-      (some(0xd800..=0xdfff), _) => {
+    match (half_at(spelling, at), half_at(spelling, at + escape_size)) {
+      (some(:high), some(:low)) => at += 2 * escape_size
+      (some(_), _) => {
         name += Str(try without_halves(spelling[start..at]))
-        name += spelling[at..at + 6].lower_ascii()
-        at += 6
+        name += spelling[at..at + escape_size].lower_ascii()
+        at += escape_size
         start = at
       }
+      // What a backslash quotes is skipped with it, as that may be another backslash.
       else => at += if spelling[at] == '\\' { 2 } else { 1 }
     }
   }
@@ -49,7 +56,12 @@ fn unescape(spelling: Str) -> Name? {
 
 fn without_halves(spelling: Str) -> Name? { of(try json.unquote("\"{spelling}\"")) }
 
-// The UTF-16 code unit, if an escape such as \u00e9 begins there.
-fn escaped_unit(spelling: [u8], at: Int) -> Int? {
-  (try (try spelling.slice(at, at + 6)).strip_prefix(`\u`)).parse_digits(16)
+// The half whose escape begins there, if any.
+fn half_at(spelling: [u8], at: Int) -> Half? {
+  digits = try (try spelling.slice(at, at + escape_size)).strip_prefix(`\u`)
+  match try digits.parse_digits(16) {
+    0xd800..=0xdbff => :high
+    0xdc00..=0xdfff => :low
+    else => none
+  }
 }
