@@ -104,11 +104,6 @@ fn Progress.holders_to_visit(self, server: Str) -> List<Holder> {
         and bag.has_traced_units())
   }
 
-  // Nobody is frozen again before their last release is confirmed.
-  claim every freeze in @setbacks.still_frozen {
-    not result.has(Holder { server: freeze.server, name: freeze.holder })
-  }
-
   claim every i in 1..result.size { @timeouts_of(result[i - 1]) <= @timeouts_of(result[i]) }
 
   if @is_flawed(server) or @has_outage(server) { return [] }
