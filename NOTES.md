@@ -16,11 +16,9 @@
 
 ## Other rules
 ### Taking units
-- A buyer isn't paid back. Traced units are taken from whoever holds them, and trades aren't undone.
 - A holder who moved just before the freeze is traced again while frozen, and loses only the traced units that are still there. If any stack with traced units then differs from the history, nothing is taken from that holder in that round.
 - A piece of equipment may be an ingredient of another. It's taken apart one craft at a time, all in one request. So the report has a line for each craft, and a line has 0 copies if they were all in an inner piece, which the next lines take apart. Honest equipment that was an ingredient comes back whole.
 - A copy counts as removed only once a history shows it. Until then it's outstanding, and the report says that a removal was sent, even if the history lags or a later visit fails. Its holder may be frozen again meanwhile, and nothing more is taken.
-- Copies in equipment that was used up count as consumed, and nothing is taken in their place.
 - A refining's Consumed line names the item that went in, and the holder that it came from.
 
 ### Histories
@@ -28,7 +26,7 @@
 - Nobody is frozen on a server whose history can't be read. If a read fails in mid-round, it's tried again before the next freeze, and a second failure ends that server's round. One whose history is impossible, or contradicts the list of copies, is left alone for the rest of the run. The other servers carry on.
 - If two histories disagree about a transfer, it's the one with the arrival that counts as impossible. If real transfers wait for each other in a circle, one server in that circle is blamed, as there's no telling which is wrong.
 - A page's 10 seconds start again each time that another 100,000 bytes of it have come, counted once any gzip is undone.
-- If an arrival has been read but its `send` on a listed server hasn't, as when it was made during the run, those units are in doubt, and so is every stack that they're mixed or refined into. A removal of such units isn't called unexplained.
+- If an arrival has been read but its `send` on a listed server hasn't, as when it was made during the run, those units are in doubt, and so is every stack that they're mixed or refined into.
 - An inner piece that a dismantling kept back counts as an honest ingredient if anything honest went into it, however deep.
 
 ### Rounds and freezes
