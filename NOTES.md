@@ -38,4 +38,3 @@
 ### The report
 - The table by holder has one row for each name on each server, and copies in transit count for their sender. A server's listed copies that were never reached share a `?` row, apart from any holder who's really named `?`. A holder has a row if they're `pending`, even with all zeros, or if any of their columns has a copy. With no rows, the table and its title are left out. An unexplained removal changes nobody's status, as there's no telling who has the copies that may remain.
 - Rows are ordered by their copies over all three columns. Ties go by server and then by holder, in byte order, with a server's `?` row last. Half an emoji goes where a backslash would, after any real one.
-- In the text reports, a real backslash is shown as it is, so a name with one can look like a name with half an emoji. They're still two holders, and `--json` tells them apart.
