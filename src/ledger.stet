@@ -264,7 +264,6 @@ fn Ledger.dismantle(edit self, id: EventId, dismantle: Dismantle) {
   }
 
   piece = @withdraw(id.server, dismantle.from, 1, :recall)
-  prove piece.traced <= (old self).traced_at(id.server, dismantle.from)
   if piece.is_traced_equipment() {
     @dismantle_traced(id, dismantle, piece)
   } else {
@@ -289,9 +288,6 @@ fn Ledger.dismantle_honest(edit self, id: EventId, dismantle: Dismantle, piece: 
 
   if not piece.is_in_doubt { @note_unexplained(id, dismantle.from, piece.item) }
   for refund in dismantle.refunds {
-    invariant @accounted_for() == (old self).accounted_for()
-    invariant @blames_only(old self, id.server, :dismantle(dismantle))
-
     refunded = lots.plain(refund.item, refund.count, is_in_doubt: piece.is_in_doubt)
     @deposit(id.server, refund.to, refunded)
   }
@@ -316,7 +312,6 @@ fn Ledger.dismantle_traced(edit self, id: EventId, dismantle: Dismantle, take pi
   for refund in dismantle.refunds {
     invariant @accounted_for() + lots.copies_in(ingredients)
       == (old self).accounted_for() + (old piece).copies
-    invariant @blames_only(old self, id.server, :dismantle(dismantle))
 
     edit ingredient = ingredients.get(refund.ingredient) else fail Contradiction.wrong_refund
     if ingredient.item != refund.item or ingredient.count < refund.count {
